@@ -1,0 +1,40 @@
+// The facts of a complaint, as the caseworker enters them.
+import ./money { Amount, Pence, Rate }
+
+// `category` is empty for an item that has none.
+pub data Item { name: Text, category: Text = "", claimed: Amount, wear: Rate = 0 }
+
+pub data Case {
+  reference: Text = "",
+  customer: Text = "",
+  insurer: Text = "",
+  offer: Amount? = none,
+  items: List<Item> = [],
+  // The most that the policy pays for all the items in a category together.
+  limits: Map<Text, Amount> = Map(),
+  sum_insured: Amount? = none,
+  // What everything that the policy covers was really worth.
+  full_value: Amount? = none,
+  excess: Amount? = none,
+}
+
+pub data Underinsurance { sum_insured: Amount, full_value: Amount } where sum_insured < full_value
+
+pub fn Case.claimed(self) -> Pence { @items.sum(item => Int(item.claimed)) }
+
+// Returns none if the cover was enough, or if either figure is missing.
+pub fn Case.underinsurance(self) -> Underinsurance? {
+  (sum_insured, full_value) = (try @sum_insured, try @full_value)
+  if sum_insured < full_value { Underinsurance { sum_insured, full_value } } else { none }
+}
+
+// Given an amount for each item, keeps those of one category and makes the others zero.
+pub fn Case.only_in(self, category: Str, amounts: [Pence]) -> List<Pence> {
+  require amounts.size == @items.size
+  claim result.size == amounts.size
+  claim every i, item in @items {
+    result[i] == if item.category == category { amounts[i] } else { 0 }
+  }
+
+  List.filled_by(amounts.size, i => if @items[i].category == category { amounts[i] } else { 0 })
+}

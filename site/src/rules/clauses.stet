@@ -1,0 +1,117 @@
+// What each of the policy's clauses takes from each item. A clause works on the balances that the
+// clauses before it have left, which is why their order matters.
+import ./cases { Case }
+import ./money { Pence, fraction_of, whole_rate }
+import ./shares { share_out }
+
+// `phrase` names the clause in the middle of a sentence.
+pub table Clause | title: Str        | phrase: Str {
+  wear           | "Wear"            | "the deduction for wear"
+  limits         | "Category limits" | "the category limits"
+  underinsurance | "Underinsurance"  | "the reduction for underinsurance"
+  excess         | "Excess"          | "the excess"
+}
+
+// Whether the case has terms for this clause. It may still take nothing in some orders.
+pub fn Clause.is_in_force(self, case: Case) -> Bool {
+  match self {
+    :wear => case.items.any(item => item.wear > 0)
+    :limits => case.items.any(item => case.limits.has(item.category))
+    :underinsurance => case.underinsurance() is not none
+    :excess => (case.excess else 0) > 0
+  }
+}
+
+// Returns what the clause takes from each item, given what's left of each.
+pub fn Clause.deductions(self, case: Case, balances: [Pence]) -> List<Pence> {
+  require balances.size == case.items.size
+  claim fits_within(result, balances)
+
+  // So leaving out a clause that isn't in force can't change a figure.
+  claim if not @is_in_force(case) {
+    every amount in result { amount == 0 }
+  }
+
+  match self {
+    :wear => take_wear(case, balances)
+    :limits => take_over_limits(case, balances)
+    :underinsurance => take_underinsurance(case, balances)
+    :excess => take_excess(case, balances)
+  }
+}
+
+pub spec fn fits_within(taken: [Pence], balances: [Pence]) -> Bool {
+  taken.size == balances.size and every i, balance in balances { taken[i] <= balance }
+}
+
+// Whether `taken` is `part / whole` of `amount` to the nearest penny, with a half rounded down.
+spec fn is_fraction(taken: Int, amount: Int, part: Int, whole: Int) -> Bool {
+  -whole <= 2 * (taken * whole - amount * part) < whole
+}
+
+fn take_wear(case: Case, balances: [Pence]) -> List<Pence> {
+  require balances.size == case.items.size
+  claim fits_within(result, balances)
+  claim every i, item in case.items { is_fraction(result[i], balances[i], item.wear, 100_00) }
+
+  List.filled_by(balances.size, i => fraction_of(balances[i], case.items[i].wear, whole_rate))
+}
+
+fn take_over_limits(case: Case, balances: [Pence]) -> List<Pence> {
+  require balances.size == case.items.size
+  claim fits_within(result, balances)
+
+  // A category loses just what it's over its limit by, and an item with no limit loses nothing.
+  claim every category, limit in case.limits {
+    case.only_in(category, result).sum() == max(case.only_in(category, balances).sum() - limit, 0)
+  }
+
+  claim every i, item in case.items { case.limits.has(item.category) or result[i] == 0 }
+
+  var cuts = Map<Text, List<Pence>>()
+  for category, limit in case.limits {
+    invariant every name, _ in case.limits { _rest.has(name) or cuts.has(name) }
+    invariant every name, cut in cuts {
+      case.limits.get(name) is some(most) and is_cut_to(most, cut, case.only_in(name, balances))
+    }
+
+    own = case.only_in(category, balances)
+    cuts[category] = share_out(max(own.sum() - limit, 0), own)
+  }
+
+  taken: List<Pence> = List.filled_by(
+    balances.size,
+    i => if cuts.get(case.items[i].category) is some(cut) { cut[i] } else { 0 },
+  )
+  prove every name, cut in cuts { case.only_in(name, taken) == cut }
+  taken
+}
+
+spec fn is_cut_to(limit: Int, cut: [Pence], balances: [Pence]) -> Bool {
+  fits_within(cut, balances) and cut.sum() == max(balances.sum() - limit, 0)
+}
+
+// The reduction is rounded once, on the total, as it would be by hand.
+fn take_underinsurance(case: Case, balances: [Pence]) -> List<Pence> {
+  claim fits_within(result, balances)
+  claim if case.sum_insured is some(insured)
+      and case.full_value is some(value)
+      and insured < value {
+    is_fraction(result.sum(), balances.sum(), value - insured, value)
+  } else {
+    every amount in result { amount == 0 }
+  }
+
+  cover = case.underinsurance() else return List.filled(balances.size, 0)
+  uninsured = cover.full_value - cover.sum_insured
+  share_out(fraction_of(balances.sum(), uninsured, cover.full_value), balances)
+}
+
+fn take_excess(case: Case, balances: [Pence]) -> List<Pence> {
+  claim fits_within(result, balances)
+
+  // The customer bears the excess once for the whole claim, and never ends up owing any of it.
+  claim result.sum() == min(case.excess else 0, balances.sum())
+
+  share_out(min(case.excess else 0, balances.sum()), balances)
+}

@@ -1,0 +1,88 @@
+// A settlement that's built up one clause at a time. Only this file can make or change a Ledger, so
+// every one that the page holds keeps the rules below.
+import ./cases { Case }
+import ./clauses { Clause, fits_within }
+import ./money { Pence }
+
+// One clause being applied. Both lists have an amount for each of the case's items.
+pub type Step {
+  pub readonly clause: Clause,
+  pub readonly before: List<Pence>,
+  pub readonly taken: List<Pence>,
+}
+  claim fits_within(@taken, @before)
+
+pub fn Step.after(self) -> List<Pence> {
+  claim result.size == @before.size
+  claim every i, balance in @before { result[i] == balance - @taken[i] }
+  claim result.sum() == @before.sum() - @taken.sum()
+
+  var balances = List<Pence>()
+  for i, balance in @before { balances.push(balance - @taken[i]) }
+  balances
+}
+
+pub type Ledger {
+  pub readonly claimed: List<Pence>,
+  pub readonly steps: List<Step>,
+  pub readonly payable: List<Pence>,
+}
+  claim @payable.size == @claimed.size and every step in @steps { step.taken.size == @claimed.size }
+  // The amount payable plus all deductions equals the claim, in total and for each item.
+  claim @payable.sum() + @steps.sum(step => step.taken.sum()) == @claimed.sum()
+  claim every i, amount in @claimed { @payable[i] + @steps.sum(step => step.taken[i]) == amount }
+  // Each step starts from what the last one left.
+  claim every at, step in @steps {
+    every i, amount in @claimed {
+      step.before[i] + @steps[..at].sum(done => done.taken[i]) == amount
+    }
+  }
+  // No item falls below zero.
+  claim every i, amount in @claimed { amount - @steps.sum(step => step.taken[i]) >= 0 }
+  // No clause applies twice.
+  claim every later in 0..@steps.size {
+    every earlier in 0..later { @steps[earlier].clause != @steps[later].clause }
+  }
+
+pub fn Ledger.order(self) -> List<Clause> { @steps.map(step => step.clause) }
+
+pub fn Ledger.deducted(self) -> Pence {
+  claim result + @payable.sum() == @claimed.sum()
+
+  @steps.sum(step => step.taken.sum())
+}
+
+// Applies the clauses in turn, and skips any that comes up again. To rewind, settle fewer of them.
+pub fn settle(case: Case, order: [Clause]) -> Ledger {
+  claim result.claimed == case.items.map(item => Pence(item.claimed))
+  claim if order.all_distinct(clause => clause) { result.order() == order }
+  claim result.follows_terms(case)
+
+  claimed = case.items.map(item => Pence(item.claimed))
+  var ledger = Ledger { claimed, steps: [], payable: claimed }
+  for at, clause in order {
+    invariant ledger.claimed == case.items.map(item => Pence(item.claimed))
+    invariant ledger.follows_terms(case)
+    invariant if order.all_distinct(each => each) { ledger.order() == order[..at] }
+
+    ledger.apply(case, clause)
+  }
+
+  ledger
+}
+
+// Each step took what its clause says that it should.
+pub spec fn Ledger.follows_terms(self, case: Case) -> Bool {
+  every step in @steps {
+    step.before.size == case.items.size and step.taken == step.clause.deductions(case, step.before)
+  }
+}
+
+fn Ledger.apply(edit self, case: Case, clause: Clause) {
+  require @claimed.size == case.items.size
+
+  if @steps.any(step => step.clause == clause) { return }
+  step = Step { clause, before: @payable, taken: clause.deductions(case, @payable) }
+  @payable = step.after()
+  @steps.push(step)
+}

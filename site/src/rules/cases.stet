@@ -1,5 +1,7 @@
 // The facts of a complaint, as the caseworker enters them.
+import ./clauses { Clause }
 import ./money { Amount, Pence, Rate }
+import ./orders { Order }
 
 // `category` is empty for an item that has none.
 pub data Item { name: Text, category: Text = "", claimed: Amount, wear: Rate = 0 }
@@ -16,11 +18,24 @@ pub data Case {
   // What everything that the policy covers was really worth.
   full_value: Amount? = none,
   excess: Amount? = none,
+  // How the caseworker last arranged the clauses. Some may have come or gone since then.
+  arrangement: Order = [],
 }
 
 pub data Underinsurance { sum_insured: Amount, full_value: Amount } where sum_insured < full_value
 
 pub fn Case.claimed(self) -> Pence { @items.sum(item => Int(item.claimed)) }
+
+pub fn Case.clauses_in_force(self) -> List<Clause> {
+  Clause.all.filter(clause => clause.is_in_force(self))
+}
+
+// The clauses that are in force, as the caseworker has arranged them. A new one goes last.
+pub fn Case.order(self) -> Order {
+  claim is_permutation(result, @clauses_in_force())
+
+  @clauses_in_force().sorted_by(clause => @arrangement.find(clause) else @arrangement.size)
+}
 
 // Returns none if the cover was enough, or if either figure is missing.
 pub fn Case.underinsurance(self) -> Underinsurance? {

@@ -1,0 +1,74 @@
+// Compares orders with the insurer's offer. Wherever the page says that an order explains the
+// offer, that comes from `try_order`.
+import ./cases { Case }
+import ./clauses { Clause }
+import ./ledger { settle }
+import ./money { Pence }
+import ./orders { Order, every_order }
+
+pub type Verdict = no_offer | explains | pays_more(Pence) | pays_less(Pence)
+
+pub type Trial {
+  pub readonly order: Order,
+  pub readonly pays: Pence,
+  pub readonly verdict: Verdict,
+}
+
+pub fn try_order(case: Case, order: [Clause]) -> Trial {
+  // An order that left out a clause could match the offer by chance.
+  proved require is_permutation(order, case.clauses_in_force())
+  claim result.order == order and result.is_true_of(case)
+
+  pays = settle(case, order).payable.sum()
+  verdict: Verdict = match case.offer {
+    none => :no_offer
+    some(offer) if pays > offer => :pays_more(pays - offer)
+    some(offer) if pays < offer => :pays_less(offer - pays)
+    else => :explains
+  }
+
+  Trial { order: order.list(), pays, verdict }
+}
+
+// An order explains the offer when it pays exactly that, and only then.
+pub spec fn Trial.is_true_of(self, case: Case) -> Bool {
+  @pays == settle(case, @order).payable.sum() and match @verdict {
+    :no_offer => case.offer is none
+    :explains => case.offer is some(offer) and @pays == offer
+    :pays_more(gap) => case.offer is some(offer) and gap > 0 and @pays == offer + gap
+    :pays_less(gap) => case.offer is some(offer) and gap > 0 and @pays == offer - gap
+  }
+}
+
+pub fn try_current_order(case: Case) -> Trial { try_order(case, case.order()) }
+
+// Tries every order of the clauses that are in force. Those that pay most come first.
+pub fn try_every_order(case: Case) -> List<Trial> {
+  claim every trial in result { trial.is_true_of(case) }
+  claim every order: Order {
+    is_permutation(order, case.clauses_in_force()) == result.any(trial => trial.order == order)
+  }
+
+  claim every i in 1..result.size { result[i - 1].pays >= result[i].pays }
+
+  var trials = List<Trial>()
+  for order in every_order(case.clauses_in_force()) { trials.push(try_order(case, order)) }
+  trials.sort_by(trial => -trial.pays)
+  trials
+}
+
+pub fn explaining(trials: [Trial]) -> List<Trial> {
+  trials.filter(trial => trial.verdict == :explains)
+}
+
+// Returns the trial that misses the offer by least, or none if none misses it.
+pub fn nearest_miss(trials: [Trial]) -> Trial? {
+  trials.filter(trial => trial.gap() > 0).min_by(trial => trial.gap())
+}
+
+fn Trial.gap(self) -> Pence {
+  match @verdict {
+    :pays_more(gap) | :pays_less(gap) => gap
+    :no_offer | :explains => 0
+  }
+}

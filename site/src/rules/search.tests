@@ -1,0 +1,47 @@
+import ./examples { Example }
+
+test "the six orders of a one-item claim pay what they do by hand" {
+  trials = try_every_order(Example.bicycle.case())
+  expect trials.map(trial => "{trial.order.map(clause => "{clause.name}").join(" ")} {trial.pays}")
+    == [
+      "wear excess limits 100000",
+      "excess wear limits 100000",
+      "wear limits excess 90000",
+      "excess limits wear 80000",
+      "limits excess wear 72000",
+      "limits wear excess 70000",
+    ]
+}
+
+test "a penny either way doesn't explain the offer" {
+  bicycle = Example.bicycle.case()
+  expect try_current_order(Case { ..bicycle, offer: 899_99 }).verdict == :pays_more(1)
+  expect try_current_order(Case { ..bicycle, offer: 900_00 }).verdict == :explains
+  expect try_current_order(Case { ..bicycle, offer: 900_01 }).verdict == :pays_less(1)
+  expect explaining(try_every_order(bicycle)).is_empty()
+}
+
+test "a missing offer isn't an offer of nothing" {
+  case = Case { ..Example.bicycle.case(), excess: 5_000_00, offer: none }
+  expect try_every_order(case).all(trial => trial.pays == 0 and trial.verdict == :no_offer)
+  expect explaining(try_every_order(Case { ..case, offer: 0 })).size == 6
+}
+
+test "the nearest miss may be on either side" {
+  (offer, nearest) = each((840_00, 800_00), (860_00, 900_00))
+  trials = try_every_order(Case { ..Example.bicycle.case(), offer })
+  expect nearest_miss(trials)?.pays == nearest
+}
+
+test "an offer that was worked out in some order is traced to it" (case: Case) {
+  var insurers = copy case
+  insurers.offer = money.Amount.of(try_current_order(insurers).pays) else return
+  expect explaining(try_every_order(insurers)).any(trial => trial.order == insurers.order())
+}
+
+test "an old arrangement still gives each clause that's in force, and no other" {
+  var case = Example.bicycle.case()
+  expect case.order() == [Clause.wear, :limits, :excess]
+  case.arrangement = [:excess, :underinsurance, :limits]
+  expect case.order() == [Clause.excess, :limits, :wear]
+}

@@ -26,6 +26,11 @@ pub data Underinsurance { sum_insured: Amount, full_value: Amount } where sum_in
 
 pub fn Case.claimed(self) -> Pence { @items.sum(item => Int(item.claimed)) }
 
+// The categories that the items are in, in the order in which they first appear.
+pub fn Case.categories(self) -> List<Text> {
+  @items.filter(item => item.category != "").group_by(item => item.category).keys()
+}
+
 pub fn Case.clauses_in_force(self) -> List<Clause> {
   Clause.all.filter(clause => clause.is_in_force(self))
 }

@@ -1,0 +1,12 @@
+// Ways of reading the page that several files of tests share.
+import test_tabs { BrowserTab, css }
+
+// What's claimed, what's offered, what the order pays, and the verdict.
+pub fn summary(tab: BrowserTab) -> List<Text> { tab.texts(css(".summary dd")) }
+
+// One row's cells, from the table that's showing. Rows count from 1.
+pub fn row(tab: BrowserTab, number: Int) -> Text {
+  width = tab.count(css("thead th"))
+  cells = tab.texts(css("tbody tr:has(span) > *"))
+  cells.chunk(number - 1, width).filter(cell => cell != "").join(" | ")
+}

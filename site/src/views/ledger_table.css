@@ -1,0 +1,33 @@
+.ledger :global(tr:has(.total)) { --row-background: var(--muted); font-weight: 600 }
+
+.taken { color: var(--clause) }
+
+.bar {
+  display: flex;
+  width: 100%;
+  min-width: 6rem;
+  height: 0.85rem;
+  overflow: hidden;
+  border-radius: 3px;
+  background: var(--muted);
+}
+
+.bar span { background: var(--payable) }
+
+/* Stripes tell a deduction from what's payable without relying on colour. */
+.bar [data-clause] {
+  background: repeating-linear-gradient(
+    135deg,
+    var(--clause) 0 2px,
+    color-mix(in srgb, var(--clause) 45%, var(--card)) 2px 4px
+  );
+}
+
+@media (prefers-reduced-motion: no-preference) {
+  .bar span { transition: flex-grow 0.6s }
+  .bar [data-clause] { animation: bite 0.6s }
+}
+
+@keyframes bite {
+  from { flex-grow: 0 }
+}

@@ -1,0 +1,81 @@
+// A row for each item and a column for each clause, which is filled in once that's applied.
+import fields
+import extra/data_table { Column }
+import ../rules/clauses { Clause }
+import ../rules/ledger { Ledger }
+import ../rules/cases { Item }
+import ../rules/money { Pence, pounds }
+import ../state/desk
+import ../state/playback
+
+data Deduction { key clause: Clause, amount: Pence }
+data Line { id: Text, name: Text, claimed: Pence, deductions: List<Deduction>, payable: Pence }
+Line is fields.Fields
+
+pub view LedgerTable() {
+  live lines = lines_of(desk.case.items, playback.so_far)
+  live columns = columns_for(desk.order)
+  live table = data_table.table(@lines, line => line.id, @columns, is_paged: false)
+
+  <data_table.Table table={@table} label="Money leaving each item" class="ledger">
+    view cell(line, field) {
+      match field {
+        "name" => <span class.total={line.id == "total"}>{line.name}</span>
+        "bar" => <Bar line={line}/>
+        "claimed" => "{pounds(line.claimed)}"
+        "payable" => <b>{pounds(line.payable)}</b>
+        else => <Taken deduction={line.deductions.first_where(it => it.clause.name == field)}/>
+      }
+    }
+  </data_table.Table>
+}
+
+view Taken(deduction: Deduction?) {
+  match deduction {
+    none => <span class="muted" role="img" aria-label="Not applied yet">"·"</span>
+    some(made) if made.amount == 0 => <span class="muted">{pounds(0)}</span>
+    some(made) => <span class="taken" data-clause={made.clause}>"−{pounds(made.amount)}"</span>
+  }
+}
+
+// The whole bar is what was claimed. Each clause eats into it from the right.
+view Bar(line: Line) {
+  <div class="bar" aria-hidden="true">
+    <span style.flex-grow={line.payable}></span>
+    for deduction in line.deductions.reversed() {
+      <span data-clause={deduction.clause} style.flex-grow={deduction.amount}></span>
+    }
+  </div>
+}
+
+fn lines_of(items: [Item], ledger: Ledger) -> List<Line> {
+  var lines = List<Line>()
+  for i, item in items {
+    lines.push(line_of("{i}", item.name, ledger, amounts => amounts[i]))
+  }
+
+  lines.push(line_of("total", "Total", ledger, amounts => amounts.sum()))
+  lines
+}
+
+// `pick` is given an amount for each item, and returns this line's.
+fn line_of(id: Str, name: Str, ledger: Ledger, pick: fn([Pence]) -> Pence) -> Line {
+  deductions = ledger.steps.map(step => Deduction { clause: step.clause, amount: pick(step.taken) })
+  Line { id, name, claimed: pick(ledger.claimed), deductions, payable: pick(ledger.payable) }
+}
+
+// Nothing sorts, so that the total stays at the foot.
+fn columns_for(order: [Clause]) -> List<Column> {
+  var columns: List<Column> = [
+    data_table.column("name", "Item", sortable: false, cell_class: "wrap"),
+    data_table.column("bar", "Where it goes", width: 220, has_data: false),
+    money_column("claimed", "Claimed"),
+  ]
+  for clause in order { columns.push(money_column(clause.name, clause.title)) }
+  columns.push(money_column("payable", "Payable"))
+  columns
+}
+
+fn money_column(field: Str, label: Str) -> Column {
+  data_table.column(field, label, numeric: true, has_data: false)
+}

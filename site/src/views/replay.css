@@ -1,0 +1,23 @@
+.replay { display: grid; grid-template-columns: minmax(0, 1fr); gap: 0.75rem }
+
+/* The controls stay in reach while the table and the working are being read. */
+.controls {
+  position: sticky;
+  top: 0;
+  z-index: 5;
+  display: flex;
+  flex-wrap: wrap;
+  align-items: center;
+  gap: 0.4rem;
+  margin-block: -0.5rem;
+  padding-block: 0.5rem;
+  background: var(--paper);
+}
+
+.progress { margin-inline-start: 0.5rem; color: var(--muted-foreground) }
+
+.balance { color: var(--muted-foreground); font-variant-numeric: tabular-nums; text-align: end }
+.balance b { color: var(--foreground) }
+
+.working h2 { color: var(--clause, inherit) }
+.working ul { margin: 0 }

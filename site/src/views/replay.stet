@@ -1,0 +1,74 @@
+// The screen where the clauses are applied one at a time.
+import icons { Icon }
+import ../rules/money { pounds }
+import ../rules/working { show_working }
+import ../state/desk
+import ../state/playback
+import ./ledger_table { LedgerTable }
+
+pub view Replay() {
+  <div class="replay">
+    <Controls/>
+    <section class="panel" aria-label="Item by item">
+      <LedgerTable/>
+      <Balance/>
+    </section>
+    <LatestStep/>
+  </div>
+}
+
+view Controls() {
+  <div class="controls" role="group" aria-label="Replay controls">
+    <button disabled={playback.applied == 0} on.click={playback.go_to(0)}>
+      <Icon name={icons.skip_back}/>"Rewind"
+    </button>
+    <button disabled={playback.applied == 0} on.click={playback.back()}>
+      <Icon name={icons.chevron_left}/>"Back"
+    </button>
+    <button disabled={playback.is_finished} on.click={playback.forward()}>
+      "Next clause"<Icon name={icons.chevron_right}/>
+    </button>
+    <button class="primary" disabled={desk.order.is_empty()} on.click={playback.play_or_pause()}>
+      if playback.play.running {
+        <Icon name={icons.pause}/>"Pause"
+      } else {
+        <Icon name={icons.play}/>"Play"
+      }
+    </button>
+    <p class="progress">
+      "{playback.applied} of {desk.order.size.with_noun("clause", "clauses")} applied"
+    </p>
+  </div>
+}
+
+// The page's first rule, written out so that the caseworker can see it hold.
+view Balance() {
+  ledger = playback.so_far
+
+  <p class="balance">
+    <b>{pounds(ledger.payable.sum())}</b>" payable + "
+    <b>{pounds(ledger.deducted())}</b>" deducted = "
+    <b>{pounds(ledger.claimed.sum())}</b>" claimed"
+  </p>
+}
+
+view LatestStep() {
+  latest = copy playback.so_far.steps.last()
+
+  <section class="panel working" data-clause={latest?.clause} aria-live="polite">
+    if latest is some(step) {
+      shown = show_working(desk.case, step)
+      <h2>"Step {playback.applied}: {step.clause.title}"</h2>
+      <p>{shown.rule}</p>
+      if not shown.sums.is_empty() {
+        <ul>
+          for i, sum in shown.sums key i { <li>{sum}</li> }
+        </ul>
+      }
+      <p><b>{shown.outcome}</b></p>
+    } else {
+      <h2>"The claim as it was made"</h2>
+      <p>"Nothing has been taken off, so the whole {pounds(desk.case.claimed())} is payable."</p>
+    }
+  </section>
+}

@@ -22,6 +22,11 @@ pub fn fraction_of(amount: Pence, part: Pence, whole: Pence) -> Pence {
 // Writes 125050 as "£1,250.50".
 pub fn pounds(amount: Pence) -> Text { "£{figure(amount)}" }
 
+// Writes an amount that's taken off, as "−£1,250.50". Zero has no sign.
+pub fn deduction(amount: Pence) -> Text {
+  if amount == 0 { pounds(0) } else { "−{pounds(amount)}" }
+}
+
 // Writes 125050 as "1,250.50".
 pub fn figure(amount: Pence) -> Text {
   "{(amount / 100).with_commas()}.{(amount % 100).zero_pad(2)}"

@@ -34,7 +34,9 @@ view Taken(deduction: Deduction?) {
   match deduction {
     none => <span class="muted" role="img" aria-label="Not applied yet">"·"</span>
     some(made) if made.amount == 0 => <span class="muted">{pounds(0)}</span>
-    some(made) => <span class="taken" data-clause={made.clause}>"−{pounds(made.amount)}"</span>
+    some(made) => <span class="taken" data-clause={made.clause}>
+      {money.deduction(made.amount)}
+    </span>
   }
 }
 

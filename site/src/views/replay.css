@@ -1,4 +1,14 @@
-.replay { display: grid; grid-template-columns: minmax(0, 1fr); gap: 0.75rem }
+.replay {
+  /* The room for labels on each side of the clauses. */
+  --gutter: 7rem;
+  display: grid;
+  grid-template-columns: minmax(0, 1fr);
+  gap: 0.75rem;
+}
+
+@media (width < 60rem) {
+  .replay { --gutter: 0rem }
+}
 
 /* The controls stay in reach while the table and the working are being read. */
 .controls {
@@ -15,6 +25,7 @@
 }
 
 .progress { margin-inline-start: 0.5rem; color: var(--muted-foreground) }
+.hint { margin-inline-start: auto; color: var(--muted-foreground) }
 
 .balance { color: var(--muted-foreground); font-variant-numeric: tabular-nums; text-align: end }
 .balance b { color: var(--foreground) }

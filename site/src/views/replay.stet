@@ -4,11 +4,15 @@ import ../rules/money { pounds }
 import ../rules/working { show_working }
 import ../state/desk
 import ../state/playback
+import ./clause_cards { ClauseCards }
 import ./ledger_table { LedgerTable }
 
 pub view Replay() {
   <div class="replay">
     <Controls/>
+    <section class="panel" aria-label="The order of the clauses">
+      <ClauseCards/>
+    </section>
     <section class="panel" aria-label="Item by item">
       <LedgerTable/>
       <Balance/>
@@ -38,6 +42,7 @@ view Controls() {
     <p class="progress">
       "{playback.applied} of {desk.order.size.with_noun("clause", "clauses")} applied"
     </p>
+    if desk.order.size > 1 { <p class="hint">"Drag the clauses to try another order."</p> }
   </div>
 }
 

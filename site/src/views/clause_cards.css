@@ -1,0 +1,40 @@
+.clause-cards {
+  display: grid;
+  grid-auto-columns: minmax(0, 1fr);
+  grid-auto-flow: column;
+  gap: 0.5rem;
+  margin: 0 var(--gutter);
+  padding: 0 0.25rem;
+}
+
+.clause-cards > :global(li) {
+  position: relative;
+  display: block;
+  padding: 0;
+  border: 0;
+  background: none;
+}
+
+.clause-cards :global(button) { position: absolute; top: 0.35rem; right: 0.2rem; margin: 0 }
+
+.clause-card {
+  display: grid;
+  padding: 0.55rem 0.75rem;
+  border: 1.5px dashed var(--clause);
+  border-radius: 0.5rem;
+  background: var(--card);
+  cursor: grab;
+  font-variant-numeric: tabular-nums;
+  transition: background-color 0.4s;
+}
+
+.applied { border-style: solid; background: color-mix(in srgb, var(--clause) 8%, var(--card)) }
+
+.taken { color: var(--clause); font-size: 1.25rem; font-weight: 600 }
+small { color: var(--muted-foreground) }
+
+@media (width < 46rem) {
+  .clause-cards { grid-template-columns: repeat(2, minmax(0, 1fr)); grid-auto-flow: row; padding: 0 }
+  .title { font-size: 0.8rem }
+  .taken { font-size: 1.05rem }
+}

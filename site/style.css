@@ -4,6 +4,7 @@
 
 :root {
   --font-heading: "Iowan Old Style", "Palatino Linotype", Georgia, "Liberation Serif", serif;
+  --background: var(--card);
   --paper: light-dark(#f7f5f0, #151413);
   --payable: light-dark(#23857c, #3aa99e);
 }
@@ -32,7 +33,6 @@ h3 { font-size: 1.15rem }
 }
 
 .panel {
-  --background: var(--card);
   display: grid;
   grid-template-columns: minmax(0, 1fr);
   align-content: start;

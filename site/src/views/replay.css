@@ -27,6 +27,8 @@
 .progress { margin-inline-start: 0.5rem; color: var(--muted-foreground) }
 .hint { margin-inline-start: auto; color: var(--muted-foreground) }
 
+.stage { gap: 0 }
+
 .balance { color: var(--muted-foreground); font-variant-numeric: tabular-nums; text-align: end }
 .balance b { color: var(--foreground) }
 

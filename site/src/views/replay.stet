@@ -6,12 +6,14 @@ import ../state/desk
 import ../state/playback
 import ./clause_cards { ClauseCards }
 import ./ledger_table { LedgerTable }
+import ./river { River }
 
 pub view Replay() {
   <div class="replay">
     <Controls/>
-    <section class="panel" aria-label="The order of the clauses">
+    <section class="panel stage" aria-label="The order of the clauses">
       <ClauseCards/>
+      <River/>
     </section>
     <section class="panel" aria-label="Item by item">
       <LedgerTable/>

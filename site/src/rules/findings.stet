@@ -1,0 +1,83 @@
+// Puts the result of trying every order into plain words.
+import ./cases { Case }
+import ./clauses { Clause }
+import ./money { Pence, pounds }
+import ./orders { shared_precedences }
+import ./search { Trial, explaining, nearest_miss }
+import ./working
+
+// A miss by no more than this gets a word about rounding. It's still a miss.
+const few_pence = 5
+
+pub data Findings { headline: Text, details: List<Text> }
+
+// `trials` has every order of the case's clauses.
+pub fn findings_of(case: Case, trials: [Trial]) -> Findings {
+  offer = case.offer else return Findings {
+    headline: "There is no offer to compare with.",
+    details: [about_spread(trials)],
+  }
+
+  matches = explaining(trials)
+  details = if matches.is_empty() { about_misses(offer, trials) } else { about_matches(matches) }
+  Findings {
+    headline: "{how_many_explain(matches.size, trials.size)} the offer of {pounds(offer)}.",
+    details: details + [about_spread(trials)],
+  }
+}
+
+// Writes "the excess, then the category limits".
+pub fn in_words(order: [Clause]) -> Text { order.map(clause => "{clause.phrase}").join(", then ") }
+
+fn how_many_explain(matches: Int, tried: Int) -> Text {
+  match (matches, tried) {
+    (0, 1) => "The only possible calculation does not explain"
+    (_, 1) => "The only possible calculation explains"
+    (0, 2) => "Neither order explains"
+    (2, 2) => "Both orders explain"
+    (0, _) => "None of the {tried} orders explains"
+    (1, _) => "One of the {tried} orders explains"
+    _ if matches == tried => "All {tried} orders explain"
+    else => "{matches} of the {tried} orders explain"
+  }
+}
+
+fn about_matches(matches: [Trial]) -> List<Text> {
+  if matches is [only] and only.order.size > 1 { return ["It applies {in_words(only.order)}."] }
+  shared = shared_precedences(matches.map(trial => trial.order))
+  if shared.is_empty() { return [] }
+  parts = shared.group_by(pair => pair.earlier).map((earlier, pairs) => {
+    "{earlier.phrase} before {working.listed(pairs.map(pair => "{pair.later.phrase}"))}"
+  })
+
+  ["Each of them applies {parts.join("; and ")}."]
+}
+
+fn about_misses(offer: Pence, trials: [Trial]) -> List<Text> {
+  nearest = nearest_miss(trials) else panic("there's always at least one order")
+  gap = (nearest.pays - offer).abs()
+  side = if nearest.pays > offer { "more" } else { "less" }
+  var details: List<Text> = [
+    "The nearest that these terms come is {pounds(nearest.pays)}, which is {pounds(gap)} {side} than the offer.",
+  ]
+  if gap <= few_pence {
+    details.push("A gap that small could come from rounding, but it is not an exact match.")
+  } else if trials.all(trial => trial.pays > offer) {
+    details.push("The offer is less than these terms pay in any order.")
+  } else if trials.all(trial => trial.pays < offer) {
+    details.push("The offer is more than these terms pay in any order.")
+  }
+
+  details
+}
+
+fn about_spread(trials: [Trial]) -> Text {
+  amounts = trials.map(trial => trial.pays).sorted()
+  (least, most) = (amounts[0], amounts[amounts.size - 1])
+  if least == most {
+    return "The amount payable is {pounds(most)}, whatever the order."
+  }
+
+  "Depending on the order, the amount payable runs from {pounds(least)} to {pounds(most)}, "
+    + "a difference of {pounds(most - least)}."
+}

@@ -1,0 +1,60 @@
+import ./examples { Example }
+
+fn sentences(case: Case) -> List<Text> {
+  found = findings_of(case, search.try_every_order(case))
+  [found.headline] + found.details
+}
+
+// The bicycle's orders pay £1,000 twice, £900, £800, £720 and £700.
+fn bicycle_offered(offer: money.Amount?) -> Case { Case { ..Example.bicycle.case(), offer } }
+
+test "a single match is spelled out" {
+  expect sentences(bicycle_offered(720_00)) == [
+    "One of the 6 orders explains the offer of £720.00.",
+    "It applies the category limits, then the excess, then the deduction for wear.",
+    "Depending on the order, the amount payable runs from £700.00 to £1,000.00, a difference of £300.00.",
+  ]
+}
+
+test "several matches are described by what they share" {
+  expect sentences(bicycle_offered(1_000_00))[..2] == [
+    "2 of the 6 orders explain the offer of £1,000.00.",
+    "Each of them applies the deduction for wear before the category limits; "
+      + "and the excess before the category limits.",
+  ]
+}
+
+test "a penny's miss is called a miss" {
+  expect sentences(bicycle_offered(899_99))[..3] == [
+    "None of the 6 orders explains the offer of £899.99.",
+    "The nearest that these terms come is £900.00, which is £0.01 more than the offer.",
+    "A gap that small could come from rounding, but it is not an exact match.",
+  ]
+}
+
+test "an offer is only said to be out of range if it is" {
+  expect sentences(bicycle_offered(600_00))[2]
+    == "The offer is less than these terms pay in any order."
+  expect sentences(bicycle_offered(1_100_00))[1..3] == [
+    "The nearest that these terms come is £1,000.00, which is £100.00 less than the offer.",
+    "The offer is more than these terms pay in any order.",
+  ]
+  expect sentences(bicycle_offered(850_00)).size == 3
+}
+
+test "with no offer, nothing is explained" {
+  expect sentences(bicycle_offered(none))[0] == "There is no offer to compare with."
+}
+
+test "one clause has only one order" {
+  case = Case { items: [cases.Item { name: "Rug", claimed: 300_00 }], excess: 50_00, offer: 250_00 }
+  expect sentences(case) == [
+    "The only possible calculation explains the offer of £250.00.",
+    "The amount payable is £250.00, whatever the order.",
+  ]
+}
+
+test "every order may match" {
+  case = Case { ..bicycle_offered(0), excess: 2_000_00 }
+  expect sentences(case)[0] == "All 6 orders explain the offer of £0.00."
+}

@@ -1,9 +1,39 @@
+import icons { Icon }
+import widgets/tabs
+import widgets/tooltips
+import ./state/screens { Screen }
+import ./views/every_order { EveryOrder }
 import ./views/replay { Replay }
 import ./views/summary { Summary }
 
 view Page() {
-  <main class="page">
-    <Summary/>
-    <Replay/>
-  </main>
+  <div class="page" id="top" tabindex="-1">
+    <TopBar/>
+    <main>
+      <Summary/>
+      <tabs.Panel id="screens">
+        match screens.current {
+          :replay => <Replay/>
+          :orders => <EveryOrder/>
+        }
+      </tabs.Panel>
+    </main>
+    <tooltips.Tooltips/>
+  </div>
+}
+
+view TopBar() {
+  <header class="top-bar">
+    <p class="name"><Icon name={icons.scale}/>"Settlement Replay"</p>
+    <tabs.Tabs
+      id="screens"
+      class="screens"
+      aria-label="Screens"
+      items={Screen.all}
+      selected={screens.current}
+      on.select={screens.show(value)}
+    >
+      view label(screen) { {screen.title} }
+    </tabs.Tabs>
+  </header>
 }

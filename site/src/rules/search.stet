@@ -66,7 +66,8 @@ pub fn nearest_miss(trials: [Trial]) -> Trial? {
   trials.filter(trial => trial.gap() > 0).min_by(trial => trial.gap())
 }
 
-fn Trial.gap(self) -> Pence {
+// How far this is from the offer, on either side.
+pub fn Trial.gap(self) -> Pence {
   match @verdict {
     :pays_more(gap) | :pays_less(gap) => gap
     :no_offer | :explains => 0

@@ -6,5 +6,6 @@ import ../rules/search
 pub var case = Example.burst_pipe.case()
 pub live order = @case.order()
 pub live trial = search.try_current_order(@case)
+pub live trials = search.try_every_order(@case)
 
 pub fn reorder(wanted: Order) { @case.arrangement = wanted }

@@ -1,7 +1,9 @@
 // How far the replay has got. Only the number of steps is kept, and the ledger is worked out afresh
 // from the case, so rewinding or reordering can't leave a stale deduction behind.
 import ../rules/ledger { settle }
+import ../rules/orders { Order }
 import ./desk
+import ./screens
 
 const time_per_step = 1.8s
 
@@ -23,6 +25,14 @@ pub fn finish() { go_to(desk.order.size) }
 
 pub fn play_or_pause() {
   if play.running { play.stop() } else { play() }
+}
+
+// Makes this the case's order, and plays it from the start.
+pub fn adopt(order: Order) {
+  desk.reorder(order)
+  screens.jump_to(:replay)
+  finish()
+  play()
 }
 
 // Plays the remaining steps, or all of them if there are none left.

@@ -4,6 +4,7 @@ import ../rules/money { pounds }
 import ../rules/working { show_working }
 import ../state/desk
 import ../state/playback
+import ../state/screens
 import ./clause_cards { ClauseCards }
 import ./ledger_table { LedgerTable }
 import ./river { River }
@@ -44,7 +45,12 @@ view Controls() {
     <p class="progress">
       "{playback.applied} of {desk.order.size.with_noun("clause", "clauses")} applied"
     </p>
-    if desk.order.size > 1 { <p class="hint">"Drag the clauses to try another order."</p> }
+    if desk.order.size > 1 {
+      <p class="hint">"Drag the clauses into another order, or"</p>
+      <button on.click={screens.jump_to(:orders)}>
+        <Icon name={icons.shuffle}/>"Try every order"
+      </button>
+    }
   </div>
 }
 

@@ -23,7 +23,7 @@ pub view Summary() {
         <dd class="figure">{desk.case.offer.map(offer => pounds(offer)) else "—"}</dd>
       </div>
       <div class="pays">
-        <dt>"This order pays"</dt>
+        <dt>"Your order pays"</dt>
         <dd class="figure">{pounds(desk.trial.pays)}</dd>
         if not desk.case.items.is_empty() {
           <dd><VerdictBadge verdict={desk.trial.verdict}/></dd>

@@ -1,0 +1,61 @@
+import test_tabs { BrowserTab, css, open_tab, wait }
+import ./helpers { summary }
+
+with test_tabs
+
+const insurers_order = "the category limits, then the deduction for wear, "
+  + "then the reduction for underinsurance, then the excess"
+
+fn open_orders() -> BrowserTab {
+  tab = open_tab("/")
+  tab.click("Try every order")
+  tab
+}
+
+// These were worked out apart from the page, with exact fractions. A letter is a clause's initial.
+test "all 24 orders are listed with what they pay, from the nearest to the offer" {
+  tab = open_orders()
+  initials = tab.texts(css(".chain [data-clause]")).map(title => "{title.first_bytes(1)}")
+  amounts = tab.texts(css(".amount"))
+  expect List.filled_by(amounts.size, i => "{initials.chunk(i, 4).join("")} {amounts[i]}") == [
+    "CWUE £3,970.00", "CUWE £3,970.00", "CWEU £4,040.00", "CUEW £4,050.00", "CEWU £4,104.00",
+    "CEUW £4,104.00", "ECWU £4,229.09", "ECUW £4,229.09", "WCUE £4,258.00", "WCEU £4,328.00",
+    "WECU £4,491.97", "UCWE £4,498.00", "EWCU £4,517.09", "UCEW £4,574.32", "UECW £4,734.36",
+    "EUCW £4,757.09", "WUCE £4,858.00", "UWCE £4,858.00", "WUEC £4,978.00", "UWEC £4,978.00",
+    "WEUC £5,032.09", "UEWC £5,036.11", "EWUC £5,074.49", "EUWC £5,074.49",
+  ]
+  expect tab.texts(css("td .verdict"))[..3]
+    == ["Explains the offer", "Explains the offer", "£70.00 above the offer"]
+  expect tab.count(css("td .verdict.success")) == 2
+  expect tab.is_visible("2 of the 24 orders explain the offer of £3,970.00.")
+}
+
+test "the dots are placed by what they pay" {
+  tab = open_orders()
+  expect (tab.count(css(".dot")), tab.count(css(".dot.explains"))) == (24, 2)
+  expect tab.texts(css(".ends span")) == ["£3,970.00", "£5,074.49"]
+  expect tab.attribute(css(".spread .offer"), "style") == "left: 0%;"
+
+  // This order is £288 along a line of £1,104.49.
+  expect (tab.attribute(css(".dot.current"), "style") else "").starts_with("left: 26.08%;")
+}
+
+test "an order can be replayed from its row or its dot" {
+  tab = open_orders()
+  tab.click(each("Replay {insurers_order}", "£3,970.00: {insurers_order}"))
+  expect tab.is_visible("1. Category limits")
+  expect summary(tab)[2..] == ["£3,970.00", "Explains the offer"]
+  expect tab.is_visible("0 of 4 clauses applied")
+  wait(8s)
+  expect tab.is_visible("4 of 4 clauses applied")
+}
+
+test "choosing an order while another is playing starts from the claim" {
+  tab = open_tab("/")
+  tab.click("Play")
+  wait(4s)
+  tab.click("Every order")
+  tab.click("Replay {insurers_order}")
+  wait(2s)
+  expect tab.is_visible("1 of 4 clauses applied")
+}

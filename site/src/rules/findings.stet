@@ -2,9 +2,8 @@
 import ./cases { Case }
 import ./clauses { Clause }
 import ./money { Pence, pounds }
-import ./orders { shared_precedences }
+import ./orders { Order }
 import ./search { Trial, explaining, nearest_miss }
-import ./working
 
 // A miss by no more than this gets a word about rounding. It's still a miss.
 const few_pence = 5
@@ -19,7 +18,12 @@ pub fn findings_of(case: Case, trials: [Trial]) -> Findings {
   }
 
   matches = explaining(trials)
-  details = if matches.is_empty() { about_misses(offer, trials) } else { about_matches(matches) }
+  details = if matches.is_empty() {
+    about_misses(offer, trials)
+  } else {
+    about_matches(matches, trials)
+  }
+
   Findings {
     headline: "{how_many_explain(matches.size, trials.size)} the offer of {pounds(offer)}.",
     details: details + [about_spread(trials)],
@@ -42,15 +46,23 @@ fn how_many_explain(matches: Int, tried: Int) -> Text {
   }
 }
 
-fn about_matches(matches: [Trial]) -> List<Text> {
-  if matches is [only] and only.order.size > 1 { return ["It applies {in_words(only.order)}."] }
-  shared = shared_precedences(matches.map(trial => trial.order))
-  if shared.is_empty() { return [] }
-  parts = shared.group_by(pair => pair.earlier).map((earlier, pairs) => {
-    "{earlier.phrase} before {working.listed(pairs.map(pair => "{pair.later.phrase}"))}"
-  })
+fn about_matches(matches: [Trial], trials: [Trial]) -> List<Text> {
+  if matches.size == trials.size { return [] }
+  var details = List<Text>()
+  if what_they_share(matches.map(trial => trial.order)) is some(shared) { details.push(shared) }
+  offer = matches[0].pays
+  if trials.all(trial => trial.pays >= offer) { details.push("No order pays the customer less.") }
+  if trials.all(trial => trial.pays <= offer) { details.push("No order pays the customer more.") }
+  details
+}
 
-  ["Each of them applies {parts.join("; and ")}."]
+fn what_they_share(orders: [Order]) -> Text? {
+  if orders is [only] { return "It applies {in_words(only)}." }
+  (first, last) = (try orders[0].first(), try orders[0].last())
+  var shared = List<Text>()
+  if orders.all(order => order.first() == first) { shared.push("starts with {first.phrase}") }
+  if orders.all(order => order.last() == last) { shared.push("ends with {last.phrase}") }
+  if shared.is_empty() { none } else { "Each of them {shared.join(" and ")}." }
 }
 
 fn about_misses(offer: Pence, trials: [Trial]) -> List<Text> {

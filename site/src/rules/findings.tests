@@ -17,10 +17,14 @@ test "a single match is spelled out" {
 }
 
 test "several matches are described by what they share" {
-  expect sentences(bicycle_offered(1_000_00))[..2] == [
+  expect sentences(bicycle_offered(1_000_00))[..3] == [
     "2 of the 6 orders explain the offer of £1,000.00.",
-    "Each of them applies the deduction for wear before the category limits; "
-      + "and the excess before the category limits.",
+    "Each of them ends with the category limits.",
+    "No order pays the customer more.",
+  ]
+  expect sentences(Example.burst_pipe.case())[1..3] == [
+    "Each of them starts with the category limits and ends with the excess.",
+    "No order pays the customer less.",
   ]
 }
 

@@ -47,30 +47,3 @@ proof fn rest_is_permutation(order: [Clause], clauses: [Clause], at: Int) {
   prove order == [order[0]] + order[1..]
   prove clauses == clauses[..at] + [clauses[at]] + clauses[at + 1..]
 }
-
-// One clause coming before another, though not always just before it.
-pub data Precedence { earlier: Clause, later: Clause }
-
-pub fn Precedence.holds_in(self, order: [Clause]) -> Bool {
-  order.find(@earlier) is some(first) and order.find(@later) is some(second) and first < second
-}
-
-// Returns what all the orders have in common. It leaves out "A before C" if that follows from "A
-// before B" and "B before C".
-pub fn shared_precedences(orders: [Order]) -> List<Precedence> {
-  claim every pair in result {
-    every order in orders { pair.holds_in(order) }
-  }
-
-  if orders.is_empty() { return [] }
-  pairs = Clause.all.flat_map(earlier => Clause.all.map(later => Precedence { earlier, later }))
-  shared = pairs.filter(pair => orders.all(order => pair.holds_in(order)))
-  shared.filter(pair => not follows_from(pair, shared))
-}
-
-fn follows_from(pair: Precedence, known: [Precedence]) -> Bool {
-  Clause.all.any(middle => {
-    known.has(Precedence { ..pair, later: middle })
-      and known.has(Precedence { ..pair, earlier: middle })
-  })
-}

@@ -4,17 +4,3 @@ test "each order is listed once" {
   expect orders.size == expected and Set.of(orders).size == expected
   expect orders[0] == Clause.all[..count]
 }
-
-test "what orders share is given without what follows from it" {
-  orders: List<Order> = [
-    [:limits, :wear, :underinsurance, :excess],
-    [:limits, :underinsurance, :wear, :excess],
-  ]
-  expect shared_precedences(orders).map(pair => "{pair.earlier.name} < {pair.later.name}")
-    == ["wear < excess", "limits < wear", "limits < underinsurance", "underinsurance < excess"]
-}
-
-test "opposite orders share nothing, and nor does an empty list" {
-  expect shared_precedences([[:wear, :excess], [:excess, :wear]]).is_empty()
-  expect shared_precedences([]).is_empty()
-}

@@ -1,7 +1,9 @@
 import icons { Icon }
 import widgets/tabs
+import widgets/toasts
 import widgets/tooltips
 import ./state/screens { Screen }
+import ./views/case_form { CaseForm }
 import ./views/every_order { EveryOrder }
 import ./views/replay { Replay }
 import ./views/summary { Summary }
@@ -13,11 +15,13 @@ view Page() {
       <Summary/>
       <tabs.Panel id="screens">
         match screens.current {
+          :facts => <CaseForm/>
           :replay => <Replay/>
           :orders => <EveryOrder/>
         }
       </tabs.Panel>
     </main>
+    <toasts.ToastList/>
     <tooltips.Tooltips/>
   </div>
 }

@@ -31,6 +31,10 @@ pub fn Case.categories(self) -> List<Text> {
   @items.filter(item => item.category != "").group_by(item => item.category).keys()
 }
 
+pub fn Case.set_limit(edit self, category: Str, limit: Amount?) {
+  if limit is some(amount) { @limits[category] = amount } else { @limits.swap_remove(category) }
+}
+
 pub fn Case.clauses_in_force(self) -> List<Clause> {
   Clause.all.filter(clause => clause.is_in_force(self))
 }

@@ -6,6 +6,8 @@ pub type Pence = Int where it >= 0
 // keys and keeps every total far from overflowing.
 pub type Amount = Pence where it <= 99_999_999_99
 
+pub const amount_advice = "Enter pounds and pence, such as 1,250.50, under £100 million."
+
 pub const whole_rate = 100_00
 pub type Rate = Int where 0 <= it <= whole_rate
 

@@ -1,4 +1,5 @@
 pub table Screen | title: Str {
+  facts          | "The case"
   replay         | "Replay"
   orders         | "Every order"
 }

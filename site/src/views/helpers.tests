@@ -1,5 +1,5 @@
-// Ways of reading the page that several files of tests share.
-import test_tabs { BrowserTab, css }
+// Ways of using and reading the page that several files of tests share.
+import test_tabs { BrowserTab, css, open_tab }
 
 // What's claimed, what's offered, what the order pays, and the verdict.
 pub fn summary(tab: BrowserTab) -> List<Text> { tab.texts(css(".summary dd")) }
@@ -9,4 +9,15 @@ pub fn row(tab: BrowserTab, number: Int) -> Text {
   width = tab.count(css("thead th"))
   cells = tab.texts(css("tbody tr:has(span) > *"))
   cells.chunk(number - 1, width).filter(cell => cell != "").join(" | ")
+}
+
+pub fn open_case_form() -> BrowserTab {
+  tab = open_tab("/")
+  tab.click("The case")
+  tab
+}
+
+pub fn enter(tab: BrowserTab, label: Str, text: Str) {
+  tab.type(label, text)
+  tab.press("enter")
 }

@@ -1,0 +1,76 @@
+import test_tabs { css }
+import ./helpers { enter, open_case_form, summary }
+
+with test_tabs
+
+test "the verdict follows the offer, to the penny" {
+  tab = open_case_form()
+  for (typed, verdict) in [
+    ("£4,258", "Explains the offer"),
+    ("4257.99", "£0.01 above the offer"),
+    ("4258.01", "£0.01 below the offer"),
+    ("0", "£4,258.00 above the offer"),
+    ("", "No offer entered"),
+  ] {
+    enter(tab, "Insurer’s offer", typed)
+    expect summary(tab)[3] == verdict
+  }
+}
+
+test "each term changes what's paid" {
+  (label, typed, pays) = each(
+    ("Excess", "500", "£4,108.00"),
+    ("Excess", "9,000", "£0.00"),
+    ("Sum insured", "25,000", "£2,530.00"),
+    ("Full value", "40,000", "£5,410.00"),
+    ("Limit for Valuables", "", "£4,658.00"),
+    ("Limit for Furniture", "0", "£2,818.00"),
+  )
+  tab = open_case_form()
+  enter(tab, label, typed)
+  expect summary(tab)[2] == pays
+}
+
+test "the names head the page" {
+  tab = open_case_form()
+  enter(tab, "Reference", "R-17")
+  enter(tab, "Customer", " Mr Ash ")
+  enter(tab, "Insurer", "Beech Ltd")
+  expect tab.texts(css("hgroup > *")) == ["R-17", "Mr Ash and Beech Ltd"]
+}
+
+test "a mistyped amount is turned down, with a notice that outlasts the screen" {
+  tab = open_case_form()
+  tab.type("Excess", "12,50")
+  tab.click("Replay")
+  expect tab.has_text(css(".toast"), "Excess was not changed to “12,50”.")
+  tab.click("The case")
+  enter(tab, "Excess", "-4")
+  expect tab.value("Excess") == "350.00" and summary(tab)[2] == "£4,258.00"
+}
+
+test "an amount is kept if the screen is left straight after typing it" {
+  tab = open_case_form()
+  tab.type("Excess", "")
+  tab.click("Replay")
+  expect tab.is_visible("3 of 3 clauses applied") and summary(tab)[2] == "£4,608.00"
+}
+
+test "underinsurance needs both of its figures" {
+  tab = open_case_form()
+  expect tab.is_visible("£10,000.00 was uninsured, so the claim is reduced by 20%.")
+  enter(tab, "Full value", "")
+  expect tab.is_visible("There is no reduction until both figures are entered.")
+  expect tab.texts(css(".term .badge")) == ["Applies", "Doesn’t apply", "Applies"]
+}
+
+test "a replay that was part way through copes with losing clauses" {
+  tab = open_case_form()
+  tab.click("Replay")
+  tab.click("Back")
+  tab.click("The case")
+  enter(tab, "Excess", "")
+  enter(tab, "Sum insured", "")
+  tab.click("Replay")
+  expect tab.is_visible("£5,760.00 payable + £2,740.00 deducted = £8,500.00 claimed")
+}

@@ -2,6 +2,7 @@ import icons { Icon }
 import widgets/tabs
 import widgets/toasts
 import widgets/tooltips
+import ./state/desk
 import ./state/screens { Screen }
 import ./views/case_form { CaseForm }
 import ./views/every_order { EveryOrder }
@@ -14,15 +15,28 @@ view Page() {
     <main>
       <Summary/>
       <tabs.Panel id="screens">
-        match screens.current {
-          :facts => <CaseForm/>
-          :replay => <Replay/>
-          :orders => <EveryOrder/>
-        }
+        <CurrentScreen/>
       </tabs.Panel>
     </main>
     <toasts.ToastList/>
     <tooltips.Tooltips/>
+  </div>
+}
+
+view CurrentScreen() {
+  match screens.current {
+    :facts => <CaseForm/>
+    _ if desk.case.items.is_empty() => <NoItems/>
+    :replay => <Replay/>
+    :orders => <EveryOrder/>
+  }
+}
+
+view NoItems() {
+  <div class="empty">
+    <h2>"There is nothing to settle yet"</h2>
+    <p>"This case has no damaged items."</p>
+    <button class="primary" on.click={screens.jump_to(:facts)}>"Enter the items"</button>
   </div>
 }
 

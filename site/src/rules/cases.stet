@@ -1,4 +1,5 @@
 // The facts of a complaint, as the caseworker enters them.
+import unicode
 import ./clauses { Clause }
 import ./money { Amount, Pence, Rate }
 import ./orders { Order }
@@ -29,6 +30,21 @@ pub fn Case.claimed(self) -> Pence { @items.sum(item => Int(item.claimed)) }
 // The categories that the items are in, in the order in which they first appear.
 pub fn Case.categories(self) -> List<Text> {
   @items.filter(item => item.category != "").group_by(item => item.category).keys()
+}
+
+// The items' categories, followed by any that have a limit but no items.
+pub fn Case.known_categories(self) -> List<Text> {
+  used = @categories()
+  used + @limits.keys().filter(category => not used.has(category))
+}
+
+// The item takes the case's spelling of its category, so that "jewellery" doesn't slip past the
+// limit for "Jewellery".
+pub fn Case.insert_item(edit self, position: Size, item: Item) {
+  typed = unicode.name_key(item.category)
+  known = @known_categories()
+  category = known.first_where(name => unicode.name_key(name) == typed) else item.category
+  @items.insert(position, Item { ..item, category })
 }
 
 pub fn Case.set_limit(edit self, category: Str, limit: Amount?) {

@@ -4,10 +4,12 @@ import ../rules/money { pounds }
 import ../rules/working { proportion }
 import ../state/desk
 import ./inputs { AmountField, NameField }
+import ./items { Items }
 
 pub view CaseForm() {
   <div class="case-form">
     <Complaint/>
+    <Items/>
     <div class="terms">
       <Term clause={:limits}><Limits/></Term>
       <Term clause={:underinsurance}><Underinsurance/></Term>
@@ -64,12 +66,15 @@ view Term(clause: Clause, children: view()) {
 }
 
 view Limits() {
-  for category in desk.case.categories() {
+  for category in desk.case.known_categories() {
     <AmountField
       label="Limit for {category}"
       amount={desk.case.limits.get(category)}
       on.change={desk.change(it => it.set_limit(category, value))}
     />
+    if not desk.case.categories().has(category) {
+      <small class="warning">"No item is in this category."</small>
+    }
   }
   <p class="muted">
     if desk.case.categories().is_empty() {

@@ -18,17 +18,20 @@ test "the verdict follows the offer, to the penny" {
 }
 
 test "each term changes what's paid" {
-  (label, typed, pays) = each(
+  tab = open_case_form()
+  for (label, typed, pays) in [
     ("Excess", "500", "£4,108.00"),
     ("Excess", "9,000", "£0.00"),
     ("Sum insured", "25,000", "£2,530.00"),
     ("Full value", "40,000", "£5,410.00"),
     ("Limit for Valuables", "", "£4,658.00"),
     ("Limit for Furniture", "0", "£2,818.00"),
-  )
-  tab = open_case_form()
-  enter(tab, label, typed)
-  expect summary(tab)[2] == pays
+  ] {
+    before = tab.value(label)
+    enter(tab, label, typed)
+    expect summary(tab)[2] == pays
+    enter(tab, label, before)
+  }
 }
 
 test "the names head the page" {

@@ -13,8 +13,12 @@ pub view Replay() {
   <div class="replay">
     <Controls/>
     <section class="panel stage" aria-label="The order of the clauses">
-      <ClauseCards/>
-      <River/>
+      if desk.order.is_empty() {
+        <p>"None of the policy’s deductions applies, so the whole claim is payable."</p>
+      } else {
+        <ClauseCards/>
+        <River/>
+      }
     </section>
     <section class="panel" aria-label="Item by item">
       <LedgerTable/>

@@ -1,0 +1,88 @@
+import test_tabs { BrowserTab, css }
+import ./helpers { enter, open_case_form, row, summary }
+
+with test_tabs
+
+fn field(label: Str, within: Str = "form") -> Text { css("{within} input[aria-label='{label}']") }
+
+fn add_item(tab: BrowserTab, name: Str, category: Str, claimed: Str, wear: Str) {
+  tab.type(field("Item"), name)
+  tab.type(field("Category"), category)
+  tab.type(field("Claimed (£)"), claimed)
+  tab.type(field("Wear (%)"), wear)
+  tab.click("Add item")
+}
+
+test "an added item joins the claim, and the form is ready for the next" {
+  tab = open_case_form()
+  add_item(tab, "Lamp", "", "£80", "12.5")
+  expect row(tab, 6) == "Lamp | £80.00 | 12.5%"
+  expect summary(tab)[..3] == ["£8,580.00", "£3,970.00", "£4,314.00"]
+  expect tab.value(field("Item")) == "" and tab.is_focused(field("Item"))
+  tab.click("Add item")
+  expect summary(tab)[0] == "£8,580.00"
+}
+
+test "a category that's typed in another case still comes under its limit" {
+  tab = open_case_form()
+  add_item(tab, "Vase", " valuables", "300", "")
+  expect row(tab, 6) == "Vase | Valuables | £300.00 | 0%"
+  expect summary(tab)[2] == "£4,258.00"
+}
+
+test "each mistake is pointed out, and nothing is added until they're mended" {
+  tab = open_case_form()
+  add_item(tab, " ", "", "-80", "101")
+  expect tab.count(css("form [role=alert]")) == 3 and summary(tab)[0] == "£8,500.00"
+  add_item(tab, "Lamp", "", "80", "100")
+  expect tab.count(css("form [role=alert]")) == 0 and summary(tab)[0] == "£8,580.00"
+}
+
+test "a half-typed item is still there after a look at another screen" {
+  tab = open_case_form()
+  tab.type(field("Item"), "Lamp")
+  tab.click("Replay")
+  tab.click("The case")
+  expect tab.value(field("Item")) == "Lamp"
+}
+
+test "an edit is only kept if it's saved" {
+  (button, expected) = each(("Save", "£1,750.25"), ("Cancel", "£1,600.00"))
+  tab = open_case_form()
+  tab.click("Edit Carpets")
+  tab.type(field("Claimed (£)", within: "dialog"), "1750.25")
+  tab.click(button)
+  expect row(tab, 2) == "Carpets | Flooring | {expected} | 40%"
+  expect tab.count(css("dialog")) == 0
+}
+
+test "the right item is removed from a sorted table, and its limit stays in sight" {
+  tab = open_case_form()
+  tab.click(css("th button", text: "Claimed"))
+  tab.click("Remove Oil painting")
+  expect summary(tab)[0] == "£6,500.00"
+  expect tab.value("Limit for Valuables") == "1,500.00"
+  expect tab.is_visible("No item is in this category.")
+}
+
+test "a double click removes one item" {
+  tab = open_case_form()
+  tab.double_click("Remove Sofa")
+  expect summary(tab)[0] == "£6,100.00"
+}
+
+test "a case with no items, and then no deductions, says so" {
+  tab = open_case_form()
+  for name in ["Sofa", "Carpets", "Television", "Laptop", "Oil painting"] {
+    tab.click("Remove {name}")
+  }
+
+  tab.click("Every order")
+  tab.click("Enter the items")
+  enter(tab, "Excess", "")
+  enter(tab, "Sum insured", "")
+  add_item(tab, "Lamp", "", "80", "")
+  tab.click("Replay")
+  expect tab.is_visible("None of the policy’s deductions applies, so the whole claim is payable.")
+  expect row(tab, 1) == "Lamp | £80.00 | £80.00" and tab.is_disabled("Play")
+}

@@ -1,0 +1,141 @@
+// The calculation for the decision letter. It gives the arithmetic and what the search found, and
+// leaves the question of which order is fair to the caseworker.
+import ./cases { Case, Item }
+import ./findings { findings_of, in_words }
+import ./ledger { Ledger, settle }
+import ./money { pounds }
+import ./search { explaining, try_current_order, try_every_order }
+import ./working { show_working }
+
+pub type Block = title(Text) | heading(Text) | paragraph(Text) | bullets(List<Text>)
+
+const rounding_note = "Each deduction is rounded to the nearest penny, and an exact half penny "
+  + "stays with the customer. Where several items bear a deduction, it is shared in proportion to "
+  + "what was left of each."
+
+pub fn write_letter(case: Case) -> List<Block> {
+  settled = settle(case, case.order())
+  var blocks = opening(case)
+  blocks.append(the_claim(case))
+  blocks.append(the_steps(case, settled))
+  blocks.append(the_amount_payable(case, settled))
+  blocks.append(the_offer(case))
+  blocks.append([:heading("Rounding"), :paragraph(rounding_note)])
+  blocks
+}
+
+// The letter as it's copied or downloaded.
+pub fn plain_text(blocks: [Block]) -> Text {
+  parts = blocks.map(block => match block {
+    :title(text) | :heading(text) | :paragraph(text) => "{text}\n"
+    :bullets(lines) => lines.map(line => "- {line}\n").join("")
+  })
+
+  parts.join("\n")
+}
+
+fn opening(case: Case) -> List<Block> {
+  var blocks: List<Block> = [:title("How the settlement is worked out")]
+  particulars = [
+    ("Reference", case.reference[..]),
+    ("Customer", case.customer[..]),
+    ("Insurer", case.insurer[..]),
+  ]
+  given = particulars.filter(((_, text)) => text != "").map(((label, text)) => "{label}: {text}")
+  if not given.is_empty() { blocks.push(:bullets(given)) }
+  blocks
+}
+
+fn the_claim(case: Case) -> List<Block> {
+  order = case.order()
+  terms = match order.size {
+    0 => "None of the policy’s deductions applies."
+    1 => "One of the policy’s terms applies: {in_words(order)}."
+    else =>
+      "This calculation applies {in_words(order)}. Each works on what the one before it has left."
+  }
+
+  [
+    :heading("The claim"),
+    :paragraph(
+      "The claim is for {case.items.size.with_noun("item", "items")} and comes to {pounds(case.claimed())}."
+    ),
+    :bullets(case.items.map(item => claimed_for(item))),
+    :paragraph(terms),
+  ]
+}
+
+fn claimed_for(item: Item) -> Text {
+  category = if item.category == "" { "" } else { " ({item.category})" }
+  "{item.name}{category}: {pounds(item.claimed)}"
+}
+
+fn the_steps(case: Case, settled: Ledger) -> List<Block> {
+  var blocks = List<Block>()
+  for at, step in settled.steps {
+    shown = show_working(case, step)
+    blocks.append([:heading("Step {at + 1}: {step.clause.title}"), :paragraph(shown.rule)])
+    if not shown.sums.is_empty() { blocks.push(:bullets(shown.sums)) }
+    blocks.push(:paragraph(shown.outcome))
+  }
+
+  blocks
+}
+
+fn the_amount_payable(case: Case, settled: Ledger) -> List<Block> {
+  [
+    :heading("The amount payable"),
+    :paragraph(
+      "The deductions come to {pounds(settled.deducted())}. Taking them from the claim of "
+        + "{pounds(case.claimed())} leaves {pounds(settled.payable.sum())} to be paid."
+    ),
+    :bullets(
+      List.filled_by(case.items.size, i => "{case.items[i].name}: {pounds(settled.payable[i])}")
+    ),
+  ]
+}
+
+fn the_offer(case: Case) -> List<Block> {
+  offer = case.offer else return []
+  verdict = try_current_order(case).verdict
+  comparison = match verdict {
+    :no_offer => return []
+    :explains => "This calculation reproduces that figure exactly."
+    :pays_more(gap) => "That is {pounds(gap)} less than this calculation gives."
+    :pays_less(gap) => "That is {pounds(gap)} more than this calculation gives."
+  }
+
+  var blocks: List<Block> = [
+    :heading("The insurer’s offer"),
+    :paragraph("The insurer offered {pounds(offer)}. {comparison}"),
+  ]
+  if case.order().size > 1 {
+    blocks.append(the_other_orders(case, is_explained: verdict == :explains))
+  }
+
+  blocks
+}
+
+fn the_other_orders(case: Case, is_explained: Bool) -> List<Block> {
+  trials = try_every_order(case)
+  found = findings_of(case, trials)
+  var blocks: List<Block> = [
+    :paragraph(
+      "The terms were tried in every possible order. {found.headline} {found.details.join(" ")}"
+    ),
+  ]
+  if not is_explained and explaining(trials).first() is some(example) {
+    lines = settle(case, example.order).steps.map(step => {
+      "{step.clause.title}: {pounds(step.taken.sum())} comes off, leaving {pounds(step.after().sum())}."
+    })
+
+    blocks.append([
+      :paragraph(
+        "The offer can be reached as follows, though that does not prove that the insurer worked this way."
+      ),
+      :bullets(lines),
+    ])
+  }
+
+  blocks
+}

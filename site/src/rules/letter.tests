@@ -1,0 +1,84 @@
+import ./examples { Example }
+
+fn bicycle_letter(offer: money.Amount?) -> Text {
+  plain_text(write_letter(Case { ..Example.bicycle.case(), offer }))
+}
+
+test "a whole letter" {
+  expect bicycle_letter(700_00) == """
+    How the settlement is worked out
+
+    - Reference: EXAMPLE-3
+    - Customer: Ms Rahman
+    - Insurer: Larkfield Insurance
+
+    The claim
+
+    The claim is for 1 item and comes to £1,450.00.
+
+    - Touring bicycle (Bicycles): £1,450.00
+
+    This calculation applies the deduction for wear, then the category limits, then the excess. Each works on what the one before it has left.
+
+    Step 1: Wear
+
+    The policy takes off a percentage for the wear that an item already had.
+
+    - Touring bicycle: 20% of £1,450.00 is £290.00.
+
+    Taking £290.00 from £1,450.00 leaves £1,160.00.
+
+    Step 2: Category limits
+
+    The policy pays no more than a set amount for some categories of item.
+
+    - Bicycles: £1,160.00 is £160.00 over the limit of £1,000.00.
+
+    Taking £160.00 from £1,160.00 leaves £1,000.00.
+
+    Step 3: Excess
+
+    The customer bears an excess of £100.00, once for the whole claim.
+
+    Taking £100.00 from £1,000.00 leaves £900.00.
+
+    The amount payable
+
+    The deductions come to £550.00. Taking them from the claim of £1,450.00 leaves £900.00 to be paid.
+
+    - Touring bicycle: £900.00
+
+    The insurer’s offer
+
+    The insurer offered £700.00. That is £200.00 less than this calculation gives.
+
+    The terms were tried in every possible order. One of the 6 orders explains the offer of £700.00. It applies the category limits, then the deduction for wear, then the excess. No order pays the customer less. Depending on the order, the amount payable runs from £700.00 to £1,000.00, a difference of £300.00.
+
+    The offer can be reached as follows, though that does not prove that the insurer worked this way.
+
+    - Category limits: £450.00 comes off, leaving £1,000.00.
+    - Wear: £200.00 comes off, leaving £800.00.
+    - Excess: £100.00 comes off, leaving £700.00.
+
+    Rounding
+
+    {rounding_note}
+
+    """
+}
+
+test "the letter says that the offer is reproduced only when it is" {
+  expect bicycle_letter(900_00).contains("reproduces that figure exactly")
+  expect not bicycle_letter(900_00).contains("can be reached")
+  expect bicycle_letter(900_01).contains("That is £0.01 more than this calculation gives.")
+  expect not bicycle_letter(each(899_99, 900_01)).contains(each("reproduces", "can be reached"))
+}
+
+test "with no offer, the letter doesn't mention one" {
+  expect not bicycle_letter(none).contains("offer")
+}
+
+test "any case has a letter, which gives what its order pays" (case: Case) {
+  expect plain_text(write_letter(case))
+    .contains("leaves {pounds(try_current_order(case).pays)} to be paid")
+}

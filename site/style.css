@@ -43,3 +43,10 @@ h3 { font-size: 1.15rem }
   background: var(--card);
   overflow-wrap: break-word;
 }
+
+@media print {
+  html, body { background: none }
+
+  /* The letter is printed by itself. */
+  .page:has(.letter) :is(.top-bar, .summary) { display: none }
+}

@@ -6,6 +6,7 @@ import ./state/desk
 import ./state/screens { Screen }
 import ./views/case_form { CaseForm }
 import ./views/every_order { EveryOrder }
+import ./views/letter_page { LetterPage }
 import ./views/replay { Replay }
 import ./views/summary { Summary }
 
@@ -29,6 +30,7 @@ view CurrentScreen() {
     _ if desk.case.items.is_empty() => <NoItems/>
     :replay => <Replay/>
     :orders => <EveryOrder/>
+    :letter => <LetterPage/>
   }
 }
 

@@ -27,6 +27,16 @@ pub data Underinsurance { sum_insured: Amount, full_value: Amount } where sum_in
 
 pub fn Case.claimed(self) -> Pence { @items.sum(item => Int(item.claimed)) }
 
+// A name for the case's downloads, with only the characters that every system allows.
+pub fn Case.file_name(self) -> Text {
+  var words = "settlement "
+  for letter in @reference.first_bytes(60).chars {
+    words.push_char(if letter is 'a'..='z' | 'A'..='Z' | '0'..='9' { letter } else { ' ' })
+  }
+
+  words.words().map(word => "{word}").join("-")
+}
+
 // The categories that the items are in, in the order in which they first appear.
 pub fn Case.categories(self) -> List<Text> {
   @items.filter(item => item.category != "").group_by(item => item.category).keys()

@@ -2,6 +2,7 @@ pub table Screen | title: Str {
   facts          | "The case"
   replay         | "Replay"
   orders         | "Every order"
+  letter         | "Letter"
 }
 
 pub var current = Screen.replay

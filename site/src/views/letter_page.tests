@@ -1,0 +1,45 @@
+import test_tabs { css, open_tab }
+import ./helpers { enter, open_case_form }
+
+with test_tabs
+
+test "the letter has every step of the chosen order, wherever the replay has got to" {
+  tab = open_tab("/")
+  tab.click("Every order")
+  tab.click(css("tbody tr:has(.verdict) + tr:has(.verdict.success) button"))
+  tab.click("Letter")
+  expect tab.texts(css(".letter h3"))[1..5]
+    == ["Step 1: Category limits", "Step 2: Underinsurance", "Step 3: Wear", "Step 4: Excess"]
+  expect tab.is_visible("Sofa: 25% of £1,920.00 is £480.00.") and tab.is_visible("Sofa: £1,323.33")
+  expect tab.is_visible(
+    "The insurer offered £3,970.00. This calculation reproduces that figure exactly."
+  )
+}
+
+test "what's copied is what's shown" {
+  tab = open_tab("/")
+  tab.click("Letter")
+  tab.click("Copy the text")
+  lines = (tab.copied() else "").lines()
+    .filter(line => line != "")
+    .map(line => "{line.strip_prefix("- ") else line}")
+  expect lines == tab.texts(css(".letter :is(h2, h3, p, li)"))
+  expect tab.is_visible("The calculation is copied.")
+}
+
+test "the download is named after the case" {
+  tab = open_case_form()
+  enter(tab, "Reference", "PNX/17 b")
+  tab.click("Letter")
+  tab.click("Download")
+  [file] = tab.downloads() else panic("there should be one download")
+  expect file.name == "settlement-PNX-17-b.txt"
+  expect file.body.contains("leaves £4,258.00 to be paid.")
+}
+
+test "half-entered underinsurance gets a warning beside the letter" {
+  tab = open_case_form()
+  enter(tab, "Sum insured", "")
+  tab.click("Letter")
+  expect tab.is_visible("Underinsurance is left out, as only one of its two figures is entered.")
+}

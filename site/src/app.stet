@@ -5,6 +5,7 @@ import widgets/tooltips
 import ./state/desk
 import ./state/screens { Screen }
 import ./views/case_form { CaseForm }
+import ./views/case_tools { CaseTools }
 import ./views/every_order { EveryOrder }
 import ./views/letter_page { LetterPage }
 import ./views/replay { Replay }
@@ -14,6 +15,11 @@ view Page() {
   <div class="page" id="top" tabindex="-1">
     <TopBar/>
     <main>
+      if desk.is_unreadable {
+        <p class="alert warning" role="alert">
+          "The case that this browser had saved can’t be read, so this is an example."
+        </p>
+      }
       <Summary/>
       <tabs.Panel id="screens">
         <CurrentScreen/>
@@ -55,5 +61,6 @@ view TopBar() {
     >
       view label(screen) { {screen.title} }
     </tabs.Tabs>
+    <CaseTools/>
   </header>
 }

@@ -1,4 +1,5 @@
 // The facts of a complaint, as the caseworker enters them.
+import json { Json }
 import unicode
 import ./clauses { Clause }
 import ./money { Amount, Pence, Rate }
@@ -22,6 +23,8 @@ pub data Case {
   // How the caseworker last arranged the clauses. Some may have come or gone since then.
   arrangement: Order = [],
 }
+
+pub Case is Json
 
 pub data Underinsurance { sum_insured: Amount, full_value: Amount } where sum_insured < full_value
 

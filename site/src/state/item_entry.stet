@@ -1,4 +1,5 @@
 // The items that are being typed. They're kept here so that a look at another screen loses nothing.
+import widgets/toasts
 import ../rules/cases { Item }
 import ../rules/item_drafts { ItemDraft }
 import ./desk
@@ -7,6 +8,19 @@ pub var new_item = ItemDraft {}
 
 // The position of the item that's being edited, and what has been typed for it.
 pub var editing: (Size, ItemDraft)? = none
+
+// An edit goes by position, so it can't outlast a change to the list.
+task drop_stale_edit {
+  restart on desk.case.items
+
+  if @editing.take() is not none {
+    toasts.show(
+      "The items were changed in another tab, so your edit was not saved.",
+      kind: :warning,
+      duration: 0s,
+    )
+  }
+}
 
 pub fn type_new(draft: ItemDraft) { @new_item = draft }
 

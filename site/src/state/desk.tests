@@ -1,0 +1,54 @@
+import test_tabs { css, open_tab }
+import ../views/helpers { enter, open_case_form, summary }
+
+with test_tabs
+
+test "the case and its order outlast a reload" {
+  tab = open_case_form()
+  enter(tab, "Excess", "250")
+  enter(tab, "Insurer’s offer", "4,070")
+  tab.click("Every order")
+  tab.click(css("tr:has(.success) + tr:has(.success) button"))
+  tab.reload()
+  expect summary(tab) == ["£8,500.00", "£4,070.00", "£4,070.00", "Explains the offer"]
+}
+
+test "changes are undone and redone one at a time" {
+  tab = open_case_form()
+  expect tab.is_disabled("Undo")
+  tab.click("Remove Sofa")
+  enter(tab, "Excess", "100")
+  tab.click("Undo")
+  expect tab.value("Excess") == "350.00" and summary(tab)[0] == "£6,100.00"
+  tab.click("Undo")
+  expect summary(tab)[0] == "£8,500.00" and tab.is_disabled("Undo")
+  tab.click("Redo")
+  tab.reload()
+  expect summary(tab)[0] == "£6,100.00"
+}
+
+test "two tabs keep each other's changes, and neither can undo the other's" {
+  (first, second) = (open_case_form(), open_case_form())
+  first.type("Excess", "100")
+  enter(second, "Insurer’s offer", "4,508")
+  first.press_in("Excess", "enter")
+  expect summary(second)[1..] == ["£4,508.00", "£4,508.00", "Explains the offer"]
+  expect second.is_disabled("Undo")
+}
+
+test "an edit can't land on the wrong item after another tab has removed one" {
+  (first, second) = (open_case_form(), open_case_form())
+  first.click("Edit Carpets")
+  second.click("Remove Sofa")
+  expect first.count(css("dialog")) == 0
+  expect first.is_visible("The items were changed in another tab, so your edit was not saved.")
+}
+
+test "a saved case that can't be read is reported" {
+  tab = open_tab("/")
+  tab.store(:local, "case", `{"items":[{"name":"Rug","claimed":-5}]}`)
+  tab.reload()
+  expect tab.is_visible(
+    "The case that this browser had saved can’t be read, so this is an example."
+  )
+}

@@ -45,3 +45,7 @@ test "an old arrangement still gives each clause that's in force, and no other" 
   case.arrangement = [:excess, :underinsurance, :limits]
   expect case.order() == [Clause.excess, :limits, :wear]
 }
+
+test "only the first example's offer can be explained, as the menu says" {
+  expect Example.all.map(example => explaining(try_every_order(example.case())).size) == [2, 0, 0]
+}

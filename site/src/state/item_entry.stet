@@ -23,10 +23,11 @@ task drop_stale_edit {
 }
 
 pub fn type_new(draft: ItemDraft) { @new_item = draft }
+pub fn clear_new() { @new_item = ItemDraft {} }
 
 pub fn add(item: Item) {
   desk.change(it => it.insert_item(it.items.size, item))
-  @new_item = ItemDraft {}
+  clear_new()
 }
 
 pub fn edit_at(position: Size, draft: ItemDraft) { @editing = (position, draft) }

@@ -1,0 +1,63 @@
+// Putting one case away and getting out another.
+import browser
+import widgets/dialog
+import widgets/toasts
+import ../rules/case_files { read_case, write_case }
+import ../rules/cases { Case }
+import ../rules/examples { Example }
+import ./desk
+import ./item_entry
+import ./playback
+import ./screens
+
+// The case as it was last saved to a file, or opened from one.
+var on_file: Case? = none
+
+pub fn save_to_file() {
+  Files.download(File([write_case(desk.case)], "{desk.case.file_name()}.json"))
+  @on_file = desk.case
+}
+
+pub action open_file(file: File) {
+  skip if running
+
+  text = await Files.read_text(file)
+  case = read_case(text else "") else {
+    toasts.show("That file isn’t a case that this page saved. Nothing has changed.", kind: :error)
+    return
+  }
+
+  if await may_replace_case() {
+    replace_case(case)
+    @on_file = case
+  }
+}
+
+pub action open(case: Case) {
+  skip if running
+
+  if await may_replace_case() { replace_case(case) }
+}
+
+fn may_replace_case() -> Bool {
+  if not has_unfiled_work() { return true }
+  await dialog.confirm(
+    "Replace this case?",
+    detail: "The page holds one case at a time. To keep this one, cancel and save it to a file.",
+    accept: "Replace",
+    is_destructive: true,
+  )
+}
+
+fn has_unfiled_work() -> Bool {
+  facts = Case { ..desk.case, arrangement: [] }
+  is_example = Example.all.any(example => example.case() == facts)
+  @on_file != desk.case and facts != Case {} and not is_example
+}
+
+fn replace_case(case: Case) {
+  desk.change(it => it = copy case)
+  item_entry.clear_new()
+  playback.finish()
+  screens.show(if case.items.is_empty() { :facts } else { :replay })
+}

@@ -1,0 +1,66 @@
+import test_tabs { css, open_tab, wait }
+import ../views/helpers { enter, open_case_form, summary }
+
+with test_tabs
+
+test "a case can be entered from nothing, and its offer traced to an order" {
+  tab = open_tab("/")
+  tab.click("New case")
+  expect summary(tab) == ["£0.00", "—", "£0.00"]
+  tab.type("Item", "Piano")
+  tab.type("Claimed (£)", "3,000")
+  enter(tab, "Wear (%)", "10")
+  enter(tab, "Excess", "200")
+  enter(tab, "Insurer’s offer", "2,520")
+  expect summary(tab)[2..] == ["£2,500.00", "£20.00 below the offer"]
+  tab.click("Every order")
+  expect tab.is_visible("One of the 2 orders explains the offer of £2,520.00.")
+  tab.click("Replay the excess, then the deduction for wear")
+  expect summary(tab)[2..] == ["£2,520.00", "Explains the offer"]
+}
+
+test "another case doesn't inherit a replay or a half-typed item" {
+  tab = open_case_form()
+  tab.type(css("#new-item"), "Lamp")
+  tab.click("Replay")
+  tab.click("Play")
+  tab.click("Examples")
+  tab.click(css("[role=menuitem] b", text: "Stolen bicycle"))
+  wait(1s)
+  expect summary(tab) == ["£1,450.00", "£899.99", "£900.00", "£0.01 above the offer"]
+  expect tab.is_visible("3 of 3 clauses applied") and tab.is_visible("Play")
+  tab.click("The case")
+  expect tab.value(css("#new-item")) == ""
+}
+
+test "work isn't replaced without asking, and can be got back if it is" {
+  tab = open_case_form()
+  enter(tab, "Excess", "100")
+  tab.click("New case")
+  tab.click("Cancel")
+  expect tab.value("Excess") == "100.00"
+  tab.click("New case")
+  tab.click("Replace")
+  expect tab.value("Excess") == ""
+  tab.click("Undo")
+  expect tab.value("Excess") == "100.00"
+}
+
+test "a case that's saved to a file can be put away and opened again" {
+  tab = open_case_form()
+  enter(tab, "Excess", "100")
+  tab.click("Save file")
+  tab.click("New case")
+  expect summary(tab)[0] == "£0.00"
+  tab.add_file("case.json", "application/json", tab.downloads()[0].body)
+  tab.type(css("input[type=file]"), "case.json")
+  expect summary(tab)[..3] == ["£8,500.00", "£3,970.00", "£4,508.00"]
+}
+
+test "the wrong file changes nothing" {
+  tab = open_tab("/")
+  tab.add_file("other.json", "application/json", `{"items":[]}`.bytes)
+  tab.type(css("input[type=file]"), "other.json")
+  expect tab.is_visible("That file isn’t a case that this page saved. Nothing has changed.")
+  expect summary(tab)[0] == "£8,500.00"
+}

@@ -13,7 +13,7 @@ html, body { background: var(--paper) }
 
 h1, h2, h3, p { margin: 0 }
 h1, h2, h3 { font-family: var(--font-heading); letter-spacing: 0 }
-h1 { font-size: 1.9rem; line-height: 1.15; overflow-wrap: anywhere }
+h1 { font-size: clamp(1.35rem, 4vw, 1.9rem); line-height: 1.15; overflow-wrap: anywhere }
 h2 { font-size: 1.35rem }
 h3 { font-size: 1.15rem }
 

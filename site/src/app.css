@@ -19,7 +19,12 @@ main { display: grid; grid-template-columns: minmax(0, 1fr); gap: 1rem }
 
 .screens { margin: 0; border: 0; box-shadow: none }
 
-@media (width < 56rem) {
+@media (width < 68rem) {
   .top-bar { column-gap: 0 }
   .screens { flex-basis: 100%; order: 1 }
+}
+
+@media (width < 30rem) {
+  .name { font-size: 1rem }
+  .top-bar :global(button.ghost) { padding-inline: 0.45rem }
 }

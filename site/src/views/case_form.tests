@@ -39,7 +39,7 @@ test "the names head the page" {
   enter(tab, "Reference", "R-17")
   enter(tab, "Customer", " Mr Ash ")
   enter(tab, "Insurer", "Beech Ltd")
-  expect tab.texts(css("hgroup > *")) == ["R-17", "Mr Ash and Beech Ltd"]
+  expect tab.texts(css("hgroup > *"))[..2] == ["R-17", "Mr Ash and Beech Ltd"]
 }
 
 test "a mistyped amount is turned down, with a notice that outlasts the screen" {

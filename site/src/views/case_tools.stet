@@ -58,7 +58,9 @@ view ExampleMenu() {
     }
     for example in Example.all {
       <menus.MenuItem on.click={filing.open(example.case())}>
-        <span><b>{example.title}</b><br/><small class="muted">{example.lesson}</small></span>
+        <span style.padding-block="0.35rem">
+          <b>{example.title}</b><br/><small class="muted">{example.lesson}</small>
+        </span>
       </menus.MenuItem>
     }
   </menus.Menu>

@@ -68,7 +68,7 @@ view ItemTable() {
       match field {
         "item.claimed" => <span>{pounds(line.item.claimed)}</span>
         "item.wear" => "{percentage(line.item.wear)}%"
-        "actions" => <RowButtons line={line}/>
+        "actions" => <div class="row-buttons"><RowButtons line={line}/></div>
         else => "{@table.cell_text(line, field)}"
       }
     }

@@ -5,7 +5,7 @@
 .bar {
   display: flex;
   width: 100%;
-  min-width: 6rem;
+  min-width: clamp(3rem, 45vw - 20rem, 16rem);
   height: 0.85rem;
   overflow: hidden;
   border-radius: 3px;
@@ -21,6 +21,11 @@
     var(--clause) 0 2px,
     color-mix(in srgb, var(--clause) 45%, var(--card)) 2px 4px
   );
+}
+
+/* On a tablet the bars give way, so that the figures fit. */
+@media (40rem < width < 58rem) {
+  .ledger :global(tr > :nth-child(2)) { display: none }
 }
 
 @media (prefers-reduced-motion: no-preference) {

@@ -15,7 +15,10 @@ Line is fields.Fields
 pub view LedgerTable() {
   live lines = lines_of(desk.case.items, playback.so_far)
   live columns = columns_for(desk.order)
-  live table = data_table.table(@lines, line => line.id, @columns, is_paged: false)
+
+  // One page holds every line. Unlike a table without pages, it fits its columns to the figures.
+  live query = data_table.Query { page_size: @lines.size }
+  live table = data_table.table(@lines, line => line.id, @columns, @query)
 
   <data_table.Table table={@table} label="Money leaving each item" class="ledger">
     view cell(line, field) {
@@ -70,7 +73,7 @@ fn line_of(id: Str, name: Str, ledger: Ledger, pick: fn([Pence]) -> Pence) -> Li
 fn columns_for(order: [Clause]) -> List<Column> {
   var columns: List<Column> = [
     data_table.column("name", "Item", sortable: false, cell_class: "wrap"),
-    data_table.column("bar", "Where it goes", width: 220, has_data: false),
+    data_table.column("bar", "Where it goes", has_data: false),
     money_column("claimed", "Claimed"),
   ]
   for clause in order { columns.push(money_column(clause.name, clause.title)) }

@@ -1,6 +1,6 @@
 .replay {
   /* The room for labels on each side of the clauses. */
-  --gutter: 7rem;
+  --gutter: 8rem;
   display: grid;
   grid-template-columns: minmax(0, 1fr);
   gap: 0.75rem;
@@ -34,3 +34,16 @@
 
 .working h2 { color: var(--clause, inherit) }
 .working ul { margin: 0 }
+
+@media (width < 66rem) {
+  .hint { display: none }
+  .try-all { margin-inline-start: auto }
+}
+
+/* On a phone the controls keep to one row, and the working comes before the long list of items. */
+@media (width < 46rem) {
+  .progress, .try-all { display: none }
+  .controls button { flex: auto; gap: 0.2rem; padding-inline: 0.35rem }
+  .stage { gap: 0.75rem }
+  .by-item { order: 1 }
+}

@@ -20,7 +20,7 @@ pub view Replay() {
         <River/>
       }
     </section>
-    <section class="panel" aria-label="Item by item">
+    <section class="panel by-item" aria-label="Item by item">
       <LedgerTable/>
       <Balance/>
     </section>
@@ -51,7 +51,7 @@ view Controls() {
     </p>
     if desk.order.size > 1 {
       <p class="hint">"Drag the clauses into another order, or"</p>
-      <button on.click={screens.jump_to(:orders)}>
+      <button class="try-all" on.click={screens.jump_to(:orders)}>
         <Icon name={icons.shuffle}/>"Try every order"
       </button>
     }

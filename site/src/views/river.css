@@ -39,11 +39,13 @@ svg { flex: 1; min-width: 0; height: 100%; margin-inline-end: -1px }
   font-size: 0.75rem;
 }
 
+.offer.low span { top: auto; bottom: 0.3rem }
+
 .outflow {
   position: absolute;
   bottom: 0;
   display: grid;
-  align-content: center;
+  align-content: unsafe end;
   padding-inline-start: 0.5rem;
   border-inline-start: 5px solid var(--payable);
   white-space: nowrap;

@@ -24,7 +24,11 @@ pub view River() {
         <Reach position={position} clause={clause}/>
       }
       if desk.case.offer is some(offer) {
-        <div class="offer" style.top="{@scale.level_of(offer).round_to(2)}%">
+        <div
+          class="offer"
+          class.low={@scale.size_of(offer) < 2.0 * least_named_depth}
+          style.top="{@scale.level_of(offer).round_to(2)}%"
+        >
           <span>"Offer {pounds(offer)}"</span>
         </div>
       }

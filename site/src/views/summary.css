@@ -7,6 +7,7 @@
 
 hgroup { flex: 1 1 18rem; min-width: 0; overflow-wrap: anywhere }
 hgroup p, dt { margin: 0; color: var(--muted-foreground); font-size: 0.8rem }
+hgroup .question { margin-top: 0.15rem; font-size: 0.9rem }
 
 dl { display: flex; flex-wrap: wrap; gap: 0.25rem clamp(0.75rem, 3vw, 2.25rem); margin: 0 }
 dl > div { display: block }

@@ -15,6 +15,9 @@ pub view Summary() {
       <h1>
         if parties.is_empty() { "Untitled case" } else { {parties.join(" and ")} }
       </h1>
+      <p class="question">
+        "Can the order of the policy’s deductions explain the insurer’s offer?"
+      </p>
     </hgroup>
     <dl>
       <div><dt>"Claimed"</dt><dd class="figure">{pounds(desk.case.claimed())}</dd></div>

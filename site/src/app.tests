@@ -1,0 +1,53 @@
+import json
+import test_tabs { BrowserTab, css, open_tab }
+import ./rules/cases { Case, Item }
+import ./rules/examples { Example }
+import ./views/helpers { row, summary }
+
+with test_tabs
+
+fn open_with(case: Case) -> BrowserTab {
+  tab = open_tab("/")
+  tab.store(:local, "case", json.encode(case))
+  tab.reload()
+  tab
+}
+
+test "every screen fits a phone, even with long names and the largest amounts" {
+  var case = Example.burst_pipe.case()
+  long = "Chesterfield".repeat(8)
+  case.items.push(Item { name: long, category: long, claimed: 99_999_999_99, wear: 33_33 })
+  tab = open_with(Case { ..case, customer: long })
+  tab.resize(360, 740)
+  for screen in Screen.all {
+    tab.click(css("[role=tab]", text: screen.title))
+    expect not tab.overflows_horizontally(css("html"))
+  }
+}
+
+test "a tablet shows all of the ledger's figures" {
+  tab = open_tab("/")
+  tab.resize(800, 1000)
+  expect not tab.overflows_horizontally(css(".ledger"))
+}
+
+test "a whole house's contents can be tried in every order" {
+  set_time_limit(120s)
+  items = List.filled_by(400, i => Item { name: "Book {i}", claimed: 100_00, wear: 10_00 })
+  tab = open_with(Case { ..Example.burst_pipe.case(), items, offer: 28_548_00 })
+  expect summary(tab)[..3] == ["£40,000.00", "£28,548.00", "£28,450.00"]
+  expect row(tab, 401) == "Total | £40,000.00 | −£4,000.00 | −£7,200.00 | −£350.00 | £28,450.00"
+  tab.click("Every order")
+
+  // Wear is rounded for each book. So with wear second, a quarter of a penny on each adds up to £1,
+  // of which underinsurance leaves 80p.
+  expect tab.texts(css(".amount"))[..2] == ["£28,548.00", "£28,548.80"]
+  expect tab.has_text(css(".findings"), "It applies the excess, then the reduction for under")
+}
+
+test "random use breaks nothing" {
+  set_time_limit(120s)
+  tab = open_tab("/")
+  tab.click(each("Replay", "The case"))
+  tab.run_random_steps(60)
+}

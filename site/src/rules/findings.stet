@@ -5,9 +5,6 @@ import ./money { Pence, pounds }
 import ./orders { Order }
 import ./search { Trial, explaining, nearest_miss }
 
-// A miss by no more than this gets a word about rounding. It's still a miss.
-const few_pence = 5
-
 pub data Findings { headline: Text, details: List<Text> }
 
 // `trials` has every order of the case's clauses.
@@ -19,7 +16,7 @@ pub fn findings_of(case: Case, trials: [Trial]) -> Findings {
 
   matches = explaining(trials)
   details = if matches.is_empty() {
-    about_misses(offer, trials)
+    about_misses(case, offer, trials)
   } else {
     about_matches(matches, trials)
   }
@@ -65,14 +62,18 @@ fn what_they_share(orders: [Order]) -> Text? {
   if shared.is_empty() { none } else { "Each of them {shared.join(" and ")}." }
 }
 
-fn about_misses(offer: Pence, trials: [Trial]) -> List<Text> {
+// A miss by no more than this gets a word about rounding, though it's still a miss. Rounding in
+// another way can move each item by a penny.
+fn rounding_margin(case: Case) -> Pence { max(case.items.size, 5) }
+
+fn about_misses(case: Case, offer: Pence, trials: [Trial]) -> List<Text> {
   nearest = nearest_miss(trials) else panic("there's always at least one order")
   gap = (nearest.pays - offer).abs()
   side = if nearest.pays > offer { "more" } else { "less" }
   var details: List<Text> = [
     "The nearest that these terms come is {pounds(nearest.pays)}, which is {pounds(gap)} {side} than the offer.",
   ]
-  if gap <= few_pence {
+  if gap <= rounding_margin(case) {
     details.push("A gap that small could come from rounding, but it is not an exact match.")
   } else if trials.all(trial => trial.pays > offer) {
     details.push("The offer is less than these terms pay in any order.")

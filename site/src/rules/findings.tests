@@ -36,6 +36,14 @@ test "a penny's miss is called a miss" {
   ]
 }
 
+test "more items leave more room for rounding" {
+  items = List.filled(40, cases.Item { name: "Book", claimed: 10_05, wear: 10_00 })
+
+  // Each book's wear is 100.5p, which the insurer has rounded up.
+  expect sentences(Case { items, offer: 361_60 })[2].contains("could come from rounding")
+  expect not sentences(Case { items, offer: 361_59 })[2].contains("rounding")
+}
+
 test "an offer is only said to be out of range if it is" {
   expect sentences(bicycle_offered(600_00))[2]
     == "The offer is less than these terms pay in any order."

@@ -9,9 +9,9 @@ import ./working { show_working }
 
 pub type Block = title(Text) | heading(Text) | paragraph(Text) | bullets(List<Text>)
 
-const rounding_note = "Each deduction is rounded to the nearest penny, and an exact half penny "
-  + "stays with the customer. Where several items bear a deduction, it is shared in proportion to "
-  + "what was left of each."
+const rounding_note = "Deductions are rounded to the nearest penny, and an exact half penny stays "
+  + "with the customer. Any wear is rounded item by item. Where several items bear one deduction, "
+  + "it is shared in proportion to what was left of each, in whole pennies that add up to it."
 
 pub fn write_letter(case: Case) -> List<Block> {
   settled = settle(case, case.order())

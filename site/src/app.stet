@@ -3,6 +3,7 @@ import widgets/dialog
 import widgets/tabs
 import widgets/toasts
 import widgets/tooltips
+import ./state/commands
 import ./state/desk
 import ./state/screens { Screen }
 import ./views/case_form { CaseForm }
@@ -13,7 +14,7 @@ import ./views/replay { Replay }
 import ./views/summary { Summary }
 
 view Page() {
-  <div class="page" id="top" tabindex="-1">
+  <div class="page" id="top" tabindex="-1" on.keydown={commands.press(event)}>
     <TopBar/>
     <main>
       if desk.is_unreadable {

@@ -30,16 +30,37 @@ pub view Replay() {
 
 view Controls() {
   <div class="controls" role="group" aria-label="Replay controls">
-    <button disabled={playback.applied == 0} on.click={playback.go_to(0)}>
+    <button
+      disabled={playback.applied == 0}
+      data-tip="Go back to the claim"
+      data-tip-keys="R"
+      on.click={playback.go_to(0)}
+    >
       <Icon name={icons.skip_back}/>"Rewind"
     </button>
-    <button disabled={playback.applied == 0} on.click={playback.back()}>
+    <button
+      disabled={playback.applied == 0}
+      data-tip="Take back one clause"
+      data-tip-keys="B"
+      on.click={playback.back()}
+    >
       <Icon name={icons.chevron_left}/>"Back"
     </button>
-    <button disabled={playback.is_finished} on.click={playback.forward()}>
+    <button
+      disabled={playback.is_finished}
+      data-tip="Apply one more clause"
+      data-tip-keys="N"
+      on.click={playback.forward()}
+    >
       "Next clause"<Icon name={icons.chevron_right}/>
     </button>
-    <button class="primary" disabled={desk.order.is_empty()} on.click={playback.play_or_pause()}>
+    <button
+      class="primary"
+      disabled={desk.order.is_empty()}
+      data-tip="Play or pause the steps"
+      data-tip-keys="P"
+      on.click={playback.play_or_pause()}
+    >
       if playback.play.running {
         <Icon name={icons.pause}/>"Pause"
       } else {

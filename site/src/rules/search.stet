@@ -58,7 +58,17 @@ pub fn try_every_order(case: Case) -> List<Trial> {
 }
 
 pub fn explaining(trials: [Trial]) -> List<Trial> {
+  claim every trial in result { trials.has(trial) and trial.verdict == :explains }
+  claim every trial in trials { trial.verdict != :explains or result.has(trial) }
+
   trials.filter(trial => trial.verdict == :explains)
+}
+
+// An insurer is never told that no order gives its figure when one does.
+pub proof fn finds_any_match(case: Case, order: Order) {
+  require is_permutation(order, case.clauses_in_force())
+  require case.offer is some(offer) and settle(case, order).payable.sum() == offer
+  claim explaining(try_every_order(case)).any(trial => trial.order == order)
 }
 
 // Returns the trial that misses the offer by least, or none if none misses it.

@@ -10,10 +10,7 @@ pub fn share_out(amount: Pence, balances: [Pence]) -> List<Pence> {
   claim result.sum() == amount
   claim every i, balance in balances { result[i] <= balance }
 
-  // Each share is less than a penny from its exact proportion.
-  claim every i, balance in balances {
-    amount == 0 or (result[i] * balances.sum() - amount * balance).abs() < balances.sum()
-  }
+  claim is_in_proportion(result, balances)
 
   if amount == 0 { return List.filled(balances.size, 0) }
   total = balances.sum()
@@ -41,4 +38,12 @@ pub fn share_out(amount: Pence, balances: [Pence]) -> List<Pence> {
   }
 
   shares
+}
+
+// Each share is less than a penny from its exact proportion of them all.
+pub spec fn is_in_proportion(shares: [Pence], balances: [Pence]) -> Bool {
+  (amount, total) = (shares.sum(), balances.sum())
+  shares.size == balances.size and every i, balance in balances {
+    amount == 0 or (shares[i] * total - amount * balance).abs() < total
+  }
 }

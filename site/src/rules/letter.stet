@@ -120,9 +120,8 @@ fn the_other_orders(case: Case, is_explained: Bool) -> List<Block> {
   trials = try_every_order(case)
   found = findings_of(case, trials)
   var blocks: List<Block> = [
-    :paragraph(
-      "The terms were tried in every possible order. {found.headline} {found.details.join(" ")}"
-    ),
+    :paragraph("The terms were also tried in every possible order:"),
+    :bullets([found.headline] + found.details),
   ]
   if not is_explained and explaining(trials).first() is some(example) {
     lines = settle(case, example.order).steps.map(step => {

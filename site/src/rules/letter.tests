@@ -52,7 +52,12 @@ test "a whole letter" {
 
     The insurer offered £700.00. That is £200.00 less than this calculation gives.
 
-    The terms were tried in every possible order. One of the 6 orders explains the offer of £700.00. It applies the category limits, then the deduction for wear, then the excess. No order pays the customer less. Depending on the order, the amount payable runs from £700.00 to £1,000.00, a difference of £300.00.
+    The terms were also tried in every possible order:
+
+    - One of the 6 orders explains the offer of £700.00.
+    - It applies the category limits, then the deduction for wear, then the excess.
+    - No order pays the customer less.
+    - Depending on the order, the amount payable runs from £700.00 to £1,000.00, a difference of £300.00.
 
     The offer can be reached as follows, though that does not prove that the insurer worked this way.
 

@@ -43,3 +43,13 @@ test "half-entered underinsurance gets a warning beside the letter" {
   tab.click("Letter")
   expect tab.is_visible("Underinsurance is left out, as only one of its two figures is entered.")
 }
+
+test "a printout has the letter and nothing else" {
+  tab = open_tab("/")
+  tab.click("Letter")
+  others = ["Settlement Replay", "Your order pays", "Copy the text"]
+  expect others.all(text => tab.is_visible(text))
+  tab.set_printing(true)
+  expect tab.is_visible("How the settlement is worked out")
+  expect not others.any(text => tab.is_visible(text))
+}

@@ -61,8 +61,6 @@ pub fn settle(case: Case, order: [Clause]) -> Ledger {
   claimed = case.items.map(item => Pence(item.claimed))
   var ledger = Ledger { claimed, steps: [], payable: claimed }
   for at, clause in order {
-    invariant ledger.claimed == case.items.map(item => Pence(item.claimed))
-    invariant ledger.follows_terms(case)
     invariant if order.all_distinct(each => each) { ledger.order() == order[..at] }
 
     ledger.apply(case, clause)

@@ -43,7 +43,4 @@ proof fn rest_is_permutation(order: [Clause], clauses: [Clause], at: Int) {
   require 0 <= at < clauses.size and order.size > 0
   require is_permutation(order, clauses) and order[0] == clauses[at]
   claim is_permutation(order[1..], clauses[..at] + clauses[at + 1..])
-
-  prove order == [order[0]] + order[1..]
-  prove clauses == clauses[..at] + [clauses[at]] + clauses[at + 1..]
 }

@@ -23,6 +23,11 @@
   );
 }
 
+/* Where there's room, an empty column is as wide as a full one, so a step doesn't jog the table. */
+@media (width >= 72rem) {
+  .taken, .muted { display: inline-block; min-width: 5rem }
+}
+
 /* On a tablet the bars give way, so that the figures fit. */
 @media (40rem < width < 58rem) {
   .ledger :global(tr > :nth-child(2)) { display: none }

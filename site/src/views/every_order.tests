@@ -1,5 +1,5 @@
 import test_tabs { BrowserTab, css, open_tab, wait }
-import ./helpers { summary }
+import ./helpers { enter, open_case_form, summary }
 
 with test_tabs
 
@@ -38,6 +38,17 @@ test "the dots are placed by what they pay" {
 
   // This order is £288 along a line of £1,104.49.
   expect (tab.attribute(css(".dot.current"), "style") else "").starts_with("left: 26.08%;")
+}
+
+test "the line stretches to reach the offer, and equal orders are stacked" {
+  tab = open_case_form()
+  enter(tab, "Insurer’s offer", "5,970")
+  tab.click("Every order")
+  expect tab.texts(css(".ends span")) == ["£3,970.00", "£5,970.00"]
+  expect tab.attribute(css(".spread .offer"), "style") == "left: 100%;"
+  expect tab.count(css(".dot.explains")) == 0
+  lowest = [2, 1].map(n => tab.attribute(css(".dot:nth-last-child({n})"), "style") else "")
+  expect lowest == ["left: 0%; --height: 0;", "left: 0%; --height: 1;"]
 }
 
 test "an order can be replayed from its row or its dot" {

@@ -41,6 +41,17 @@ test "going back returns the money to each item, and to its bar" {
   expect widths == ["flex-grow: 576000;", "flex-grow: 90000;", "flex-grow: 184000;"]
 }
 
+test "a step shows its working, and marks just the cards that have been applied" {
+  tab = open_tab("/")
+  tab.click("Back")
+  expect tab.texts(css(".working li")) == [
+    "£5,760.00 × £10,000.00 ÷ £50,000.00 is £1,152.00.",
+    "This is shared in proportion: Sofa £360.00, Carpets £192.00, Television £189.47, "
+      + "Laptop £110.53 and Oil painting £300.00.",
+  ]
+  expect tab.texts(css(".clause-card:not(.applied) > *")) == ["4. Excess", "…", "not applied yet"]
+}
+
 test "Play starts again from the claim, and stops at the end" {
   tab = open_tab("/")
   tab.click("Play")

@@ -62,11 +62,12 @@ fn read_hundredths(text: Str) -> Int? {
   "{try without_commas(before_point)}{decimals}{padding}".parse_digits(10)
 }
 
-// A comma may only mark thousands, so that "12,50" isn't taken for 1,250.
+// A comma may only mark thousands, so that "12,50" isn't taken for 1,250, nor "0,500" for 500.
 fn without_commas(digits: Str) -> Text? {
   groups = digits.split(',').list()
   first = try groups.first()
-  if first.is_empty() or (groups.size > 1 and first.size > 3) { return none }
+  if first.is_empty() { return none }
+  if groups.size > 1 and (first.size > 3 or first.starts_with("0")) { return none }
   if groups[1..].any(group => group.size != 3) { return none }
   digits.replace(",", "")
 }

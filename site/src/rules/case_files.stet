@@ -11,8 +11,15 @@ pub fn write_case(case: Case) -> Text {
 
 // A field that isn't known is refused, since to skip it might drop one of the policy's terms.
 pub fn read_case(text: Str) -> Case? {
-  file = json.decode_strict<CaseFile>(text) catch _ { return none }
+  claim if result is some(case) { case.is_spelled_one_way() }
 
-  // The page has no way to show a limit on the items that have no category.
-  if file.settlement_case.limits.has("") { none } else { file.settlement_case }
+  file = json.decode_strict<CaseFile>(text) catch _ { return none }
+  file.settlement_case.as_if_typed()
+}
+
+// Reads the case that the browser keeps, which may have come from a file that was never respelled.
+pub fn read_kept_case(text: Str) -> Case? {
+  claim if result is some(case) { case.is_spelled_one_way() }
+
+  (try json.try_decode<Case>(text)).as_if_typed()
 }

@@ -1,4 +1,5 @@
 import ./examples { Example }
+import ./search
 
 test "a case reads back from its file" {
   case = Case { ..Example.all[each(0..3)].case(), arrangement: [:excess, :wear] }
@@ -13,4 +14,37 @@ test "a case with a bad or unknown term is refused" {
   expect read_case(`{"settlement_case":{"excess":100}}`) == Case { excess: 100 }
   term = each(`"excess":-1`, `"excess":1.5`, `"exces":100`, `"limits":{"":5}`)
   expect read_case(`{"settlement_case":{` + term + `}}`) is none
+}
+
+fn ring_file(category: Str, limits: Str) -> Text {
+  ring = `{"name":"Ring","claimed":300000,"category":"` + category + `"}`
+  `{"settlement_case":{"items":[` + ring + `],"limits":{` + limits + `}}}`
+}
+
+test "an item in a file comes under its limit, however either is spelled" {
+  file = ring_file(
+    each("jewellery", "JEWELLERY", " Jewellery "),
+    each(`"Jewellery":100000`, `"jewellery ":100000`),
+  )
+  case = read_case(file) else panic("the file should open")
+  expect search.try_current_order(case).pays == 1_000_00
+}
+
+test "a file is refused if a category has two limits, or a limit has no category" {
+  limits =
+    each(`"Jewellery":1,"jewellery":2`, `"Jewellery":1,"Jewellery":2`, `"Art":1,"Art ":1`, `" ":1`)
+  expect read_case(ring_file("Jewellery", limits)) is none
+}
+
+test "a file's items share one spelling, so a limit that's set later covers them all" {
+  items = ["Café", "CAFÉ", " ", "cafe\u{301}", "Cafe"].map(category => cases.Item {
+    name: "Cup",
+    category,
+    claimed: 10_00,
+  })
+
+  var case = read_case(write_case(Case { items })) else panic("the file should open")
+  expect case.known_categories() == ["Café", "Cafe"]
+  case.set_limit("Café", 5_00)
+  expect search.try_current_order(case).pays == 25_00
 }

@@ -42,6 +42,11 @@ pub fn Case.file_name(self) -> Text {
 
 // The categories that the items are in, in the order in which they first appear.
 pub fn Case.categories(self) -> List<Text> {
+  claim every item in @items { item.category == "" or result.has(item.category) }
+  claim every category in result {
+    category != "" and @items.any(item => item.category == category)
+  }
+
   @items.filter(item => item.category != "").group_by(item => item.category).keys()
 }
 
@@ -51,16 +56,77 @@ pub fn Case.known_categories(self) -> List<Text> {
   used + @limits.keys().filter(category => not used.has(category))
 }
 
-// The item takes the case's spelling of its category, so that "jewellery" doesn't slip past the
-// limit for "Jewellery".
+// Capitals, and spaces at either end, don't make another category.
+fn is_same_category(one: Str, other: Str) -> Bool {
+  unicode.name_key(one) == unicode.name_key(other)
+}
+
+// The clauses compare categories letter for letter. This says that nothing gets past a limit that
+// way, as "jewellery" would get past the limit for "Jewellery", even if the limit is set later.
+pub spec fn Case.is_spelled_one_way(self) -> Bool {
+  @has_clear_limits() and every item in @items {
+    agree(item.category, "")
+      and (every category, _ in @limits { agree(item.category, category) })
+      and (every other in @items { agree(item.category, other.category) })
+  }
+}
+
+spec fn agree(one: Str, other: Str) -> Bool { one == other or not is_same_category(one, other) }
+
+// Each limit has a category of its own. The page has no way to show one on the items that have
+// none.
+pub fn Case.has_clear_limits(self) -> Bool {
+  categories = @limits.keys()
+  categories.all(one => {
+    not is_same_category(one, "")
+      and categories.all(other => one == other or not is_same_category(one, other))
+  })
+}
+
+// A limit's spelling comes first, and then that of the earliest item. A blank is no category.
+fn Case.spelling_of(self, typed: Str) -> Text {
+  claim is_same_category(result, typed)
+
+  key = unicode.name_key(typed)
+  known = @limits.keys() + [""] + @categories()
+  known.first_where(category => unicode.name_key(category) == key) else typed
+}
+
+// The item takes the case's spelling of its category.
 pub fn Case.insert_item(edit self, position: Size, item: Item) {
-  typed = unicode.name_key(item.category)
-  known = @known_categories()
-  category = known.first_where(name => unicode.name_key(name) == typed) else item.category
-  @items.insert(position, Item { ..item, category })
+  claim if (old self).is_spelled_one_way() { @is_spelled_one_way() }
+
+  @items.insert(position, Item { ..item, category: @spelling_of(item.category) })
+}
+
+// Takes in a case from outside the page, as if its items had been typed. Returns none if its limits
+// aren't clear, since to choose between two would be to guess at the policy.
+pub fn Case.as_if_typed(self) -> Case? {
+  claim (result is not none) == @has_clear_limits()
+  claim if result is some(typed) { typed.is_spelled_one_way() and typed.has_facts_of(self) }
+
+  if not @has_clear_limits() { return none }
+  var typed = Case { ..self, items: [] }
+  for at, item in @items { typed.insert_item(at, item) }
+  typed
+}
+
+// The two differ in nothing but how their items' categories are spelled.
+spec fn Case.has_facts_of(self, other: Case) -> Bool {
+  identical(self, Case { ..other, items: @items })
+    and @items.size == other.items.size
+    and every i, item in other.items {
+      is_same_category(@items[i].category, item.category)
+        and @items[i] == Item { ..item, category: @items[i].category }
+    }
 }
 
 pub fn Case.set_limit(edit self, category: Str, limit: Amount?) {
+  claim @limits.get(category) == limit
+  claim if (old self).is_spelled_one_way() and (old self).known_categories().has(category) {
+    @is_spelled_one_way()
+  }
+
   if limit is some(amount) { @limits[category] = amount } else { @limits.swap_remove(category) }
 }
 

@@ -1,6 +1,7 @@
 // The case that's open, which is saved in the browser, and what follows from it.
 import storage
 import extra/undo as undoing
+import ../rules/case_files { read_kept_case }
 import ../rules/cases { Case }
 import ../rules/examples { Example }
 import ../rules/orders { Order }
@@ -9,7 +10,12 @@ import ../rules/search
 var history = undoing.History<Case>.new()
 
 // After another tab has changed the case, an Undo here would erase its work.
-live saved = storage.slot("case", Example.burst_pipe.case(), on.outside_change: @history.clear())
+live saved = storage.slot(
+  "case",
+  Example.burst_pipe.case(),
+  from_text: read_kept_case,
+  on.outside_change: @history.clear(),
+)
 
 pub live case = @saved.value
 pub live order = @case.order()

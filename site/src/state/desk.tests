@@ -52,3 +52,11 @@ test "a saved case that can't be read is reported" {
     "The case that this browser had saved can’t be read, so this is an example."
   )
 }
+
+test "a saved item comes under its limit, however it's spelled" {
+  tab = open_tab("/")
+  ring = `{"name":"Ring","category":"jewellery","claimed":300000}`
+  tab.store(:local, "case", `{"items":[` + ring + `],"limits":{"Jewellery":100000}}`)
+  tab.reload()
+  expect summary(tab)[..3] == ["£3,000.00", "—", "£1,000.00"]
+}

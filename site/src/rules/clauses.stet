@@ -2,7 +2,7 @@
 // clauses before it have left, which is why their order matters.
 import ./cases { Case }
 import ./money { Pence, fraction_of, whole_rate }
-import ./shares { is_in_proportion, share_out }
+import ./shares { is_shared_fairly, share_out }
 
 // `phrase` names the clause in the middle of a sentence.
 pub table Clause | title: Str        | phrase: Str {
@@ -68,7 +68,7 @@ fn take_over_limits(case: Case, balances: [Pence]) -> List<Pence> {
 
   claim every i, item in case.items { case.limits.has(item.category) or result[i] == 0 }
   claim every category, _ in case.limits {
-    is_in_proportion(case.only_in(category, result), case.only_in(category, balances))
+    is_shared_fairly(case.only_in(category, result), case.only_in(category, balances))
   }
 
   var cuts = Map<Text, List<Pence>>()
@@ -92,13 +92,13 @@ fn take_over_limits(case: Case, balances: [Pence]) -> List<Pence> {
 
 spec fn is_cut_to(limit: Int, cut: [Pence], balances: [Pence]) -> Bool {
   fits_within(cut, balances)
-    and is_in_proportion(cut, balances)
+    and is_shared_fairly(cut, balances)
     and cut.sum() == max(balances.sum() - limit, 0)
 }
 
 // The reduction is rounded once, on the total, as it would be by hand.
 fn take_underinsurance(case: Case, balances: [Pence]) -> List<Pence> {
-  claim fits_within(result, balances) and is_in_proportion(result, balances)
+  claim fits_within(result, balances) and is_shared_fairly(result, balances)
   claim if case.sum_insured is some(insured)
       and case.full_value is some(value)
       and insured < value {
@@ -113,7 +113,7 @@ fn take_underinsurance(case: Case, balances: [Pence]) -> List<Pence> {
 }
 
 fn take_excess(case: Case, balances: [Pence]) -> List<Pence> {
-  claim fits_within(result, balances) and is_in_proportion(result, balances)
+  claim fits_within(result, balances) and is_shared_fairly(result, balances)
 
   // The customer bears the excess once for the whole claim, and never ends up owing any of it.
   claim result.sum() == min(case.excess else 0, balances.sum())

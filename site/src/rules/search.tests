@@ -49,3 +49,13 @@ test "an old arrangement still gives each clause that's in force, and no other" 
 test "only the first example's offer can be explained, as the menu says" {
   expect Example.all.map(example => explaining(try_every_order(example.case())).size) == [2, 0, 0]
 }
+
+test "which item gets an odd penny can decide whether an order matches" {
+  rug = cases.Item { name: "Rug", claimed: 100_00, wear: 100_00 }
+  vase = cases.Item { name: "Vase", claimed: 100_00 }
+
+  // The first item bears the odd penny of the excess. If that's the rug, wear would have taken it.
+  case = Case { items: [rug, vase], excess: 50_01, offer: 75_00, arrangement: [:excess, :wear] }
+  expect try_current_order(case).verdict == :explains
+  expect try_current_order(Case { ..case, items: [vase, rug] }).verdict == :pays_less(1)
+}

@@ -11,6 +11,7 @@ pub fn share_out(amount: Pence, balances: [Pence]) -> List<Pence> {
   claim every i, balance in balances { result[i] <= balance }
 
   claim is_in_proportion(result, balances)
+  claim has_odd_pennies_in_turn(result, balances)
 
   if amount == 0 { return List.filled(balances.size, 0) }
   total = balances.sum()
@@ -31,6 +32,11 @@ pub fn share_out(amount: Pence, balances: [Pence]) -> List<Pence> {
     invariant shares.sum() == given and remainders.sum() == (amount - given) * total
     invariant every i, balance in balances { shares[i] * total + remainders[i] == amount * balance }
     invariant every remainder in remainders { -total < remainder < total }
+    invariant every up, over in remainders {
+      every down, cut in remainders {
+        if over < 0 and cut >= 0 { over + total > cut or (over + total == cut and up < down) }
+      }
+    }
 
     most_cut = remainders.find_max_by(remainder => remainder) else panic("there are no items")
     shares[most_cut] += 1
@@ -40,10 +46,68 @@ pub fn share_out(amount: Pence, balances: [Pence]) -> List<Pence> {
   shares
 }
 
+// Only one way of sharing an amount is fair, as `fair_shares_are_unique` shows.
+pub spec fn is_shared_fairly(shares: [Pence], balances: [Pence]) -> Bool {
+  is_in_proportion(shares, balances) and has_odd_pennies_in_turn(shares, balances)
+}
+
 // Each share is less than a penny from its exact proportion of them all.
-pub spec fn is_in_proportion(shares: [Pence], balances: [Pence]) -> Bool {
+spec fn is_in_proportion(shares: [Pence], balances: [Pence]) -> Bool {
   (amount, total) = (shares.sum(), balances.sum())
   shares.size == balances.size and every i, balance in balances {
     amount == 0 or (shares[i] * total - amount * balance).abs() < total
   }
+}
+
+// A share that's rounded up had a larger remainder than any that isn't, or else an equal one and an
+// earlier place.
+spec fn has_odd_pennies_in_turn(shares: [Pence], balances: [Pence]) -> Bool {
+  (amount, total) = (shares.sum(), balances.sum())
+  shares.size == balances.size and every up in 0..shares.size {
+    every down in 0..shares.size {
+      won = amount * balances[up] - (shares[up] - 1) * total
+      lost = amount * balances[down] - shares[down] * total
+      if won < total and lost >= 0 { won > lost or (won == lost and up < down) }
+    }
+  }
+}
+
+// So no odd penny is left to the code's choice, where it could change what a later clause takes.
+pub proof fn fair_shares_are_unique(one: [Pence], other: [Pence], balances: [Pence]) {
+  require is_shared_fairly(one, balances) and is_shared_fairly(other, balances)
+  require one.sum() == other.sum()
+  claim one == other
+
+  prove every up in 0..one.size {
+    every down in 0..one.size { one[up] <= other[up] or one[down] >= other[down] }
+  } by {
+    no_penny_can_move(one, other, balances, up, down)
+  }
+
+  if every i in 0..one.size { one[i] <= other[i] } {
+    less_adds_up_to_less(one, other)
+  } else {
+    less_adds_up_to_less(other, one)
+  }
+}
+
+proof fn no_penny_can_move(one: [Pence], other: [Pence], balances: [Pence], up: Int, down: Int) {
+  require is_shared_fairly(one, balances) and is_shared_fairly(other, balances)
+  require one.sum() == other.sum() and 0 <= up < one.size and 0 <= down < one.size
+  claim one[up] <= other[up] or one[down] >= other[down]
+
+  if one[up] > other[up] and one[down] < other[down] {
+    total = balances.sum()
+    prove one.sum() > 0 and total > 0
+    prove one[up] * total >= other[up] * total + total
+    prove other[down] * total >= one[down] * total + total
+    prove one[up] == other[up] + 1 and other[down] == one[down] + 1
+  }
+}
+
+proof fn less_adds_up_to_less(less: [Pence], more: [Pence]) {
+  require less.size == more.size and every i in 0..less.size { less[i] <= more[i] }
+  claim less == more or less.sum() < more.sum()
+
+  if less.size > 0 { less_adds_up_to_less(less[1..], more[1..]) }
 }

@@ -137,6 +137,7 @@ pub fn Case.clauses_in_force(self) -> List<Clause> {
 // The clauses that are in force, as the caseworker has arranged them. A new one goes last.
 pub fn Case.order(self) -> Order {
   claim is_permutation(result, @clauses_in_force())
+  claim if is_permutation(@arrangement, @clauses_in_force()) { result == @arrangement }
 
   @clauses_in_force().sorted_by(clause => @arrangement.find(clause) else @arrangement.size)
 }

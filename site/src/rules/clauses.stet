@@ -25,7 +25,7 @@ pub fn Clause.is_in_force(self, case: Case) -> Bool {
 // Returns what the clause takes from each item, given what's left of each.
 pub fn Clause.deductions(self, case: Case, balances: [Pence]) -> List<Pence> {
   require balances.size == case.items.size
-  claim fits_within(result, balances)
+  claim @takes(result, balances, case)
 
   // So leaving out a clause that isn't in force can't change a figure.
   claim if not @is_in_force(case) {
@@ -40,6 +40,52 @@ pub fn Clause.deductions(self, case: Case, balances: [Pence]) -> List<Pence> {
   }
 }
 
+// Whether `taken` is what the policy's terms say that this clause takes from those balances.
+pub spec fn Clause.takes(self, taken: [Pence], balances: [Pence], case: Case) -> Bool {
+  balances.size == case.items.size and fits_within(taken, balances) and match self {
+    :wear => is_wear(taken, balances, case)
+    :limits => is_over_limits(taken, balances, case)
+    :underinsurance => is_uninsured_part(taken, balances, case)
+    :excess => is_excess(taken, balances, case)
+  }
+}
+
+spec fn is_wear(taken: [Pence], balances: [Pence], case: Case) -> Bool {
+  require taken.size == case.items.size and balances.size == case.items.size
+
+  every i, item in case.items { is_fraction(taken[i], balances[i], item.wear, 100_00) }
+}
+
+// A category loses just what it's over its limit by, and an item with no limit loses nothing.
+spec fn is_over_limits(taken: [Pence], balances: [Pence], case: Case) -> Bool {
+  require taken.size == case.items.size and balances.size == case.items.size
+
+  (every i, item in case.items { case.limits.has(item.category) or taken[i] == 0 })
+    and every category, limit in case.limits {
+      is_cut_to(limit, case.only_in(category, taken), case.only_in(category, balances))
+    }
+}
+
+spec fn is_uninsured_part(taken: [Pence], balances: [Pence], case: Case) -> Bool {
+  if case.sum_insured is some(insured) and case.full_value is some(value) and insured < value {
+    is_fraction(taken.sum(), balances.sum(), value - insured, value)
+      and is_shared_fairly(taken, balances)
+  } else {
+    every amount in taken { amount == 0 }
+  }
+}
+
+// The customer bears the excess once for the whole claim, and never ends up owing any of it.
+spec fn is_excess(taken: [Pence], balances: [Pence], case: Case) -> Bool {
+  taken.sum() == min(case.excess else 0, balances.sum()) and is_shared_fairly(taken, balances)
+}
+
+spec fn is_cut_to(limit: Int, cut: [Pence], balances: [Pence]) -> Bool {
+  fits_within(cut, balances)
+    and is_shared_fairly(cut, balances)
+    and cut.sum() == max(balances.sum() - limit, 0)
+}
+
 pub spec fn fits_within(taken: [Pence], balances: [Pence]) -> Bool {
   taken.size == balances.size and every i, balance in balances { taken[i] <= balance }
 }
@@ -51,25 +97,14 @@ spec fn is_fraction(taken: Int, amount: Int, part: Int, whole: Int) -> Bool {
 
 fn take_wear(case: Case, balances: [Pence]) -> List<Pence> {
   require balances.size == case.items.size
-  claim fits_within(result, balances)
-  claim every i, item in case.items { is_fraction(result[i], balances[i], item.wear, 100_00) }
+  claim fits_within(result, balances) and is_wear(result, balances, case)
 
   List.filled_by(balances.size, i => fraction_of(balances[i], case.items[i].wear, whole_rate))
 }
 
 fn take_over_limits(case: Case, balances: [Pence]) -> List<Pence> {
   require balances.size == case.items.size
-  claim fits_within(result, balances)
-
-  // A category loses just what it's over its limit by, and an item with no limit loses nothing.
-  claim every category, limit in case.limits {
-    case.only_in(category, result).sum() == max(case.only_in(category, balances).sum() - limit, 0)
-  }
-
-  claim every i, item in case.items { case.limits.has(item.category) or result[i] == 0 }
-  claim every category, _ in case.limits {
-    is_shared_fairly(case.only_in(category, result), case.only_in(category, balances))
-  }
+  claim fits_within(result, balances) and is_over_limits(result, balances, case)
 
   var cuts = Map<Text, List<Pence>>()
   for category, limit in case.limits {
@@ -90,22 +125,9 @@ fn take_over_limits(case: Case, balances: [Pence]) -> List<Pence> {
   taken
 }
 
-spec fn is_cut_to(limit: Int, cut: [Pence], balances: [Pence]) -> Bool {
-  fits_within(cut, balances)
-    and is_shared_fairly(cut, balances)
-    and cut.sum() == max(balances.sum() - limit, 0)
-}
-
 // The reduction is rounded once, on the total, as it would be by hand.
 fn take_underinsurance(case: Case, balances: [Pence]) -> List<Pence> {
-  claim fits_within(result, balances) and is_shared_fairly(result, balances)
-  claim if case.sum_insured is some(insured)
-      and case.full_value is some(value)
-      and insured < value {
-    is_fraction(result.sum(), balances.sum(), value - insured, value)
-  } else {
-    every amount in result { amount == 0 }
-  }
+  claim fits_within(result, balances) and is_uninsured_part(result, balances, case)
 
   cover = case.underinsurance() else return List.filled(balances.size, 0)
   uninsured = cover.full_value - cover.sum_insured
@@ -113,10 +135,7 @@ fn take_underinsurance(case: Case, balances: [Pence]) -> List<Pence> {
 }
 
 fn take_excess(case: Case, balances: [Pence]) -> List<Pence> {
-  claim fits_within(result, balances) and is_shared_fairly(result, balances)
-
-  // The customer bears the excess once for the whole claim, and never ends up owing any of it.
-  claim result.sum() == min(case.excess else 0, balances.sum())
+  claim fits_within(result, balances) and is_excess(result, balances, case)
 
   share_out(min(case.excess else 0, balances.sum()), balances)
 }

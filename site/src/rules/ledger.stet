@@ -55,6 +55,7 @@ pub fn Ledger.deducted(self) -> Pence {
 // Applies the clauses in turn, and skips any that comes up again. To rewind, settle fewer of them.
 pub fn settle(case: Case, order: [Clause]) -> Ledger {
   claim result.claimed == case.items.map(item => Pence(item.claimed))
+  claim result.claimed.sum() == case.claimed()
   claim if order.all_distinct(clause => clause) { result.order() == order }
   claim result.follows_terms(case)
 
@@ -71,9 +72,7 @@ pub fn settle(case: Case, order: [Clause]) -> Ledger {
 
 // Each step took what its clause says that it should.
 pub spec fn Ledger.follows_terms(self, case: Case) -> Bool {
-  every step in @steps {
-    step.before.size == case.items.size and step.taken == step.clause.deductions(case, step.before)
-  }
+  every step in @steps { step.clause.takes(step.taken, step.before, case) }
 }
 
 fn Ledger.apply(edit self, case: Case, clause: Clause) {

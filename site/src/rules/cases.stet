@@ -28,7 +28,16 @@ pub Case is Json
 
 pub data Underinsurance { sum_insured: Amount, full_value: Amount } where sum_insured < full_value
 
-pub fn Case.claimed(self) -> Pence { @items.sum(item => Int(item.claimed)) }
+// With no more items than this, no total can overflow. It's far more than a browser could hold.
+pub const max_items = 900_000_000
+
+pub fn Case.claimed(self) -> Pence {
+  require @items.size <= max_items
+  claim terminates
+  claim never panics
+
+  @items.sum(item => Int(item.claimed))
+}
 
 // A name for the case's downloads, with only the characters that every system allows.
 pub fn Case.file_name(self) -> Text {
@@ -151,7 +160,7 @@ pub fn Case.underinsurance(self) -> Underinsurance? {
 // Given an amount for each item, keeps those of one category and makes the others zero.
 pub fn Case.only_in(self, category: Str, amounts: [Pence]) -> List<Pence> {
   require amounts.size == @items.size
-  claim result.size == amounts.size
+  claim result.size == amounts.size and result.sum() <= amounts.sum()
   claim every i, item in @items {
     result[i] == if item.category == category { amounts[i] } else { 0 }
   }

@@ -25,6 +25,9 @@ pub fn Clause.is_in_force(self, case: Case) -> Bool {
 // Returns what the clause takes from each item, given what's left of each.
 pub fn Clause.deductions(self, case: Case, balances: [Pence]) -> List<Pence> {
   require balances.size == case.items.size
+  require balances.sum() <= Int.max_value()
+  claim terminates
+  claim never panics
   claim @takes(result, balances, case)
 
   // So leaving out a clause that isn't in force can't change a figure.

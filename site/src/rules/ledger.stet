@@ -1,6 +1,6 @@
 // A settlement that's built up one clause at a time. Only this file can make or change a Ledger, so
 // every one that the page holds keeps the rules below.
-import ./cases { Case }
+import ./cases { Case, max_items }
 import ./clauses { Clause, fits_within }
 import ./money { Pence }
 
@@ -54,6 +54,9 @@ pub fn Ledger.deducted(self) -> Pence {
 
 // Applies the clauses in turn, and skips any that comes up again. To rewind, settle fewer of them.
 pub fn settle(case: Case, order: [Clause]) -> Ledger {
+  require case.items.size <= max_items
+  claim terminates
+  claim never panics
   claim result.claimed == case.items.map(item => Pence(item.claimed))
   claim result.claimed.sum() == case.claimed()
   claim if order.all_distinct(clause => clause) { result.order() == order }

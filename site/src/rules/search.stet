@@ -1,6 +1,6 @@
 // Compares orders with the insurer's offer. Wherever the page says that an order explains the
 // offer, that comes from `try_order`.
-import ./cases { Case }
+import ./cases { Case, max_items }
 import ./clauses { Clause }
 import ./ledger { settle }
 import ./money { Pence }
@@ -17,9 +17,15 @@ pub type Trial {
 pub fn try_order(case: Case, order: [Clause]) -> Trial {
   // An order that left out a clause could match the offer by chance.
   proved require is_permutation(order, case.clauses_in_force())
+  require case.items.size <= max_items
+  claim terminates
+  claim never panics
   claim result.order == order and result.is_true_of(case)
 
-  pays = settle(case, order).payable.sum()
+  settled = settle(case, order)
+  prove settled.payable.sum() <= settled.claimed.sum()
+  prove settled.claimed.sum() <= Int.max_value()
+  pays = settled.payable.sum()
   verdict: Verdict = match case.offer {
     none => :no_offer
     some(offer) if pays > offer => :pays_more(pays - offer)
@@ -44,6 +50,9 @@ pub fn try_current_order(case: Case) -> Trial { try_order(case, case.order()) }
 
 // Tries every order of the clauses that are in force. Those that pay most come first.
 pub fn try_every_order(case: Case) -> List<Trial> {
+  require case.items.size <= max_items
+  claim terminates
+  claim never panics except ["deep recursion"]
   claim every trial in result { trial.is_true_of(case) }
   claim every order: Order {
     is_permutation(order, case.clauses_in_force()) == result.any(trial => trial.order == order)

@@ -3,7 +3,9 @@ import ./money { Pence }
 // Shares a deduction among items in proportion to their balances, by the largest remainder method.
 // Each share is rounded down, and the odd pennies go to those that the rounding cut most.
 pub fn share_out(amount: Pence, balances: [Pence]) -> List<Pence> {
-  require amount <= balances.sum()
+  require amount <= balances.sum() <= Int.max_value()
+  claim terminates
+  claim never panics
   claim result.size == balances.size
 
   // No penny is lost or invented, and no item gives more than it has.

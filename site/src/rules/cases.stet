@@ -140,6 +140,9 @@ pub fn Case.set_limit(edit self, category: Str, limit: Amount?) {
 }
 
 pub fn Case.clauses_in_force(self) -> List<Clause> {
+  claim every clause: Clause { result.has(clause) == clause.is_in_force(self) }
+  claim result.all_distinct(clause => clause)
+
   Clause.all.filter(clause => clause.is_in_force(self))
 }
 

@@ -7,6 +7,7 @@ pub type Order = List<Clause>
 pub fn every_order(clauses: [Clause]) -> List<Order> {
   decreases clauses.size
   claim every order in result { is_permutation(order, clauses) }
+  claim if clauses.all_distinct(clause => clause) { result.all_distinct(order => order) }
   claim every order: Order {
     if is_permutation(order, clauses) { result.has(order) }
   }
@@ -15,6 +16,8 @@ pub fn every_order(clauses: [Clause]) -> List<Order> {
   var orders = List<Order>()
   for at, first in clauses {
     invariant every order in orders { is_permutation(order, clauses) }
+    invariant if clauses.all_distinct(clause => clause) { orders.all_distinct(order => order) }
+    invariant every order in orders { order.size > 0 and clauses[..at].has(order[0]) }
     invariant every order: Order {
       if is_permutation(order, clauses) and order.size > 0 and clauses[..at].has(order[0]) {
         orders.has(order)

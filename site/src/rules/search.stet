@@ -46,24 +46,34 @@ pub spec fn Trial.is_true_of(self, case: Case) -> Bool {
   }
 }
 
-pub fn try_current_order(case: Case) -> Trial { try_order(case, case.order()) }
+pub fn try_current_order(case: Case) -> Trial {
+  claim result.order == case.order() and result.is_true_of(case)
+
+  try_order(case, case.order())
+}
 
 // Tries every order of the clauses that are in force. Those that pay most come first.
 pub fn try_every_order(case: Case) -> List<Trial> {
   require case.items.size <= max_items
   claim terminates
   claim never panics except ["deep recursion"]
-  claim every trial in result { trial.is_true_of(case) }
-  claim every order: Order {
-    is_permutation(order, case.clauses_in_force()) == result.any(trial => trial.order == order)
-  }
-
+  claim is_whole_search(result, case)
   claim every i in 1..result.size { result[i - 1].pays >= result[i].pays }
 
   var trials = List<Trial>()
   for order in every_order(case.clauses_in_force()) { trials.push(try_order(case, order)) }
   trials.sort_by(trial => -trial.pays)
   trials
+}
+
+// There's one true trial for each order of the clauses that are in force, and no other.
+pub spec fn is_whole_search(trials: [Trial], case: Case) -> Bool {
+  trials.size > 0
+    and trials.all_distinct(trial => trial.order)
+    and (every trial in trials { trial.is_true_of(case) })
+    and every order: Order {
+      is_permutation(order, case.clauses_in_force()) == trials.any(trial => trial.order == order)
+    }
 }
 
 pub fn explaining(trials: [Trial]) -> List<Trial> {
@@ -82,6 +92,13 @@ pub proof fn finds_any_match(case: Case, order: Order) {
 
 // Returns the trial that misses the offer by least, or none if none misses it.
 pub fn nearest_miss(trials: [Trial]) -> Trial? {
+  claim (result is none) == trials.all(trial => trial.gap() == 0)
+  claim if result is some(nearest) {
+    trials.has(nearest)
+      and nearest.gap() > 0
+      and every trial in trials { trial.gap() == 0 or nearest.gap() <= trial.gap() }
+  }
+
   trials.filter(trial => trial.gap() > 0).min_by(trial => trial.gap())
 }
 

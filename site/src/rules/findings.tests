@@ -1,3 +1,4 @@
+import ./by_hand
 import ./examples { Example }
 
 fn sentences(case: Case) -> List<Text> {
@@ -69,4 +70,91 @@ test "one clause has only one order" {
 test "every order may match" {
   case = Case { ..bicycle_offered(0), excess: 2_000_00 }
   expect sentences(case)[0] == "All 6 orders explain the offer of £0.00."
+}
+
+test "of two misses that are equally near, the one that pays more is named" {
+  expect sentences(bicycle_offered(850_00))[1]
+    == "The nearest that these terms come is £900.00, which is £50.00 more than the offer."
+}
+
+test how_many_explain {
+  0, 1   => "The only possible calculation does not explain"
+  1, 1   => "The only possible calculation explains"
+  0, 2   => "Neither order explains"
+  1, 2   => "One of the 2 orders explains"
+  2, 2   => "Both orders explain"
+  0, 6   => "None of the 6 orders explains"
+  1, 6   => "One of the 6 orders explains"
+  2, 6   => "2 of the 6 orders explain"
+  23, 24 => "23 of the 24 orders explain"
+  24, 24 => "All 24 orders explain"
+}
+
+test "the findings are those that settling every order by hand gives" (seed: u32) {
+  case = by_hand.small_case(seed)
+  orders = by_hand.orders_of(case)
+  amounts = orders.map(order => by_hand.pays(case, order)).sorted()
+  (least, most) = (amounts[0], amounts[amounts.size - 1])
+  var said = sentences(case)
+  expect said.pop()
+    == if least == most {
+      "The amount payable is {pounds(least)}, whatever the order."
+    } else {
+      "Depending on the order, the amount payable runs from {pounds(least)} to {pounds(most)}, "
+        + "a difference of {pounds(most - least)}."
+    }
+
+  offer = case.offer else {
+    expect said == ["There is no offer to compare with."]
+    return
+  }
+
+  matches = orders.filter(order => by_hand.pays(case, order) == offer)
+  var expected: List<Text> = [
+    "{how_many_explain(matches.size, orders.size)} the offer of {pounds(offer)}.",
+  ]
+  if matches.is_empty() {
+    expected.append(miss_by_hand(amounts, offer))
+  } else if least < most {
+    expected.append(likeness_by_hand(matches))
+    if offer == least { expected.push("No order pays the customer less.") }
+    if offer == most { expected.push("No order pays the customer more.") }
+  }
+
+  expect said == expected
+}
+
+fn likeness_by_hand(matches: [Order]) -> List<Text> {
+  if matches.size == 1 { return ["It applies {in_words(matches[0])}."] }
+  starts = matches.map(order => "starts with {order[0].phrase}")
+  ends = matches.map(order => "ends with {order[order.size - 1].phrase}")
+  match (Set.of(starts).size, Set.of(ends).size) {
+    (1, 1) => ["Each of them {starts[0]} and {ends[0]}."]
+    (1, _) => ["Each of them {starts[0]}."]
+    (_, 1) => ["Each of them {ends[0]}."]
+    else => []
+  }
+}
+
+// `amounts` is sorted. A small case has at most five items, so rounding may account for 5p.
+fn miss_by_hand(amounts: [Int], offer: Int) -> List<Text> {
+  nearest = amounts.sorted_by(amount => ((amount - offer).abs(), -amount))[0]
+  gap = if nearest < offer {
+    "{pounds(offer - nearest)} less"
+  } else {
+    "{pounds(nearest - offer)} more"
+  }
+
+  var said: List<Text> = [
+    "The nearest that these terms come is {pounds(nearest)}, which is {gap} than the offer.",
+  ]
+  if offer - 5 <= nearest <= offer + 5 {
+    said.push("A gap that small could come from rounding, but it is not an exact match.")
+  } else if offer < amounts[0] {
+    said.push("The offer is less than these terms pay in any order.")
+  } else if offer > amounts[amounts.size - 1] {
+    said.push("The offer is more than these terms pay in any order.")
+  }
+
+  said
 }

@@ -1,3 +1,4 @@
+import ./by_hand
 import ./examples { Example }
 
 test "each clause works on what the last one left" {
@@ -32,4 +33,12 @@ test "any case can be settled in any order, and its steps join up" (
 
   expect balances == ledger.payable
   expect ledger.payable.sum() + ledger.deducted() == case.claimed()
+}
+
+test "wherever a replay stops, each item has what it would by hand" (seed: u32) {
+  case = by_hand.small_case(seed)
+  for applied in 0..=case.arrangement.size {
+    payable = settle(case, case.order()[..applied]).payable.map(amount => Int(amount))
+    expect payable == by_hand.left_after(case, case.arrangement[..applied])
+  }
 }

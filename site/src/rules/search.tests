@@ -1,3 +1,4 @@
+import ./by_hand
 import ./examples { Example }
 
 test "the six orders of a one-item claim pay what they do by hand" {
@@ -58,4 +59,10 @@ test "which item gets an odd penny can decide whether an order matches" {
   case = Case { items: [rug, vase], excess: 50_01, offer: 75_00, arrangement: [:excess, :wear] }
   expect try_current_order(case).verdict == :explains
   expect try_current_order(Case { ..case, items: [vase, rug] }).verdict == :pays_less(1)
+}
+
+test "the search has the orders that there are by hand, and what they pay" (seed: u32) {
+  case = by_hand.small_case(seed)
+  found = Map.of(try_every_order(case), trial => (trial.order, Int(trial.pays)))
+  expect found == Map.of(by_hand.orders_of(case), order => (order, by_hand.pays(case, order)))
 }

@@ -1,0 +1,104 @@
+// A slow, plain way to settle a case, and small cases to try it on. It's written from README.md's
+// "How it calculates", and has to share no code with the rules that it checks.
+import random
+import ./cases { Case, Item }
+import ./clauses { Clause }
+import ./money { Amount }
+
+// The figures come from a few small numbers, so that ties, odd pennies and exact matches are
+// common.
+pub fn small_case(seed: u32) -> Case {
+  var rng = random.new(seed), case = Case {}
+  unit = [1, 7, 10_00, 1_234_567_89][rng.below(4)]
+  categories = ["", "Art", "Books"]
+  for number in 0..rng.below(6) {
+    case.items.push(Item {
+      name: "Item {number}",
+      category: categories[rng.below(3)],
+      claimed: unit * rng.below(30),
+      wear: [0, 0, 12_50, 33_33, 50_00, 100_00][rng.below(6)],
+    })
+  }
+
+  for category in categories[1..] {
+    if rng.below(3) > 0 { case.limits[category] = unit * rng.below(30) }
+  }
+
+  if rng.below(8) > 0 { case.sum_insured = unit * rng.below(8) }
+  if rng.below(8) > 0 { case.full_value = unit * rng.below(12) }
+  if rng.below(8) > 0 { case.excess = unit * rng.below(12) }
+  orders = orders_of(case)
+  case.arrangement = orders[rng.below(orders.size)]
+  slip = [0, 0, 0, 0, 0, 1, -1, 5, -5, 6, -6, 50_00][rng.below(12)]
+  case.offer = Amount.of(pays(case, orders[rng.below(orders.size)]) + slip)
+  case
+}
+
+// Every order of the clauses that the case has terms for.
+pub fn orders_of(case: Case) -> List<List<Clause>> {
+  clauses = Clause.all.filter(clause => has_terms(case, clause))
+  var orders: List<List<Clause>> = [[]]
+  for _ in clauses {
+    orders = orders.flat_map(
+      order => clauses.filter(next => not order.has(next)).map(next => order + [next])
+    )
+  }
+
+  orders
+}
+
+pub fn pays(case: Case, order: [Clause]) -> Int { left_after(case, order).sum() }
+
+// What's left of each item.
+pub fn left_after(case: Case, order: [Clause]) -> List<Int> {
+  var left = case.items.map(item => Int(item.claimed))
+  everything = List.filled_by(left.size, i => i)
+  for clause in order {
+    match clause {
+      :wear => for i, item in case.items { left[i] -= rounded(left[i], item.wear, 100_00) }
+      :limits => for category, limit in case.limits {
+        members = everything.filter(i => case.items[i].category == category)
+        over = members.sum(i => left[i]) - limit
+        if over > 0 { take_off(edit left, members, over) }
+      }
+      :underinsurance => if (case.sum_insured, case.full_value) is (some(insured), some(value)) {
+        reduction = rounded(left.sum(), value - insured, value)
+        take_off(edit left, everything, reduction)
+      }
+      :excess => {
+        borne = min(case.excess else 0, left.sum())
+        take_off(edit left, everything, borne)
+      }
+    }
+  }
+
+  left
+}
+
+fn has_terms(case: Case, clause: Clause) -> Bool {
+  match clause {
+    :wear => case.items.sum(item => Int(item.wear)) != 0
+    :limits => case.limits.any((category, _) => case.items.any(item => item.category == category))
+    :underinsurance => case.sum_insured is some(insured) and insured < (case.full_value else 0)
+    :excess => case.excess is some(excess) and excess != 0
+  }
+}
+
+fn rounded(amount: Int, part: Int, whole: Int) -> Int {
+  exact = i128(amount) * part
+  Int(exact / whole) + if 2 * (exact % whole) > whole { 1 } else { 0 }
+}
+
+fn take_off(edit left: List<Int>, members: [Int], amount: Int) {
+  if amount == 0 { return }
+  total = members.sum(i => left[i])
+  in_turn = members.sorted_by(i => (-Int(i128(amount) * left[i] % total), i))
+  var odd_pennies = amount
+  for i in members {
+    share = Int(i128(amount) * left[i] / total)
+    left[i] -= share
+    odd_pennies -= share
+  }
+
+  for i in in_turn[..odd_pennies] { left[i] -= 1 }
+}

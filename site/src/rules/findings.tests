@@ -1,8 +1,10 @@
 import ./by_hand
+import ./cases { Case }
 import ./examples { Example }
+import ./orders { Order }
 
 fn sentences(case: Case) -> List<Text> {
-  found = findings_of(case, search.try_every_order(case))
+  found = findings_of(Search(case))
   [found.headline] + found.details
 }
 

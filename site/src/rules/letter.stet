@@ -4,7 +4,7 @@ import ./cases { Case, Item }
 import ./findings { findings_of, in_words }
 import ./ledger { Ledger, settle }
 import ./money { pounds }
-import ./search { explaining, try_current_order, try_every_order }
+import ./search { Search, explaining, try_current_order }
 import ./working { show_working }
 
 pub type Block = title(Text) | heading(Text) | paragraph(Text) | bullets(List<Text>)
@@ -117,13 +117,13 @@ fn the_offer(case: Case) -> List<Block> {
 }
 
 fn the_other_orders(case: Case, is_explained: Bool) -> List<Block> {
-  trials = try_every_order(case)
-  found = findings_of(case, trials)
+  searched = Search(case)
+  found = findings_of(searched)
   var blocks: List<Block> = [
     :paragraph("The terms were also tried in every possible order:"),
     :bullets([found.headline] + found.details),
   ]
-  if not is_explained and explaining(trials).first() is some(example) {
+  if not is_explained and explaining(searched.trials).first() is some(example) {
     lines = settle(case, example.order).steps.map(step => {
       "{step.clause.title}: {pounds(step.taken.sum())} comes off, leaving {pounds(step.after().sum())}."
     })

@@ -66,9 +66,21 @@ pub fn try_every_order(case: Case) -> List<Trial> {
   trials
 }
 
+// A case with its trials. Only this file can make one, so nothing is concluded from part of a
+// search, or from another case's.
+pub type Search { pub readonly case: Case, pub readonly trials: List<Trial> }
+  claim is_whole_search(@trials, @case)
+
+pub fn Search.new(case: Case) -> Search {
+  claim identical(result.case, case)
+
+  Search { case, trials: try_every_order(case) }
+}
+
 // There's one true trial for each order of the clauses that are in force, and no other.
-pub spec fn is_whole_search(trials: [Trial], case: Case) -> Bool {
-  trials.size > 0
+spec fn is_whole_search(trials: [Trial], case: Case) -> Bool {
+  case.items.size <= max_items
+    and trials.size > 0
     and trials.all_distinct(trial => trial.order)
     and (every trial in trials { trial.is_true_of(case) })
     and every order: Order {

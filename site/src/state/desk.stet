@@ -20,7 +20,8 @@ live saved = storage.slot(
 pub live case = @saved.value
 pub live order = @case.order()
 pub live trial = search.try_current_order(@case)
-pub live trials = search.try_every_order(@case)
+pub live searched = search.Search(@case)
+pub live trials = @searched.trials
 
 pub live is_unreadable = @saved.is_unreadable
 pub live can_undo = @history.can_undo()

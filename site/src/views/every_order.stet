@@ -14,7 +14,7 @@ data Line { order: Order, pays: Pence, verdict: Verdict }
 Line is fields.Fields
 
 pub view EveryOrder() {
-  live found = findings_of(desk.case, desk.trials)
+  live found = findings_of(desk.searched)
 
   <div class="every-order">
     <section class="panel findings">

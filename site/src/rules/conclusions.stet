@@ -2,6 +2,7 @@
 // is proved true here, and findings.stet only puts them into words.
 import ./cases { Case }
 import ./clauses { Clause }
+import ./ledger { Ledger, settle }
 import ./money { Pence }
 import ./orders { Order }
 import ./search { Search, Trial, explaining, nearest_miss }
@@ -103,6 +104,27 @@ pub fn conclude(searched: Search) -> List<Conclusion> {
 
   found.push(about_spread(trials))
   found
+}
+
+// Returns the steps by which the offer can be reached, or none if no order reaches it.
+pub fn way_to_offer(searched: Search) -> Ledger? {
+  claim (result is none) == searched.trials.all(trial => trial.verdict != :explains)
+  claim if result is some(way) { reaches_offer(way, searched.case) }
+
+  example = try explaining(searched.trials).first()
+  prove is_permutation(example.order, searched.case.clauses_in_force())
+  proof permutation_distinct(example.order, searched.case.clauses_in_force(), clause => clause)
+  prove example.order.all_distinct(clause => clause)
+  settle(searched.case, example.order)
+}
+
+// It starts from the claim, applies each clause in force by its terms, and ends at the offer.
+spec fn reaches_offer(way: Ledger, case: Case) -> Bool {
+  way.claimed == case.items.map(item => Pence(item.claimed))
+    and is_permutation(way.order(), case.clauses_in_force())
+    and way.follows_terms(case)
+    and case.offer is some(offer)
+    and way.payable.sum() == offer
 }
 
 fn what_they_share(matches: [Trial]) -> Conclusion? {

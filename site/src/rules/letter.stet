@@ -1,10 +1,11 @@
 // The calculation for the decision letter. It gives the arithmetic and what the search found, and
 // leaves the question of which order is fair to the caseworker.
 import ./cases { Case, Item }
+import ./conclusions { way_to_offer }
 import ./findings { findings_of, in_words }
 import ./ledger { Ledger, settle }
 import ./money { pounds }
-import ./search { Search, explaining, try_current_order }
+import ./search { Search, try_current_order }
 import ./working { show_working }
 
 pub type Block = title(Text) | heading(Text) | paragraph(Text) | bullets(List<Text>)
@@ -123,8 +124,8 @@ fn the_other_orders(case: Case, is_explained: Bool) -> List<Block> {
     :paragraph("The terms were also tried in every possible order:"),
     :bullets([found.headline] + found.details),
   ]
-  if not is_explained and explaining(searched.trials).first() is some(example) {
-    lines = settle(case, example.order).steps.map(step => {
+  if not is_explained and way_to_offer(searched) is some(way) {
+    lines = way.steps.map(step => {
       "{step.clause.title}: {pounds(step.taken.sum())} comes off, leaving {pounds(step.after().sum())}."
     })
 

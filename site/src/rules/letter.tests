@@ -1,3 +1,5 @@
+import ./by_hand
+import ./clauses { Clause }
 import ./examples { Example }
 
 fn bicycle_letter(offer: money.Amount?) -> Text {
@@ -86,4 +88,57 @@ test "with no offer, the letter doesn't mention one" {
 test "any case has a letter, which gives what its order pays" (case: Case) {
   expect plain_text(write_letter(case))
     .contains("leaves {pounds(try_current_order(case).pays)} to be paid")
+}
+
+// The block that comes after this paragraph, or none if the letter doesn't have the paragraph.
+fn block_after(letter: [Block], paragraph: Str) -> Block? {
+  letter[(try letter.find(:paragraph(paragraph))) + 1]
+}
+
+// What each clause starts from, and what it leaves.
+fn steps_by_hand(case: Case, order: [Clause]) -> List<(Clause, Int, Int)> {
+  List.filled_by(
+    order.size,
+    at => (order[at], by_hand.pays(case, order[..at]), by_hand.pays(case, order[..at + 1])),
+  )
+}
+
+test "the letter's steps and totals are those that are worked out by hand" (seed: u32) {
+  case = by_hand.small_case(seed)
+  letter = write_letter(case)
+  outcomes = plain_text(letter)
+    .lines()
+    .filter(line => line.starts_with("Taking") or line.starts_with("Nothing"))
+  expect outcomes.join(" ")
+    == steps_by_hand(case, case.arrangement)
+      .map(((_, before, after)) => {
+        if before == after { return "Nothing comes off, which leaves {pounds(after)}." }
+        "Taking {pounds(before - after)} from {pounds(before)} leaves {pounds(after)}."
+      })
+      .join(" ")
+
+  (claimed, left) = (by_hand.pays(case, []), by_hand.left_after(case, case.arrangement))
+  totals = "The deductions come to {pounds(claimed - left.sum())}. Taking them from the claim of "
+    + "{pounds(claimed)} leaves {pounds(left.sum())} to be paid."
+  expect block_after(letter, totals)
+    == :bullets(List.filled_by(left.size, i => "Item {i}: {pounds(left[i])}"))
+}
+
+test "the letter shows a way to the offer just when only another order has one" (seed: u32) {
+  case = by_hand.small_case(seed)
+  matches = by_hand.orders_of(case)
+    .filter(order => case.offer is some(offer) and by_hand.pays(case, order) == offer)
+  shown = block_after(
+    write_letter(case),
+    "The offer can be reached as follows, though that does not prove that the insurer worked this way.",
+  )
+  if matches.is_empty() or matches.has(case.arrangement) {
+    expect shown is none
+  } else {
+    lines = steps_by_hand(case, matches[0]).map(((clause, before, after)) => {
+      "{clause.title}: {pounds(before - after)} comes off, leaving {pounds(after)}."
+    })
+
+    expect shown == :bullets(lines)
+  }
 }

@@ -73,11 +73,13 @@ fn is_same_category(one: Str, other: Str) -> Bool {
 // The clauses compare categories letter for letter. This says that nothing gets past a limit that
 // way, as "jewellery" would get past the limit for "Jewellery", even if the limit is set later.
 pub spec fn Case.is_spelled_one_way(self) -> Bool {
-  @has_clear_limits() and every item in @items {
-    agree(item.category, "")
-      and (every category, _ in @limits { agree(item.category, category) })
-      and (every other in @items { agree(item.category, other.category) })
-  }
+  @has_clear_limits() and every item in @items { @agrees_with(item.category) }
+}
+
+spec fn Case.agrees_with(self, spelling: Str) -> Bool {
+  agree(spelling, "")
+    and (every category, _ in @limits { agree(spelling, category) })
+    and (every item in @items { agree(spelling, item.category) })
 }
 
 spec fn agree(one: Str, other: Str) -> Bool { one == other or not is_same_category(one, other) }
@@ -85,6 +87,10 @@ spec fn agree(one: Str, other: Str) -> Bool { one == other or not is_same_catego
 // Each limit has a category of its own. The page has no way to show one on the items that have
 // none.
 pub fn Case.has_clear_limits(self) -> Bool {
+  claim result == every one, _ in @limits {
+    not is_same_category(one, "") and every other, _ in @limits { agree(one, other) }
+  }
+
   categories = @limits.keys()
   categories.all(one => {
     not is_same_category(one, "")
@@ -95,6 +101,7 @@ pub fn Case.has_clear_limits(self) -> Bool {
 // A limit's spelling comes first, and then that of the earliest item. A blank is no category.
 fn Case.spelling_of(self, typed: Str) -> Text {
   claim is_same_category(result, typed)
+  claim if @is_spelled_one_way() { @agrees_with(result) }
 
   key = unicode.name_key(typed)
   known = @limits.keys() + [""] + @categories()
@@ -103,6 +110,10 @@ fn Case.spelling_of(self, typed: Str) -> Text {
 
 // The item takes the case's spelling of its category.
 pub fn Case.insert_item(edit self, position: Size, item: Item) {
+  claim identical(self, Case { ..old self, items: @items })
+    and @items.without(position) == old @items
+  claim @items[position] == Item { ..item, category: @items[position].category }
+  claim is_same_category(@items[position].category, item.category)
   claim if (old self).is_spelled_one_way() { @is_spelled_one_way() }
 
   @items.insert(position, Item { ..item, category: @spelling_of(item.category) })
@@ -140,6 +151,8 @@ pub fn Case.set_limit(edit self, category: Str, limit: Amount?) {
 }
 
 pub fn Case.clauses_in_force(self) -> List<Clause> {
+  claim terminates
+  claim never panics
   claim every clause: Clause { result.has(clause) == clause.is_in_force(self) }
   claim result.all_distinct(clause => clause)
 
@@ -156,6 +169,10 @@ pub fn Case.order(self) -> Order {
 
 // Returns none if the cover was enough, or if either figure is missing.
 pub fn Case.underinsurance(self) -> Underinsurance? {
+  claim if result is some(cover) {
+    @sum_insured == cover.sum_insured and @full_value == cover.full_value
+  }
+
   (sum_insured, full_value) = (try @sum_insured, try @full_value)
   if sum_insured < full_value { Underinsurance { sum_insured, full_value } } else { none }
 }

@@ -15,6 +15,8 @@ const rounding_note = "Deductions are rounded to the nearest penny, and an exact
   + "it is shared in proportion to what was left of each, in whole pennies that add up to it."
 
 pub fn write_letter(case: Case) -> List<Block> {
+  claim terminates
+
   settled = settle(case, case.order())
   var blocks = opening(case)
   blocks.append(the_claim(case))

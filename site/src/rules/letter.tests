@@ -85,6 +85,13 @@ test "with no offer, the letter doesn't mention one" {
   expect not bicycle_letter(none).contains("offer")
 }
 
+test "a letter for one clause, or for none, says so" {
+  case = Case { items: [Item { name: "Rug", claimed: 300_00 }] }
+  expect write_letter(case).has(:paragraph("None of the policy’s deductions applies."))
+  expect write_letter(Case { ..case, excess: 50_00 })
+    .has(:paragraph("One of the policy’s terms applies: the excess."))
+}
+
 test "any case has a letter, which gives what its order pays" (case: Case) {
   expect plain_text(write_letter(case))
     .contains("leaves {pounds(try_current_order(case).pays)} to be paid")
@@ -140,5 +147,16 @@ test "the letter shows a way to the offer just when only another order has one" 
     })
 
     expect shown == :bullets(lines)
+  }
+}
+
+test "the letter has the findings whenever there's an offer and a choice of order" (seed: u32) {
+  case = by_hand.small_case(seed)
+  shown = block_after(write_letter(case), "The terms were also tried in every possible order:")
+  if case.offer is none or by_hand.orders_of(case).size == 1 {
+    expect shown is none
+  } else {
+    found = findings_of(Search(case))
+    expect shown == :bullets([found.headline] + found.details)
   }
 }

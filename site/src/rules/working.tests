@@ -1,3 +1,4 @@
+import ./by_hand
 import ./clauses { Clause }
 import ./examples { Example }
 import ./ledger { settle }
@@ -33,7 +34,9 @@ test "a limit that isn't reached takes nothing" {
 
 test "underinsurance is shown as a sum that the reader can repeat" {
   working = last_working(Example.burglary.case(), [:underinsurance])
-  expect working.rule.contains("£48,000.00, so £13,000.00 (about 27.08%) was uninsured.")
+  expect working.rule
+    == "The sum insured was £35,000.00 but the full value was £48,000.00, "
+      + "so £13,000.00 (about 27.08%) was uninsured. The claim is reduced in the same proportion."
   expect working.sums[0] == "£6,734.98 × £13,000.00 ÷ £48,000.00 is £1,824.06."
   expect proportion(1, 8) == "12.5%"
 }
@@ -42,4 +45,27 @@ test "an excess that's more than what's left is explained" {
   working = last_working(Case { ..Example.bicycle.case(), excess: 1_200_00 }, [:limits, :excess])
   expect working.sums == ["Only £1,000.00 is left, so no more than that comes off."]
   expect working.outcome == "Taking £1,000.00 from £1,000.00 leaves £0.00."
+}
+
+test "an excess that's just what's left needs no explaining" {
+  working = last_working(Case { ..Example.bicycle.case(), excess: 1_000_00 }, [:limits, :excess])
+  expect working.sums.is_empty()
+}
+
+test "a shared deduction lists each item's share, down to a single penny" (seed: u32) {
+  case = by_hand.small_case(seed)
+  for at, clause in case.arrangement {
+    if clause is :wear | :limits { continue }
+    before = by_hand.left_after(case, case.arrangement[..at])
+    after = by_hand.left_after(case, case.arrangement[..at + 1])
+    var shares = List<Text>()
+    for i, left in after {
+      if left != before[i] { shares.push("Item {i} {pounds(before[i] - left)}") }
+    }
+
+    sums = last_working(case, case.arrangement[..at + 1]).sums
+    said = sums.filter(sum => sum.contains("shared")).join(" ")
+    expect said
+      == if shares.size < 2 { "" } else { "This is shared in proportion: {listed(shares)}." }
+  }
 }

@@ -1,9 +1,15 @@
+import ./by_hand
 import ./examples { Example }
 import ./search
 
 test "a case reads back from its file" {
   case = Case { ..Example.all[each(0..3)].case(), arrangement: [:excess, :wear] }
   expect read_case(write_case(case)) == case
+}
+
+test "any small case reads back from its file, and from the browser" (seed: u32) {
+  case = by_hand.small_case(seed)
+  expect read_case(write_case(case)) == case and read_kept_case(json.encode(case)) == case
 }
 
 test "other files are refused" {

@@ -1,7 +1,15 @@
-import test_tabs { css, open_tab, wait }
+import test_tabs { BrowserTab, css, open_tab, wait }
 import ../views/helpers { enter, open_case_form, summary }
 
 with test_tabs
+
+const ring_file = `{"settlement_case":{"limits":{"Jewellery":100000},`
+  + `"items":[{"name":"Ring","category":"jewellery","claimed":300000}]}}`
+
+fn choose_file(tab: BrowserTab, body: [u8]) {
+  tab.add_file("case.json", "application/json", body)
+  tab.type(css("input[type=file]"), "case.json")
+}
 
 test "a case can be entered from nothing, and its offer traced to an order" {
   tab = open_tab("/")
@@ -52,15 +60,29 @@ test "a case that's saved to a file can be put away and opened again" {
   tab.click("Save file")
   tab.click("New case")
   expect summary(tab)[0] == "£0.00"
-  tab.add_file("case.json", "application/json", tab.downloads()[0].body)
-  tab.type(css("input[type=file]"), "case.json")
+  choose_file(tab, tab.downloads()[0].body)
   expect summary(tab)[..3] == ["£8,500.00", "£3,970.00", "£4,508.00"]
 }
 
 test "the wrong file changes nothing" {
   tab = open_tab("/")
-  tab.add_file("other.json", "application/json", `{"items":[]}`.bytes)
-  tab.type(css("input[type=file]"), "other.json")
+  choose_file(tab, `{"items":[]}`)
   expect tab.is_visible("That file isn’t a case that this page saved. Nothing has changed.")
   expect summary(tab)[0] == "£8,500.00"
+}
+
+test "a file's item comes under a limit that's spelled another way" {
+  tab = open_tab("/")
+  choose_file(tab, ring_file)
+  expect summary(tab)[..3] == ["£3,000.00", "—", "£1,000.00"]
+}
+
+test "a file doesn't replace work that was done since the last save without asking" {
+  (button, pays) = each(("Cancel", "£4,508.00"), ("Replace", "£1,000.00"))
+  tab = open_case_form()
+  tab.click("Save file")
+  enter(tab, "Excess", "100")
+  choose_file(tab, ring_file)
+  tab.click(button)
+  expect summary(tab)[2] == pays
 }

@@ -56,6 +56,15 @@ test "an edit is only kept if it's saved" {
   expect tab.count(css("dialog")) == 0
 }
 
+test "an item that's moved to a category comes under its limit, however that's typed" {
+  tab = open_case_form()
+  tab.click("Edit Sofa")
+  tab.type(field("Category", within: "dialog"), "VALUABLES")
+  tab.click("Save")
+  expect row(tab, 1) == "Sofa | Valuables | £2,400.00 | 25%"
+  expect summary(tab)[2] == "£2,818.00"
+}
+
 test "the right item is removed from a sorted table, and its limit stays in sight" {
   tab = open_case_form()
   tab.click(css("th button", text: "Claimed"))

@@ -1,0 +1,9 @@
+test "an item that's opened for editing is saved as it was" (claimed: money.Amount, wear: Rate) {
+  item = Item { name: "Rug", category: "Flooring", claimed, wear }
+  expect ItemDraft.from(item).item() == item
+}
+
+test "spaces around what's typed are dropped, and blank wear is none" {
+  draft = ItemDraft { name: " Rug ", category: " Flooring ", claimed: " 80 ", wear: " " }
+  expect draft.item() == Item { name: "Rug", category: "Flooring", claimed: 80_00, wear: 0 }
+}

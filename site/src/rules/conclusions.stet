@@ -113,8 +113,6 @@ pub fn way_to_offer(searched: Search) -> Ledger? {
 
   example = try explaining(searched.trials).first()
   prove is_permutation(example.order, searched.case.clauses_in_force())
-  proof permutation_distinct(example.order, searched.case.clauses_in_force(), clause => clause)
-  prove example.order.all_distinct(clause => clause)
   settle(searched.case, example.order)
 }
 

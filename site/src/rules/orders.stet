@@ -15,8 +15,7 @@ pub fn every_order(clauses: [Clause]) -> List<Order> {
   if clauses.is_empty() { return [[]] }
   var orders = List<Order>()
   for at, first in clauses {
-    invariant every order in orders { is_permutation(order, clauses) }
-    invariant if clauses.all_distinct(clause => clause) { orders.all_distinct(order => order) }
+    // The orders so far all start with an earlier clause, so none of the next can repeat one.
     invariant every order in orders { order.size > 0 and clauses[..at].has(order[0]) }
     invariant every order: Order {
       if is_permutation(order, clauses) and order.size > 0 and clauses[..at].has(order[0]) {

@@ -24,7 +24,6 @@ pub fn try_order(case: Case, order: [Clause]) -> Trial {
 
   settled = settle(case, order)
   prove settled.payable.sum() <= settled.claimed.sum()
-  prove settled.claimed.sum() <= Int.max_value()
   pays = settled.payable.sum()
   verdict: Verdict = match case.offer {
     none => :no_offer

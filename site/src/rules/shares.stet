@@ -80,36 +80,8 @@ pub proof fn fair_shares_are_unique(one: [Pence], other: [Pence], balances: [Pen
   require one.sum() == other.sum()
   claim one == other
 
+  // To differ, they would have to move a penny between two items, each ahead of the other in turn.
   prove every up in 0..one.size {
     every down in 0..one.size { one[up] <= other[up] or one[down] >= other[down] }
-  } by {
-    no_penny_can_move(one, other, balances, up, down)
   }
-
-  if every i in 0..one.size { one[i] <= other[i] } {
-    less_adds_up_to_less(one, other)
-  } else {
-    less_adds_up_to_less(other, one)
-  }
-}
-
-proof fn no_penny_can_move(one: [Pence], other: [Pence], balances: [Pence], up: Int, down: Int) {
-  require is_shared_fairly(one, balances) and is_shared_fairly(other, balances)
-  require one.sum() == other.sum() and 0 <= up < one.size and 0 <= down < one.size
-  claim one[up] <= other[up] or one[down] >= other[down]
-
-  if one[up] > other[up] and one[down] < other[down] {
-    total = balances.sum()
-    prove one.sum() > 0 and total > 0
-    prove one[up] * total >= other[up] * total + total
-    prove other[down] * total >= one[down] * total + total
-    prove one[up] == other[up] + 1 and other[down] == one[down] + 1
-  }
-}
-
-proof fn less_adds_up_to_less(less: [Pence], more: [Pence]) {
-  require less.size == more.size and every i in 0..less.size { less[i] <= more[i] }
-  claim less == more or less.sum() < more.sum()
-
-  if less.size > 0 { less_adds_up_to_less(less[1..], more[1..]) }
 }

@@ -31,25 +31,35 @@ The brief leaves these choices open, so check them against the policy's wording.
 
 - Rounding is to the nearest penny, and the customer keeps an exact half.
 - A deduction that several items bear is shared in proportion to what's left of each. Odd pennies go to the largest remainders, and then to the earliest items.
-- An insurer that rounds or shares in another way may reach a figure that no order gives. The page shows the nearest order, and never calls it a match.
-- Amounts are in pounds, and each that's entered is under £100 million.
+- An insurer that rounds or shares in another way may reach a figure that no order gives. The page shows the nearest order, and never calls it a match. Of two that are equally near, it names the one that pays more. It says that a gap could come from rounding if that's at most 5p, or a penny for each item.
+- Capitals, and spaces at either end, don't make another category. An item takes its limit's spelling, or else an earlier item's, whether it's typed or comes from a file. A file or a saved case is refused if it has two limits for one category, or a limit with no category.
+- Amounts are in pounds, and each that's entered is under £100 million. A comma may only mark thousands, so "12,50" and "0,500" are refused.
 
 ## The rules that it keeps
 
-These are **proved** of the calculation, for every case. The proofs cover the calculations that finish, and don't show that each one does.
+These are **proved**, for any case of up to 900 million items. Past that, a total could overflow.
 
 - At every step, the amount payable plus all deductions equals the claim to the penny, in total and for each item. Each step starts from what the last one left (`ledger.stet`).
 - No item falls below zero, and no clause applies twice (`ledger.stet`).
+- Each step takes what the table above says that its clause does (`clauses.stet`, `ledger.stet`).
+- Shares add up exactly, each is less than a penny from its true proportion, and the odd pennies go where it says above. Only one way of sharing does all that (`shares.stet`).
 - An order is judged to explain the offer when it pays exactly that, and only then. Otherwise the gap that's given is exact (`search.stet`).
-- The search tries every order of the clauses that are in force, and nothing else, so it misses no match. A clause that's left out would have taken nothing (`orders.stet`, `search.stet`, `clauses.stet`).
-- The four calculations take what the table above says. Shares add up exactly, and each is less than a penny from its true proportion (`clauses.stet`, `shares.stet`).
+- The search tries each order of the clauses that are in force once, and nothing else, so it misses no match. A clause that's left out would have taken nothing (`orders.stet`, `search.stet`, `clauses.stet`).
+- Each finding is true: how many orders match, how those start and end, that none pays less or more, the nearest miss, and the range of what's paid. The range is always given. So is the count if there's an offer, and the nearest miss if nothing matches. Of "could come from rounding", what's proved is just that the gap is that small (`conclusions.stet`).
+- The steps by which the offer can be reached start from the claim, apply each clause in force by its terms, and end at the offer. They're found whenever an order matches (`conclusions.stet`).
+- A case that's read from a file or from the browser has each category spelled one way, so no item gets past a limit by its spelling. Respelling changes nothing else. Adding an item keeps it so, and so does setting a limit for one of the case's categories (`cases.stet`, `case_files.stet`).
+- Settling a case, trying one order and trying every order all finish, without a panic, unless the browser runs out of memory or stack (`ledger.stet`, `search.stet`). Writing the letter can't go on for ever (`letter.stet`).
+
+The proofs stop at figures and findings, before those are put into words or drawn. `stet prove` lists it as assumed that the calls in `Search`'s claim return. They're the calls that made the search, which are proved to.
 
 These are **only tested**:
 
-- That each clause is tied to its own calculation, that no order is listed twice, which item gets an odd penny, and which miss is the nearest.
-- Reading and writing amounts, matching an item to its category, and all the wording of the steps, the findings and the letter.
-- Everything on the screen. Page tests read back the figures, the tables and both drawings, and compare them with answers that were worked out separately.
+- Reading and writing amounts and case files, which spellings count as one category, and that a clause with no terms is left out.
+- All the wording of the steps, the findings and the letter, which of the other findings are given, and that working out the findings and writing the letter don't panic. On generated cases, the findings and the letter's steps and totals are compared with a plain version that shares no code with the rules (`by_hand.tests`).
+- Everything on the screen, and that the page hands the rules what was entered. Page tests read back the figures, the tables and both drawings, and compare them with answers that were worked out separately.
 - Saving, files, undo, two tabs at once, the keys, small screens and a case of 400 items.
+
+It's **checked at run time** that each amount and percentage is in range as it's typed or read, and that a case has no more items than the proofs cover.
 
 ## The code
 

@@ -30,6 +30,14 @@ test "a category that's typed in another case still comes under its limit" {
   expect summary(tab)[2] == "£4,258.00"
 }
 
+test "a category that looks the same comes under its limit" {
+  tab = open_case_form()
+  add_item(tab, "Print", "Fine art", "1,000", "")
+  enter(tab, "Limit for Fine art", "500")
+  add_item(tab, "Bust", each("Fine  art", "Fine\u{a0}art", "Fine art\u{200b}"), "1,000", "")
+  expect summary(tab)[2] == "£4,658.00"
+}
+
 test "each mistake is pointed out, and nothing is added until they're mended" {
   tab = open_case_form()
   add_item(tab, " ", "", "-80", "101")

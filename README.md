@@ -32,7 +32,7 @@ The brief leaves these choices open, so check them against the policy's wording.
 - Rounding is to the nearest penny, and the customer keeps an exact half.
 - A deduction that several items bear is shared in proportion to what's left of each. Odd pennies go to the largest remainders, and then to the earliest items.
 - An insurer that rounds or shares in another way may reach a figure that no order gives. The page shows the nearest order, and never calls it a match. Of two that are equally near, it names the one that pays more. It says that a gap could come from rounding if that's at most 5p, or a penny for each item.
-- Capitals, and spaces at either end, don't make another category. An item takes its limit's spelling, or else an earlier item's, whether it's typed or comes from a file. A file or a saved case is refused if it has two limits for one category, or a limit with no category.
+- Spellings that read the same are one category. They may differ in capitals, in the number or kind of their spaces, in the style of an apostrophe or a hyphen, and in marks that can't be seen. An item takes its limit's spelling, or else an earlier item's, whether it's typed or comes from a file. In a file or a saved case, a limit that's given twice for the same amount is one limit. The case is refused if it has two different limits for one category, or a limit with no category.
 - Amounts are in pounds, and each that's entered is under £100 million. A comma may only mark thousands, so "12,50" and "0,500" are refused.
 
 ## The rules that it keeps

@@ -14,12 +14,12 @@ pub fn read_case(text: Str) -> Case? {
   claim if result is some(case) { case.is_spelled_one_way() }
 
   file = json.decode_strict<CaseFile>(text) catch _ { return none }
-  file.settlement_case.as_if_typed()
+  file.settlement_case.without_repeated_limits().as_if_typed()
 }
 
 // Reads the case that the browser keeps, which may have come from a file that was never respelled.
 pub fn read_kept_case(text: Str) -> Case? {
   claim if result is some(case) { case.is_spelled_one_way() }
 
-  (try json.try_decode<Case>(text)).as_if_typed()
+  (try json.try_decode<Case>(text)).without_repeated_limits().as_if_typed()
 }

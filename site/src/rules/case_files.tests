@@ -36,10 +36,24 @@ test "an item in a file comes under its limit, however either is spelled" {
   expect search.try_current_order(case).pays == 1_000_00
 }
 
-test "a file is refused if a category has two limits, or a limit has no category" {
+test "a file is refused if a category has two different limits, or a limit has no category" {
   limits =
-    each(`"Jewellery":1,"jewellery":2`, `"Jewellery":1,"Jewellery":2`, `"Art":1,"Art ":1`, `" ":1`)
+    each(`"Jewellery":1,"jewellery":2`, `"Jewellery":1,"Jewellery":2`, `"Art":1,"Art ":2`, `" ":1`)
   expect read_case(ring_file("Jewellery", limits)) is none
+}
+
+test "a case that has the same limit under two spellings opens, with one limit" {
+  items = ["Fine art", "Fine  art"].map(category => cases.Item {
+    name: "Print",
+    category,
+    claimed: 400_00,
+  })
+
+  saved = Case { items, limits: Map.of(items, item => (item.category, 500_00)) }
+  for opened in [read_case(write_case(saved)), read_kept_case(json.encode(saved))] {
+    case = opened else panic("the case should open")
+    expect case.known_categories() == ["Fine art"] and search.try_current_order(case).pays == 500_00
+  }
 }
 
 test "a file's items share one spelling, so a limit that's set later covers them all" {

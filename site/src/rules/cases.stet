@@ -65,9 +65,25 @@ pub fn Case.known_categories(self) -> List<Text> {
   used + @limits.keys().filter(category => not used.has(category))
 }
 
-// Capitals, and spaces at either end, don't make another category.
-fn is_same_category(one: Str, other: Str) -> Bool {
-  unicode.name_key(one) == unicode.name_key(other)
+fn is_same_category(one: Str, other: Str) -> Bool { category_key(one) == category_key(other) }
+
+// Spellings that read the same have the same key. Text that's pasted from a policy has its own
+// spaces, apostrophes and hyphens, and marks that can't be seen.
+fn category_key(spelling: Str) -> Text { unicode.name_key(plainly_written(spelling)) }
+
+fn plainly_written(text: Str) -> Text {
+  var plain = ""
+  for letter in text.chars {
+    if unicode.is_default_ignorable(letter) { continue }
+    plain.push_char(match letter {
+      '‘' | '’' => '\''
+      '\u{2010}'..='\u{2014}' => '-'
+      _ if letter.is_space() => ' '
+      else => letter
+    })
+  }
+
+  plain.words().map(word => "{word}").join(" ")
 }
 
 // The clauses compare categories letter for letter. This says that nothing gets past a limit that
@@ -103,9 +119,9 @@ fn Case.spelling_of(self, typed: Str) -> Text {
   claim is_same_category(result, typed)
   claim if @is_spelled_one_way() { @agrees_with(result) }
 
-  key = unicode.name_key(typed)
+  key = category_key(typed)
   known = @limits.keys() + [""] + @categories()
-  known.first_where(category => unicode.name_key(category) == key) else typed
+  known.first_where(category => category_key(category) == key) else typed
 }
 
 // The item takes the case's spelling of its category.
@@ -117,6 +133,37 @@ pub fn Case.insert_item(edit self, position: Size, item: Item) {
   claim if (old self).is_spelled_one_way() { @is_spelled_one_way() }
 
   @items.insert(position, Item { ..item, category: @spelling_of(item.category) })
+  spec category = @items[position].category
+  prove every each in @items { each.category == category or (old @items).has(each) }
+  prove if (old self).is_spelled_one_way() {
+    every each in old @items {
+      agree(each.category, category) and @agrees_with(each.category)
+    }
+  }
+
+  prove if (old self).is_spelled_one_way() { @agrees_with(category) }
+}
+
+// A limit that's given twice, for the same amount, is one limit. It keeps its first spelling.
+pub fn Case.without_repeated_limits(self) -> Case {
+  claim identical(result, Case { ..self, limits: result.limits })
+  claim every category, limit in result.limits { @limits.get(category) == limit }
+  claim every category, limit in @limits { has_limit(result.limits, category, limit) }
+
+  var limits = Map<Text, Amount>()
+  for category, limit in @limits {
+    invariant every name, most in @limits { _rest.has(name) or has_limit(limits, name, most) }
+    invariant every name, most in limits { @limits.get(name) == most and not _rest.has(name) }
+
+    is_repeat = limits.any((other, amount) => amount == limit and is_same_category(other, category))
+    if not is_repeat { limits[category] = limit }
+  }
+
+  Case { ..self, limits }
+}
+
+spec fn has_limit(limits: Map<Text, Amount>, category: Str, limit: Amount) -> Bool {
+  any other, amount in limits { amount == limit and is_same_category(other, category) }
 }
 
 // Takes in a case from outside the page, as if its items had been typed. Returns none if its limits

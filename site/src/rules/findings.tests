@@ -47,6 +47,14 @@ test "more items leave more room for rounding" {
   expect not sentences(Case { items, offer: 361_59 })[2].contains("rounding")
 }
 
+test "a gap isn't put down to rounding if nothing was rounded" {
+  items = List.filled(350, cases.Item { name: "Book", claimed: 100_00, wear: 10_00 })
+  expect sentences(Case { items, excess: 350_00, offer: 31_146_50 })[1..3] == [
+    "The nearest that these terms come is £31,150.00, which is £3.50 more than the offer.",
+    "The offer is less than these terms pay in any order.",
+  ]
+}
+
 test "an offer is only said to be out of range if it is" {
   expect sentences(bicycle_offered(600_00))[2]
     == "The offer is less than these terms pay in any order."

@@ -75,6 +75,32 @@ pub fn left_after(case: Case, order: [Clause]) -> List<Int> {
   left
 }
 
+// How often an item's exact deduction has a fraction of a penny in it.
+pub fn roundings(case: Case, order: [Clause]) -> Int {
+  var count = 0
+  for at, clause in order {
+    left = left_after(case, order[..at])
+    for i, item in case.items {
+      (part, whole) = match clause {
+        :wear => (Int(item.wear), 100_00)
+        :limits => {
+          limit = case.limits.get(item.category) else continue
+          together = List
+            .filled_by(left.size, j => if case.items[j].category == item.category { left[j] } else { 0 })
+            .sum()
+          (max(together - limit, 0), together)
+        }
+        :underinsurance => (Int(case.sum_insured else 0), Int(case.full_value else 0))
+        :excess => (min(case.excess else 0, left.sum()), left.sum())
+      }
+
+      if part > 0 and i128(left[i]) * part % whole != 0 { count += 1 }
+    }
+  }
+
+  count
+}
+
 fn has_terms(case: Case, clause: Clause) -> Bool {
   match clause {
     :wear => case.items.sum(item => Int(item.wear)) != 0

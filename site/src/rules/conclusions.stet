@@ -5,6 +5,7 @@ import ./clauses { Clause }
 import ./ledger { Ledger, settle }
 import ./money { Pence }
 import ./orders { Order }
+import ./rounding { count_rounded }
 import ./search { Search, Trial, explaining, nearest_miss }
 
 pub type Conclusion =
@@ -52,8 +53,12 @@ spec fn Conclusion.is_true_of_offer(self, offer: Int, case: Case, trials: [Trial
     :none_pays_more => trials.all(trial => trial.pays <= offer)
     :nearest_is_above(pays, gap) => pays == offer + gap and is_nearest_miss(pays, offer, trials)
     :nearest_is_below(pays, gap) => pays == offer - gap and is_nearest_miss(pays, offer, trials)
-    :within_rounding => matches.size == 0
-      and trials.any(trial => (trial.pays - offer).abs() <= max(case.items.size, 5))
+    :within_rounding => trials.any(trial => {
+      gap = (trial.pays - offer).abs()
+      is_nearest_miss(trial.pays, offer, trials)
+        and gap <= max(case.items.size, 5)
+        and gap <= count_rounded(case, trial.order)
+    })
     :all_pay_more => trials.all(trial => trial.pays > offer)
     :all_pay_less => trials.all(trial => trial.pays < offer)
     :no_offer | :all_pay(_) | :spread(_, _, _) => false

@@ -124,7 +124,7 @@ test "the findings are those that settling every order by hand gives" (seed: u32
     "{how_many_explain(matches.size, orders.size)} the offer of {pounds(offer)}.",
   ]
   if matches.is_empty() {
-    expected.append(miss_by_hand(amounts, offer))
+    expected.append(miss_by_hand(case, amounts, offer))
   } else if least < most {
     expected.append(likeness_by_hand(matches))
     if offer == least { expected.push("No order pays the customer less.") }
@@ -146,8 +146,8 @@ fn likeness_by_hand(matches: [Order]) -> List<Text> {
   }
 }
 
-// `amounts` is sorted. A small case has at most five items, so rounding may account for 5p.
-fn miss_by_hand(amounts: [Int], offer: Int) -> List<Text> {
+// `amounts` is sorted. A small case has at most five items, so rounding accounts for 5p at most.
+fn miss_by_hand(case: Case, amounts: [Int], offer: Int) -> List<Text> {
   nearest = amounts.sorted_by(amount => ((amount - offer).abs(), -amount))[0]
   gap = if nearest < offer {
     "{pounds(offer - nearest)} less"
@@ -158,7 +158,10 @@ fn miss_by_hand(amounts: [Int], offer: Int) -> List<Text> {
   var said: List<Text> = [
     "The nearest that these terms come is {pounds(nearest)}, which is {gap} than the offer.",
   ]
-  if offer - 5 <= nearest <= offer + 5 {
+  miss = (nearest - offer).abs()
+  as_near =
+    by_hand.orders_of(case).filter(order => (by_hand.pays(case, order) - offer).abs() == miss)
+  if miss <= 5 and as_near.any(order => by_hand.roundings(case, order) >= miss) {
     said.push("A gap that small could come from rounding, but it is not an exact match.")
   } else if offer < amounts[0] {
     said.push("The offer is less than these terms pay in any order.")

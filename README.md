@@ -31,7 +31,7 @@ The brief leaves these choices open, so check them against the policy's wording.
 
 - Rounding is to the nearest penny, and the customer keeps an exact half.
 - A deduction that several items bear is shared in proportion to what's left of each. Odd pennies go to the largest remainders, and then to the earliest items.
-- An insurer that rounds or shares in another way may reach a figure that no order gives. The page shows the nearest order, and never calls it a match. Of two that are equally near, it names the one that pays more. It says that a gap could come from rounding if that's at most 5p, or a penny for each item.
+- An insurer that rounds or shares in another way may reach a figure that no order gives. The page shows the nearest order, and never calls it a match. Of two that are equally near, it names the one that pays more. It says that a gap could come from rounding only if a nearest order had to round a figure for each penny of it, and it's at most 5p, or a penny for each item.
 - Spellings that read the same are one category. They may differ in capitals, in the number or kind of their spaces, in the style of an apostrophe or a hyphen, and in marks that can't be seen. An item takes its limit's spelling, or else an earlier item's, whether it's typed or comes from a file. In a file or a saved case, a limit that's given twice for the same amount is one limit. The case is refused if it has two different limits for one category, or a limit with no category.
 - Amounts are in pounds, and each that's entered is under £100 million. A comma may only mark thousands, so "12,50" and "0,500" are refused.
 
@@ -45,7 +45,7 @@ These are **proved**, for any case of up to 900 million items. Past that, a tota
 - Shares add up exactly, each is less than a penny from its true proportion, and the odd pennies go where it says above. Only one way of sharing does all that (`shares.stet`).
 - An order is judged to explain the offer when it pays exactly that, and only then. Otherwise the gap that's given is exact (`search.stet`).
 - The search tries each order of the clauses that are in force once, and nothing else, so it misses no match. A clause that's left out would have taken nothing (`orders.stet`, `search.stet`, `clauses.stet`).
-- Each finding is true: how many orders match, how those start and end, that none pays less or more, the nearest miss, and the range of what's paid. The range is always given. So is the count if there's an offer, and the nearest miss if nothing matches. Of "could come from rounding", what's proved is just that the gap is that small (`conclusions.stet`).
+- Each finding is true: how many orders match, how those start and end, that none pays less or more, the nearest miss, and the range of what's paid. The range is always given. So is the count if there's an offer, and the nearest miss if nothing matches. Of "could come from rounding", what's proved is that the gap is within both bounds above. Counting the figures that were rounded is only tested (`conclusions.stet`).
 - The steps by which the offer can be reached start from the claim, apply each clause in force by its terms, and end at the offer. They're found whenever an order matches (`conclusions.stet`).
 - A case that's read from a file or from the browser has each category spelled one way, so no item gets past a limit by its spelling. Respelling changes nothing else. Adding an item keeps it so, and so does setting a limit for one of the case's categories (`cases.stet`, `case_files.stet`).
 - Settling a case, trying one order and trying every order all finish, without a panic, unless the browser runs out of memory or stack (`ledger.stet`, `search.stet`). Writing the letter can't go on for ever (`letter.stet`).

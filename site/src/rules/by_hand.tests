@@ -86,7 +86,11 @@ pub fn roundings(case: Case, order: [Clause]) -> Int {
         :limits => {
           limit = case.limits.get(item.category) else continue
           together = List
-            .filled_by(left.size, j => if case.items[j].category == item.category { left[j] } else { 0 })
+            .filled_by(left.size, j => if case.items[j].category == item.category {
+              left[j]
+            } else {
+              0
+            })
             .sum()
           (max(together - limit, 0), together)
         }

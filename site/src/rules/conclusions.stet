@@ -53,12 +53,9 @@ spec fn Conclusion.is_true_of_offer(self, offer: Int, case: Case, trials: [Trial
     :none_pays_more => trials.all(trial => trial.pays <= offer)
     :nearest_is_above(pays, gap) => pays == offer + gap and is_nearest_miss(pays, offer, trials)
     :nearest_is_below(pays, gap) => pays == offer - gap and is_nearest_miss(pays, offer, trials)
-    :within_rounding => trials.any(trial => {
-      gap = (trial.pays - offer).abs()
-      is_nearest_miss(trial.pays, offer, trials)
-        and gap <= max(case.items.size, 5)
-        and gap <= count_rounded(case, trial.order)
-    })
+    :within_rounding => any trial in trials {
+      is_nearest_miss(trial.pays, offer, trials) and is_within_rounding(trial, offer, case)
+    }
     :all_pay_more => trials.all(trial => trial.pays > offer)
     :all_pay_less => trials.all(trial => trial.pays < offer)
     :no_offer | :all_pay(_) | :spread(_, _, _) => false
@@ -71,6 +68,11 @@ spec fn is_nearest_miss(pays: Int, offer: Int, trials: [Trial]) -> Bool {
   pays != offer
     and is_paid(pays, trials)
     and trials.all(trial => (trial.pays - offer).abs() >= (pays - offer).abs())
+}
+
+spec fn is_within_rounding(trial: Trial, offer: Int, case: Case) -> Bool {
+  gap = (trial.pays - offer).abs()
+  gap <= max(case.items.size, 5) and gap <= count_rounded(case, trial.order)
 }
 
 spec fn all_start_with(clause: Clause, matches: [Trial]) -> Bool {
@@ -143,17 +145,30 @@ fn what_they_share(matches: [Trial]) -> Conclusion? {
   }
 }
 
-// A miss by no more than this gets a word about rounding, though it's still a miss. Rounding in
-// another way can move each item by a penny.
-fn rounding_margin(case: Case) -> Pence { max(case.items.size, 5) }
+// Such a miss gets a word about rounding, though it's still a miss. Rounding in another way can
+// move each item by a penny, but only where there was something to round.
+fn could_be_rounding(case: Case, miss: Trial) -> Bool {
+  miss.gap() <= max(case.items.size, 5) and miss.gap() <= count_rounded(case, miss.order)
+}
 
 fn about_misses(case: Case, offer: Pence, trials: [Trial]) -> List<Conclusion> {
+  proved require case.offer == offer
+  proved require every trial in trials {
+    trial.pays != offer and trial.gap() == (trial.pays - offer).abs()
+  }
+
+  claim every conclusion in result { conclusion.is_true_of(case, trials) }
+  claim result.size > 0 and result[0] is :nearest_is_above(_, _) | :nearest_is_below(_, _)
+
   nearest = nearest_miss(trials) else panic("there's always at least one order")
   (pays, gap) = (nearest.pays, nearest.gap())
   var found: List<Conclusion> = [
     if pays > offer { :nearest_is_above(pays, gap) } else { :nearest_is_below(pays, gap) },
   ]
-  if gap <= rounding_margin(case) {
+  if trials.first_where(trial => trial.gap() == gap and could_be_rounding(case, trial))
+      is some(miss) {
+    prove is_nearest_miss(miss.pays, offer, trials)
+    prove is_within_rounding(miss, offer, case)
     found.push(:within_rounding)
   } else if trials.all(trial => trial.pays > offer) {
     found.push(:all_pay_more)

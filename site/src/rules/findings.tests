@@ -32,11 +32,22 @@ test "several matches are described by what they share" {
 }
 
 test "a penny's miss is called a miss" {
-  expect sentences(bicycle_offered(899_99))[..3] == [
+  expect sentences(bicycle_offered(899_99)) == [
     "None of the 6 orders explains the offer of £899.99.",
     "The nearest that these terms come is £900.00, which is £0.01 more than the offer.",
+    "Depending on the order, the amount payable runs from £700.00 to £1,000.00, a difference of £300.00.",
+  ]
+}
+
+test "one rounded figure can account for a penny, and no more" {
+  items = [cases.Item { name: "Book", claimed: 10_05, wear: 10_00 }]
+  expect sentences(Case { items, offer: 9_04 })[..3] == [
+    "The only possible calculation does not explain the offer of £9.04.",
+    "The nearest that these terms come is £9.05, which is £0.01 more than the offer.",
     "A gap that small could come from rounding, but it is not an exact match.",
   ]
+  expect sentences(Case { items, offer: 9_03 })[2]
+    == "The offer is less than these terms pay in any order."
 }
 
 test "more items leave more room for rounding" {

@@ -36,6 +36,16 @@ test "two tabs keep each other's changes, and neither can undo the other's" {
   expect second.is_disabled("Undo")
 }
 
+const rug_case = `{"items":[{"name":"Rug","claimed":50000}]}`
+
+test "a tab that was asleep doesn't write over what another has saved" {
+  tab = open_case_form()
+  tab.store(:local, "case", rug_case, is_heard: false)
+  enter(tab, "Excess", "100")
+  tab.reload()
+  expect summary(tab)[0] == "£500.00"
+}
+
 test "an edit can't land on the wrong item after another tab has removed one" {
   (first, second) = (open_case_form(), open_case_form())
   first.click("Edit Carpets")

@@ -1,4 +1,4 @@
-import test_tabs { css, open_tab }
+import test_tabs { BrowserTab, css, open_tab }
 import ../views/helpers { enter, open_case_form, summary }
 
 with test_tabs
@@ -44,6 +44,48 @@ test "a tab that was asleep doesn't write over what another has saved" {
   enter(tab, "Excess", "100")
   tab.reload()
   expect summary(tab)[0] == "£500.00"
+}
+
+type Change = name | amount | limit | add | amend | remove | reorder | undo | redo | replace
+
+fn make(change: Change, tab: BrowserTab) {
+  match change {
+    :name => enter(tab, "Customer", "Mr Ash")
+    :amount => enter(tab, "Excess", "100")
+    :limit => enter(tab, "Limit for Furniture", "100")
+    :add => {
+      tab.type("Claimed (£)", "80")
+      enter(tab, css("#new-item"), "Lamp")
+    }
+    :amend => {
+      tab.click("Edit Sofa")
+      enter(tab, css("#edited-item"), "Settee")
+    }
+    :remove => tab.click("Remove Sofa")
+    :reorder => {
+      tab.click("Every order")
+      tab.click(css(".dot:last-of-type"))
+    }
+    :undo => tab.click("Undo")
+    :redo => tab.click("Redo")
+    :replace => {
+      tab.click("Save file")
+      tab.click("New case")
+    }
+  }
+}
+
+test "no change is made to a case that the person hasn't seen" {
+  set_time_limit(120s)
+  tab = open_case_form()
+  enter(tab, "Reference", "R-1")
+  enter(tab, "Reference", "R-2")
+  tab.click("Undo")
+  tab.store(:local, "case", rug_case, is_heard: false)
+  make(each(Change.all), tab)
+  expect tab.stored(:local, "case") == rug_case and summary(tab)[0] == "£500.00"
+  expect tab.is_disabled("Undo") and tab.is_disabled("Redo")
+  expect tab.has_text(css(".toast"), "The case was changed in another tab")
 }
 
 test "an edit can't land on the wrong item after another tab has removed one" {

@@ -16,7 +16,7 @@ It's written in Stet, whose pages are experimental. It has only been tried in Ch
 3. **Every order.** See what each order pays, and which of them explain the offer. *Replay* makes one your order.
 4. **Letter.** Copy, download or print the calculation for your order, in plain language.
 
-The browser keeps one case, which all its tabs share. *Save file* and *Open file* are for keeping more. Changes can be undone until the page is reloaded, or another tab changes the case.
+The browser keeps one case, which all its tabs share. A tab that has missed another's change, as a sleeping one can, turns down the next change, says so and shows the newest case. *Save file* and *Open file* are for keeping more. Changes can be undone until the page is reloaded, or another tab changes the case.
 
 ## How it calculates
 

@@ -1,6 +1,7 @@
 // The case that's open, which is saved in the browser, and what follows from it.
 import storage
 import extra/undo as undoing
+import widgets/toasts
 import ../rules/case_files { read_kept_case }
 import ../rules/cases { Case }
 import ../rules/examples { Example }
@@ -27,10 +28,27 @@ pub live is_unreadable = @saved.is_unreadable
 pub live can_undo = @history.can_undo()
 pub live can_redo = @history.can_redo()
 
-pub fn change(make_change: fn(edit Case)) {
+// A tab that was asleep misses what the others save. A change to the case that it was showing would
+// erase their work, and the newest may be another case altogether, so the person has to look again.
+fn was_up_to_date() -> Bool {
+  shown = copy @case
+  @saved.read_again()
+  if @case == shown { return true }
+  toasts.show(
+    "The case was changed in another tab, so your last change was not made. This is the newest.",
+    kind: :warning,
+    duration: 0s,
+  )
+  false
+}
+
+// Returns false if the change wasn't made.
+pub fn change(make_change: fn(edit Case)) -> ignorable Bool {
+  if not was_up_to_date() { return false }
   var changed = copy @case
   @history.change(edit changed, make_change)
   @saved.set(changed)
+  true
 }
 
 pub fn reorder(wanted: Order) {
@@ -38,11 +56,13 @@ pub fn reorder(wanted: Order) {
 }
 
 pub fn undo() {
+  if not was_up_to_date() { return }
   var earlier = copy @case
   if @history.undo(edit earlier) { @saved.set(earlier) }
 }
 
 pub fn redo() {
+  if not was_up_to_date() { return }
   var later = copy @case
   if @history.redo(edit later) { @saved.set(later) }
 }

@@ -88,6 +88,27 @@ test "no change is made to a case that the person hasn't seen" {
   expect tab.has_text(css(".toast"), "The case was changed in another tab")
 }
 
+test "an item that a tab couldn't add, as it was behind, can be added without typing it again" {
+  tab = open_case_form()
+  tab.store(:local, "case", rug_case, is_heard: false)
+  make(:add, tab)
+  tab.click("Add item")
+  expect summary(tab)[0] == "£580.00"
+}
+
+test "changes that the browser can't store are kept in the page, and stored once it can" {
+  tab = open_case_form()
+  enter(tab, "Reference", "R-1")
+  tab.set_storage_full(true)
+  enter(tab, "Excess", "100")
+  tab.click("Remove Sofa")
+  tab.click("Undo")
+  tab.set_storage_full(false)
+  enter(tab, "Insurer’s offer", "4,508")
+  tab.reload()
+  expect summary(tab) == ["£8,500.00", "£4,508.00", "£4,508.00", "Explains the offer"]
+}
+
 test "an edit can't land on the wrong item after another tab has removed one" {
   (first, second) = (open_case_form(), open_case_form())
   first.click("Edit Carpets")

@@ -27,10 +27,7 @@ pub action open_file(file: File) {
     return
   }
 
-  if await may_replace_case() {
-    replace_case(case)
-    @on_file = case
-  }
+  if await may_replace_case() and replace_case(case) { @on_file = case }
 }
 
 pub action open(case: Case) {
@@ -55,9 +52,10 @@ fn has_unfiled_work() -> Bool {
   @on_file != desk.case and facts != Case {} and not is_example
 }
 
-fn replace_case(case: Case) {
-  desk.change(it => it = copy case)
+fn replace_case(case: Case) -> ignorable Bool {
+  if not desk.change(it => it = copy case) { return false }
   item_entry.clear_new()
   playback.finish()
   screens.show(if case.items.is_empty() { :facts } else { :replay })
+  true
 }

@@ -26,19 +26,20 @@ pub fn type_new(draft: ItemDraft) { @new_item = draft }
 pub fn clear_new() { @new_item = ItemDraft {} }
 
 pub fn add(item: Item) {
-  desk.change(it => it.insert_item(it.items.size, item))
-  clear_new()
+  if desk.change(it => it.insert_item(it.items.size, item)) { clear_new() }
 }
 
 pub fn edit_at(position: Size, draft: ItemDraft) { @editing = (position, draft) }
 pub fn stop_editing() { @editing = none }
 
 pub fn save(item: Item) {
-  (position, _) = @editing.take() else return
-  desk.change(it => {
+  (position, _) = @editing else return
+  is_saved = desk.change(it => {
     _ = it.items.remove(position)
     it.insert_item(position, item)
   })
+
+  if is_saved { stop_editing() }
 }
 
 pub fn remove(position: Size) { desk.change(it => _ = it.items.remove(position)) }

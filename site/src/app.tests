@@ -1,8 +1,8 @@
 import json
-import test_tabs { BrowserTab, css, open_tab }
+import test_tabs { BrowserTab, css, open_tab, role }
 import ./rules/cases { Case, Item }
 import ./rules/examples { Example }
-import ./views/helpers { row, summary }
+import ./views/helpers { enter, open_case_form, row, summary }
 
 with test_tabs
 
@@ -50,4 +50,44 @@ test "random use breaks nothing" {
   tab = open_tab("/")
   tab.click(each("Replay", "The case"))
   tab.run_random_steps(60)
+}
+
+// Reloads the page, and goes back to the case.
+fn asks_before_reload(tab: BrowserTab) -> Bool {
+  asked = tab.browser_messages().size
+  tab.reload()
+  tab.click("The case")
+  tab.browser_messages().size > asked
+}
+
+test "the browser asks before it loses what's being typed in any field" {
+  set_time_limit(120s)
+  tab = open_case_form()
+  labels = tab.texts(css(".case-form label"))
+  expect labels.size == tab.count(css(".case-form input"))
+  for label in labels {
+    tab.type(role(:field, label.strip_suffix(" £") else label), "7")
+    expect (label, asks_before_reload(tab)) == (label, true)
+  }
+}
+
+test "the browser asks about an edit until it's saved or given up" {
+  tab = open_case_form()
+  tab.click("Edit Sofa")
+  tab.type(css("#edited-item"), "Settee")
+  tab.press("tab")
+  expect asks_before_reload(tab)
+  tab.click("Edit Sofa")
+  tab.type(css("#edited-item"), "Couch")
+  tab.click(each("Save", "Cancel"))
+  expect not asks_before_reload(tab)
+}
+
+test "the browser asks about a change only if it's neither stored nor in a file" {
+  (is_full, is_filed) = each((false, false), (true, false), (true, true))
+  tab = open_case_form()
+  tab.set_storage_full(is_full)
+  enter(tab, "Excess", "100")
+  if is_filed { tab.click("Save file") }
+  expect asks_before_reload(tab) == (is_full and not is_filed)
 }

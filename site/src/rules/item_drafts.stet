@@ -14,6 +14,13 @@ pub fn ItemDraft.from(item: Item) -> ItemDraft {
   }
 }
 
+// Writes what has been typed, as in "Sofa, Furniture, £2,400, 25% wear".
+pub fn ItemDraft.in_words(self) -> Text {
+  claimed = if @claimed.is_blank() { "" } else { "£{@claimed.strip_prefix("£") else @claimed}" }
+  wear = if @wear.is_blank() { "" } else { "{@wear.strip_suffix("%") else @wear}% wear" }
+  [@name, @category, claimed, wear].filter(part => not part.is_blank()).join(", ")
+}
+
 // Returns none if any field has a problem.
 pub fn ItemDraft.item(self) -> Item? {
   if @name_problem() is not none { return none }

@@ -25,6 +25,7 @@ pub live searched = search.Search(@case)
 pub live trials = @searched.trials
 
 pub live is_unreadable = @saved.is_unreadable
+pub live is_stored = not @saved.has_failed
 pub live can_undo = @history.can_undo()
 pub live can_redo = @history.can_redo()
 

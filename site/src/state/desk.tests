@@ -114,7 +114,9 @@ test "an edit can't land on the wrong item after another tab has removed one" {
   first.click("Edit Carpets")
   second.click("Remove Sofa")
   expect first.count(css("dialog")) == 0
-  expect first.is_visible("The items were changed in another tab, so your edit was not saved.")
+  expect first.is_visible(
+    "The items were changed in another tab, so your edit was not saved: Carpets, Flooring, £1,600.00, 40% wear."
+  )
 }
 
 test "a saved case that can't be read is reported" {

@@ -1,5 +1,6 @@
 // Putting one case away and getting out another.
 import browser
+import router
 import widgets/dialog
 import widgets/toasts
 import ../rules/case_files { read_case, write_case }
@@ -12,6 +13,15 @@ import ./screens
 
 // The case as it was last saved to a file, or opened from one.
 var on_file: Case? = none
+
+task ask_about_unsaved_work {
+  run while item_entry.is_under_way or (not desk.is_stored and has_unfiled_work())
+
+  await ask_before_leaving()
+}
+
+// While this is awaited, the browser asks before it reloads or closes the page.
+pub fn ask_before_leaving() { await router.ask_before_leaving("Leave without saving?") }
 
 pub fn save_to_file() {
   Files.download(File([write_case(desk.case)], "{desk.case.file_name()}.json"))
@@ -37,10 +47,16 @@ pub action open(case: Case) {
 }
 
 fn may_replace_case() -> Bool {
-  if not has_unfiled_work() { return true }
+  if not has_unfiled_work() and not item_entry.is_under_way { return true }
+  to_keep = if item_entry.is_under_way {
+    "cancel, add the item that you were typing,"
+  } else {
+    "cancel"
+  }
+
   await dialog.confirm(
     "Replace this case?",
-    detail: "The page holds one case at a time. To keep this one, cancel and save it to a file.",
+    detail: "The page holds one case at a time. To keep this one, {to_keep} and save it to a file.",
     accept: "Replace",
     is_destructive: true,
   )

@@ -34,6 +34,7 @@ test "another case doesn't inherit a replay or a half-typed item" {
   tab.click("Play")
   tab.click("Examples")
   tab.click(css("[role=menuitem] b", text: "Stolen bicycle"))
+  tab.click("Replace")
   wait(1s)
   expect summary(tab) == ["£1,450.00", "£899.99", "£900.00", "£0.01 above the offer"]
   expect tab.is_visible("3 of 3 clauses applied") and tab.is_visible("Play")

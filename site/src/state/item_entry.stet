@@ -9,13 +9,16 @@ pub var new_item = ItemDraft {}
 // The position of the item that's being edited, and what has been typed for it.
 pub var editing: (Size, ItemDraft)? = none
 
+// Whether something has been typed for an item that isn't in the case yet.
+pub live is_under_way = @new_item != ItemDraft {} or @editing is not none
+
 // An edit goes by position, so it can't outlast a change to the list.
 task drop_stale_edit {
   restart on desk.case.items
 
-  if @editing.take() is not none {
+  if @editing.take() is some((_, draft)) {
     toasts.show(
-      "The items were changed in another tab, so your edit was not saved.",
+      "The items were changed in another tab, so your edit was not saved: {draft.in_words()}.",
       kind: :warning,
       duration: 0s,
     )

@@ -26,3 +26,10 @@ test "an edit that another tab interrupts is quoted, so that it can be made agai
   second.click("Remove Sofa")
   expect first.has_text(css(".toast"), "Carpets, Flooring, £1750.25, 40% wear")
 }
+
+test "a half-typed item doesn't get in the way of saving a file" {
+  tab = open_case_form()
+  tab.type(css("#new-item"), "Lamp")
+  tab.click("Save file")
+  expect tab.downloads().size == 1 and tab.browser_messages().is_empty()
+}

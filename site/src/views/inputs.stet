@@ -3,11 +3,10 @@
 import unicode
 import widgets/toasts
 import ../rules/money { Amount, figure, read_amount }
+import ../state/filing
 
 pub view NameField(label: Str, name: Text, on.change: Text) {
-  <label>
-    {label} <input autocomplete="off" value={name} on.change={on.change(unicode.trim(value))}/>
-  </label>
+  <label>{label} <Entry shown={name} on.enter={on.change(unicode.trim(value))}/></label>
 }
 
 // A blank field is none.
@@ -32,13 +31,30 @@ pub view AmountField(label: Str, amount: Amount?, on.change: Amount?) {
     {label}
     <span class="input">
       <span aria-hidden="true">"£"</span>
-      <input
-        inputmode="decimal"
-        autocomplete="off"
-        aria-label={label}
-        value={@shown}
-        on.change={accept(value)}
-      />
+      <Entry inputmode="decimal" aria-label={label} shown={@shown} on.enter={accept(value)}/>
     </span>
   </label>
+}
+
+// What's typed isn't in the case until the field is left.
+view Entry(shown: Text, on.enter: Text, ...input) {
+  var typed: Text? = none
+
+  task ask_about_typing {
+    run while @typed is not none
+
+    await filing.ask_before_leaving()
+  }
+
+  <input
+    autocomplete="off"
+    value={@typed else shown}
+    on.input={@typed = value}
+    on.blur={@typed = none}
+    on.change={
+      @typed = none
+      on.enter(value)
+    }
+    ...
+  />
 }

@@ -87,3 +87,13 @@ test "a file doesn't replace work that was done since the last save without aski
   tab.click(button)
   expect summary(tab)[2] == pays
 }
+
+test "a saved case that's refused can be downloaded, mended and opened" {
+  tab = open_tab("/")
+  ring = `{"name":"Ring","category":"Art","claimed":300000}`
+  tab.store(:local, "case", `{"items":[` + ring + `],"limits":{"Art":100000,"art":5}}`)
+  tab.reload()
+  tab.click("Download it")
+  choose_file(tab, tab.downloads()[0].text().replace(`,"art":5`, ""))
+  expect summary(tab)[..3] == ["£3,000.00", "—", "£1,000.00"]
+}

@@ -97,3 +97,18 @@ test "a saved case that's refused can be downloaded, mended and opened" {
   choose_file(tab, tab.downloads()[0].text().replace(`,"art":5`, ""))
   expect summary(tab)[..3] == ["£3,000.00", "—", "£1,000.00"]
 }
+
+test "whatever the browser had saved and the page can't read, none of it is lost" {
+  kept = each(
+    `{"items":[{"name":"Rug","claimed":-5}]}`,
+    `{"limits":{" ":1}}`,
+    `{"arrangement":["a clause from a later version"]}`,
+    `{"customer":"Ms Zoë Cut-Sho`,
+  )
+  tab = open_tab("/")
+  tab.store(:local, "case", kept)
+  tab.reload()
+  expect tab.has_text(css(".alert"), "Your next change will replace it.")
+  tab.click("Download it")
+  expect tab.downloads()[0].text().contains(kept) and tab.stored(:local, "case") == kept
+}

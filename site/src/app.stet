@@ -5,6 +5,7 @@ import widgets/toasts
 import widgets/tooltips
 import ./state/commands
 import ./state/desk
+import ./state/filing
 import ./state/screens { Screen }
 import ./views/case_form { CaseForm }
 import ./views/case_tools { CaseTools }
@@ -17,11 +18,7 @@ view Page() {
   <div class="page" id="top" tabindex="-1" on.keydown={commands.press(event)}>
     <TopBar/>
     <main>
-      if desk.is_unreadable {
-        <p class="alert warning" role="alert">
-          "The case that this browser had saved can’t be read, so this is an example."
-        </p>
-      }
+      if desk.is_unreadable { <UnreadableCase/> }
       <Summary/>
       <tabs.Panel id="screens">
         <CurrentScreen/>
@@ -30,6 +27,16 @@ view Page() {
     <dialog.ConfirmDialog/>
     <toasts.ToastList/>
     <tooltips.Tooltips/>
+  </div>
+}
+
+view UnreadableCase() {
+  <div class="alert warning" role="alert">
+    <div class="row">
+      <p>"The case that this browser had saved can’t be read, so this is an example."</p>
+      <p>"Your next change will replace it."</p>
+      <button class="small" on.click={filing.save_unreadable_case()}>"Download it"</button>
+    </div>
   </div>
 }
 

@@ -9,6 +9,9 @@ pub fn write_case(case: Case) -> Text {
   json.pretty(json.encode(CaseFile { settlement_case: case }))
 }
 
+// Makes a file of what the browser keeps, without reading it, so that someone can mend it.
+pub fn write_kept_text(kept: Str) -> Text { `{"settlement_case":` + kept + `}` }
+
 // A field that isn't known is refused, since to skip it might drop one of the policy's terms.
 pub fn read_case(text: Str) -> Case? {
   claim if result is some(case) { case.is_spelled_one_way() }

@@ -8,11 +8,13 @@ import ../rules/examples { Example }
 import ../rules/orders { Order }
 import ../rules/search
 
+const storage_key = "case"
+
 var history = undoing.History<Case>.new()
 
 // After another tab has changed the case, an Undo here would erase its work.
 live saved = storage.slot(
-  "case",
+  storage_key,
   Example.burst_pipe.case(),
   from_text: read_kept_case,
   on.outside_change: @history.clear(),
@@ -28,6 +30,9 @@ pub live is_unreadable = @saved.is_unreadable
 pub live is_stored = not @saved.has_failed
 pub live can_undo = @history.can_undo()
 pub live can_redo = @history.can_redo()
+
+// What the browser has saved, even if it can't be read as a case.
+pub fn kept_text() -> Text? { Storage.get(:local, storage_key) }
 
 // A tab that was asleep misses what the others save. A change to the case that it was showing would
 // erase their work, and the newest may be another case altogether, so the person has to look again.

@@ -3,7 +3,7 @@ import browser
 import router
 import widgets/dialog
 import widgets/toasts
-import ../rules/case_files { read_case, write_case }
+import ../rules/case_files { read_case, write_case, write_kept_text }
 import ../rules/cases { Case }
 import ../rules/examples { Example }
 import ./desk
@@ -28,12 +28,20 @@ pub fn save_to_file() {
   @on_file = desk.case
 }
 
+pub fn save_unreadable_case() {
+  kept = desk.kept_text() else return
+  Files.download(File([write_kept_text(kept)], "settlement-unreadable.json"))
+}
+
 pub action open_file(file: File) {
   skip if running
 
   text = await Files.read_text(file)
   case = read_case(text else "") else {
-    toasts.show("That file isn’t a case that this page saved. Nothing has changed.", kind: :error)
+    toasts.show(
+      "That file isn’t a case, or is damaged, or has two limits for one category. Nothing has changed.",
+      kind: :error,
+    )
     return
   }
 

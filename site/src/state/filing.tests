@@ -68,7 +68,9 @@ test "a case that's saved to a file can be put away and opened again" {
 test "the wrong file changes nothing" {
   tab = open_tab("/")
   choose_file(tab, `{"items":[]}`)
-  expect tab.is_visible("That file isn’t a case that this page saved. Nothing has changed.")
+  expect tab.is_visible(
+    "That file isn’t a case, or is damaged, or has two limits for one category. Nothing has changed."
+  )
   expect summary(tab)[0] == "£8,500.00"
 }
 

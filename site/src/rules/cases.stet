@@ -190,6 +190,11 @@ spec fn Case.has_facts_of(self, other: Case) -> Bool {
 
 pub fn Case.set_limit(edit self, category: Str, limit: Amount?) {
   claim @limits.get(category) == limit
+  claim identical(self, Case { ..old self, limits: @limits })
+  claim every other: Text {
+    other == category or @limits.get(other) == (old @limits).get(other)
+  }
+
   claim if (old self).is_spelled_one_way() and (old self).known_categories().has(category) {
     @is_spelled_one_way()
   }
@@ -210,6 +215,15 @@ pub fn Case.clauses_in_force(self) -> List<Clause> {
 pub fn Case.order(self) -> Order {
   claim is_permutation(result, @clauses_in_force())
   claim if is_permutation(@arrangement, @clauses_in_force()) { result == @arrangement }
+
+  // A clause that comes or goes doesn't shuffle the others.
+  claim every later in 0..result.size {
+    every earlier in 0..later {
+      if @arrangement.find(result[later]) is some(place) {
+        @arrangement[..place].has(result[earlier])
+      }
+    }
+  }
 
   @clauses_in_force().sorted_by(clause => @arrangement.find(clause) else @arrangement.size)
 }

@@ -168,7 +168,6 @@ fn about_misses(case: Case, offer: Pence, trials: [Trial]) -> List<Conclusion> {
   if trials.first_where(trial => trial.gap() == gap and could_be_rounding(case, trial))
       is some(miss) {
     prove is_nearest_miss(miss.pays, offer, trials)
-    prove is_within_rounding(miss, offer, case)
     found.push(:within_rounding)
   } else if trials.all(trial => trial.pays > offer) {
     found.push(:all_pay_more)

@@ -9,6 +9,16 @@ It's written in Stet, whose pages are experimental. It has only been tried in Ch
     stet test           # runs the tests, some of them in Chromium
     stet release        # writes the site to site/dist
 
+## Questions for the owner
+
+The brief doesn't settle these. Each can change what the letter says.
+
+- **Should the sum insured cap what's paid?** It doesn't. A £60,000 claim with £40,000 insured and no full value entered pays £60,000. A cap would be a fifth clause, with up to 120 orders.
+- **Should the search try other ways of rounding and sharing?** It only tries orders. Forty books at £10.05 with 10% wear pay £362.00, and an insurer that takes 10% off the total and offers £361.80 isn't matched. Nor is one that rounds the uninsured percentage, or puts the whole excess on one item.
+- **Should the letter name both of two equally near misses?** It names only the one that pays more.
+- **Should the letter itself say when underinsurance is left out** because only one of its figures is entered? There's a warning beside the letter, but not in what's copied or printed.
+- **Should the page ask which limit to keep,** when a file or a saved case has two different ones for a category? It refuses the case, and someone has to mend the file by hand.
+
 ## Using it
 
 1. **The case.** Press *New case*, and enter the offer, the damaged items with their wear, and any category limits, underinsurance and excess.
@@ -49,17 +59,19 @@ These are **proved**, for any case of up to 900 million items. Past that, a tota
 - The search tries each order of the clauses that are in force once, and nothing else, so it misses no match. A clause that's left out would have taken nothing (`orders.stet`, `search.stet`, `clauses.stet`).
 - Each finding is true: how many orders match, how those start and end, that none pays less or more, the nearest miss, and the range of what's paid. The range is always given. So is the count if there's an offer, and the nearest miss if nothing matches. Of "could come from rounding", what's proved is that the gap is within both bounds above. Counting the figures that were rounded is only tested (`conclusions.stet`).
 - The steps by which the offer can be reached start from the claim, apply each clause in force by its terms, and end at the offer. They're found whenever an order matches (`conclusions.stet`).
-- A case that's read from a file or from the browser has each category spelled one way, so no item gets past a limit by its spelling. Respelling changes nothing else. Adding an item keeps it so, and so does setting a limit for one of the case's categories (`cases.stet`, `case_files.stet`).
+- A case that's read from a file or from the browser has each category spelled one way. Which spellings count as one is only tested. Respelling changes nothing else, and dropping a repeated limit loses no amount. Adding an item keeps a case so, and so does setting a limit for one of its categories, which changes nothing else (`cases.stet`, `case_files.stet`).
+- A clause that comes or goes leaves the others as the caseworker arranged them (`cases.stet`).
 - Settling a case, trying one order and trying every order all finish, without a panic, unless the browser runs out of memory or stack (`ledger.stet`, `search.stet`). Writing the letter can't go on for ever (`letter.stet`).
 
-The proofs stop at figures and findings, before those are put into words or drawn. `stet prove` lists it as assumed that the calls in `Search`'s claim return. They're the calls that made the search, which are proved to.
+The proofs stop at figures and findings, before those are put into words or drawn. `stet prove` lists it as assumed that the calls in `Search`'s claim return. They're the calls that made the search, which are proved to. It also assumes that counting the rounded figures returns, which is only tested.
 
 These are **only tested**:
 
 - Reading and writing amounts and case files, which spellings count as one category, and that a clause with no terms is left out.
 - All the wording of the steps, the findings and the letter, which of the other findings are given, and that working out the findings and writing the letter don't panic. On generated cases, the findings and the letter's steps and totals are compared with a plain version that shares no code with the rules (`by_hand.tests`).
 - Everything on the screen, and that the page hands the rules what was entered. Page tests read back the figures, the tables and both drawings, and compare them with answers that were worked out separately.
-- Saving, files, undo, two tabs at once, the keys, small screens and a case of 400 items.
+- That the page only changes items and limits by those functions, since a case's type doesn't hold it to one spelling.
+- Saving, files, undo, two tabs at once, a tab that has missed a change, asking before work is lost, the keys, small screens and a case of 400 items.
 
 It's **checked at run time** that each amount and percentage is in range as it's typed or read, and that a case has no more items than the proofs cover.
 

@@ -61,7 +61,7 @@ test "an edit is only kept if it's saved" {
   tab.type(field("Claimed (£)", within: "dialog"), "1750.25")
   tab.click(button)
   expect row(tab, 2) == "Carpets | Flooring | {expected} | 40%"
-  expect tab.count(css("dialog")) == 0
+  expect tab.count(css("dialog")) == 0 and tab.count(css(".toast")) == 0
 }
 
 test "an item that's moved to a category comes under its limit, however that's typed" {

@@ -63,7 +63,7 @@ These are **proved**, for any case of up to 900 million items. Past that, a tota
 - A clause that comes or goes leaves the others as the caseworker arranged them (`cases.stet`).
 - Settling a case, trying one order and trying every order all finish, without a panic, unless the browser runs out of memory or stack (`ledger.stet`, `search.stet`). Writing the letter can't go on for ever (`letter.stet`).
 
-The proofs stop at figures and findings, before those are put into words or drawn. `stet prove` lists it as assumed that the calls in `Search`'s claim return. They're the calls that made the search, which are proved to. It also assumes that counting the rounded figures returns, which is only tested.
+The proofs stop at figures and findings, before those are put into words or drawn. They assume that the calls in a claim return, and `stet prove` names `count_rounded` as one that isn't proved to. It counts the figures that were rounded, and is only tested.
 
 These are **only tested**:
 

@@ -9,30 +9,20 @@ It's written in Stet, whose pages are experimental. It has only been tried in Ch
     stet test           # runs the tests, some of them in Chromium
     stet release        # writes the site to site/dist
 
-## Questions for the owner
-
-The brief doesn't settle these. Each can change what the letter says.
-
-- **Should the sum insured cap what's paid?** It doesn't. A £60,000 claim with £40,000 insured and no full value entered pays £60,000. A cap would be a fifth clause, with up to 120 orders.
-- **Should the search try other ways of rounding and sharing?** It only tries orders. Forty books at £10.05 with 10% wear pay £362.00, and an insurer that takes 10% off the total and offers £361.80 isn't matched. Nor is one that rounds the uninsured percentage, or puts the whole excess on one item.
-- **Should the letter name both of two equally near misses?** It names only the one that pays more.
-- **Should the letter itself say when underinsurance is left out** because only one of its figures is entered? There's a warning beside the letter, but not in what's copied or printed.
-- **Should the page ask which limit to keep,** when a file or a saved case has two different ones for a category? It refuses the case, and someone has to mend the file by hand.
-
 ## Using it
 
-1. **The case.** Press *New case*, and enter the offer, the damaged items with their wear, and any category limits, underinsurance and excess.
+1. **The case.** Press *New case*, and enter the offer, the damaged items with their wear, and any category limits, sum insured, full value and excess.
 2. **Replay.** Step through the clauses and watch the money leave each item. Drag a card to reorder it, or press Space on its handle and use the arrows. The keys R, B, N and P rewind, go back, apply the next clause and play.
 3. **Every order.** See what each order pays, and which of them explain the offer. *Replay* makes one your order.
-4. **Letter.** Copy, download or print the calculation for your order, in plain language.
+4. **Letter.** Copy, download or print the calculation for your order, in plain language. If just one of the sum insured and the full value is entered, the letter says before its first step that no reduction is made for underinsurance, and which figure hasn't been given.
 
-The browser keeps one case, which all its tabs share. A tab that has missed another's change, as a sleeping one can, turns down the next change, says so and shows the newest case. *Save file* and *Open file* are for keeping more. Changes can be undone until the page is reloaded, or another tab changes the case.
+The browser keeps one case, which all its tabs share. A tab that has missed another's change, as a sleeping one can, turns down the next change, says so and shows the newest case. Two tabs that save at the same instant can lose a change. *Save file* and *Open file* are for keeping more. Changes can be undone until the page is reloaded, or another tab changes the case.
 
 What's still being typed isn't stored, so the browser asks before it reloads or closes the page. It also asks if it couldn't store the case, unless that has been saved to a file. The page asks before another case replaces a half-typed item. If another tab changes the items while one is being edited, the edit is closed and quoted in a notice. If the browser's case can't be read, the page shows an example, and offers the case as a file to mend until the next change replaces it.
 
 ## How it calculates
 
-The brief leaves these choices open, so check them against the policy's wording. Each clause works on what the ones before it have left. A clause with no terms is left out, so there are at most 24 orders.
+Check these rules against the policy's wording. Each clause works on what the ones before it have left. A clause with no terms is left out, so there are at most 120 orders.
 
 | Clause | What comes off |
 |-|-|
@@ -40,10 +30,13 @@ The brief leaves these choices open, so check them against the policy's wording.
 | Category limits | Whatever a category's items together are over its limit by. All the limits are one clause. |
 | Underinsurance | The part of the full value that wasn't insured, as a fraction of the total, rounded once. |
 | Excess | The excess, once for the whole claim, or all that's left if that's less. |
+| Sum insured | Whatever all the items together have left over the sum insured, which may be nothing. |
 
+- Whenever a sum insured is entered, no order ends by paying more than it. The clause is in force if the whole claim, before any deduction, is more than the sum insured. It needs no full value, and is separate from underinsurance, so both may be in force, in either order.
+- A clause that comes into force goes after those that the caseworker has arranged. But Sum insured stays last until the caseworker moves it from there, also in a file or a saved case from before there was such a clause.
 - Rounding is to the nearest penny, and the customer keeps an exact half.
 - A deduction that several items bear is shared in proportion to what's left of each. Odd pennies go to the largest remainders, and then to the earliest items.
-- An insurer that rounds or shares in another way may reach a figure that no order gives. The page shows the nearest order, and never calls it a match. Of two that are equally near, it names the one that pays more. It says that a gap could come from rounding only if a nearest order had to round a figure for each penny of it, and it's at most 5p, or a penny for each item.
+- The search tries only orders. So an insurer that rounds or shares in another way may reach a figure that no order gives. The page shows the nearest order, and never calls it a match. Of two that are equally near, it names the one that pays more. It says that a gap could come from rounding only if a nearest order had to round a figure for each penny of it, and it's at most 5p, or a penny for each item.
 - Spellings that read the same are one category. They may differ in capitals, in the number or kind of their spaces, in the style of an apostrophe or a hyphen, and in marks that can't be seen. An item takes its limit's spelling, or else an earlier item's, whether it's typed or comes from a file. In a file or a saved case, a limit that's given twice for the same amount is one limit. The case is refused if it has two different limits for one category, or a limit with no category.
 - Amounts are in pounds, and each that's entered is under £100 million. A comma may only mark thousands, so "12,50" and "0,500" are refused.
 

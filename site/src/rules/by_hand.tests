@@ -24,8 +24,10 @@ pub fn small_case(seed: u32) -> Case {
     if rng.below(3) > 0 { case.limits[category] = unit * rng.below(30) }
   }
 
-  if rng.below(8) > 0 { case.sum_insured = unit * rng.below(8) }
-  if rng.below(8) > 0 { case.full_value = unit * rng.below(12) }
+  // The larger cover is about the size of a claim, so that it's sometimes enough.
+  cover = unit * [1, 6][rng.below(2)]
+  if rng.below(8) > 0 { case.sum_insured = cover * rng.below(8) }
+  if rng.below(8) > 0 { case.full_value = cover * rng.below(12) }
   if rng.below(8) > 0 { case.excess = unit * rng.below(12) }
   orders = orders_of(case)
   case.arrangement = orders[rng.below(orders.size)]
@@ -69,6 +71,10 @@ pub fn left_after(case: Case, order: [Clause]) -> List<Int> {
         borne = min(case.excess else 0, left.sum())
         take_off(edit left, everything, borne)
       }
+      :sum_insured => if case.sum_insured is some(insured) and left.sum() > insured {
+        over = left.sum() - insured
+        take_off(edit left, everything, over)
+      }
     }
   }
 
@@ -96,6 +102,7 @@ pub fn roundings(case: Case, order: [Clause]) -> Int {
         }
         :underinsurance => (Int(case.sum_insured else 0), Int(case.full_value else 0))
         :excess => (min(case.excess else 0, left.sum()), left.sum())
+        :sum_insured => (max(left.sum() - (case.sum_insured else left.sum()), 0), left.sum())
       }
 
       if part > 0 and i128(left[i]) * part % whole != 0 { count += 1 }
@@ -111,6 +118,7 @@ fn has_terms(case: Case, clause: Clause) -> Bool {
     :limits => case.limits.any((category, _) => case.items.any(item => item.category == category))
     :underinsurance => case.sum_insured is some(insured) and insured < (case.full_value else 0)
     :excess => case.excess is some(excess) and excess != 0
+    :sum_insured => case.sum_insured is some(insured) and pays(case, []) > insured
   }
 }
 

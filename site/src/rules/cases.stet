@@ -238,6 +238,12 @@ pub fn Case.underinsurance(self) -> Underinsurance? {
   if sum_insured < full_value { Underinsurance { sum_insured, full_value } } else { none }
 }
 
+// Returns the sum insured if the whole claim, before any deduction, is more than it.
+pub fn Case.ceiling(self) -> Amount? {
+  insured = try @sum_insured
+  if @claimed() > insured { insured } else { none }
+}
+
 // Given an amount for each item, keeps those of one category and makes the others zero.
 pub fn Case.only_in(self, category: Str, amounts: [Pence]) -> List<Pence> {
   require amounts.size == @items.size

@@ -10,6 +10,7 @@ pub table Clause | title: Str        | phrase: Str {
   limits         | "Category limits" | "the category limits"
   underinsurance | "Underinsurance"  | "the reduction for underinsurance"
   excess         | "Excess"          | "the excess"
+  sum_insured    | "Sum insured"     | "the sum insured"
 }
 
 // Whether the case has terms for this clause. It may still take nothing in some orders.
@@ -19,6 +20,7 @@ pub fn Clause.is_in_force(self, case: Case) -> Bool {
     :limits => case.items.any(item => case.limits.has(item.category))
     :underinsurance => case.underinsurance() is not none
     :excess => (case.excess else 0) > 0
+    :sum_insured => case.ceiling() is not none
   }
 }
 
@@ -40,6 +42,7 @@ pub fn Clause.deductions(self, case: Case, balances: [Pence]) -> List<Pence> {
     :limits => take_over_limits(case, balances)
     :underinsurance => take_underinsurance(case, balances)
     :excess => take_excess(case, balances)
+    :sum_insured => take_over_sum_insured(case, balances)
   }
 }
 
@@ -50,6 +53,7 @@ pub spec fn Clause.takes(self, taken: [Pence], balances: [Pence], case: Case) ->
     :limits => is_over_limits(taken, balances, case)
     :underinsurance => is_uninsured_part(taken, balances, case)
     :excess => is_excess(taken, balances, case)
+    :sum_insured => is_over_sum_insured(taken, balances, case)
   }
 }
 
@@ -81,6 +85,15 @@ spec fn is_uninsured_part(taken: [Pence], balances: [Pence], case: Case) -> Bool
 // The customer bears the excess once for the whole claim, and never ends up owing any of it.
 spec fn is_excess(taken: [Pence], balances: [Pence], case: Case) -> Bool {
   taken.sum() == min(case.excess else 0, balances.sum()) and is_shared_fairly(taken, balances)
+}
+
+// The items together lose just what they're over the sum insured by, if the claim was ever over it.
+spec fn is_over_sum_insured(taken: [Pence], balances: [Pence], case: Case) -> Bool {
+  if case.sum_insured is some(insured) and case.items.sum(item => Int(item.claimed)) > insured {
+    is_cut_to(insured, taken, balances)
+  } else {
+    every amount in taken { amount == 0 }
+  }
 }
 
 spec fn is_cut_to(limit: Int, cut: [Pence], balances: [Pence]) -> Bool {
@@ -141,4 +154,11 @@ fn take_excess(case: Case, balances: [Pence]) -> List<Pence> {
   claim fits_within(result, balances) and is_excess(result, balances, case)
 
   share_out(min(case.excess else 0, balances.sum()), balances)
+}
+
+fn take_over_sum_insured(case: Case, balances: [Pence]) -> List<Pence> {
+  claim fits_within(result, balances) and is_over_sum_insured(result, balances, case)
+
+  ceiling = case.ceiling() else return List.filled(balances.size, 0)
+  share_out(max(balances.sum() - ceiling, 0), balances)
 }

@@ -42,8 +42,25 @@ test "the excess is shared, and stops at what's left" {
   expect Clause.excess.deductions(burglary(), [20_00, 0, 5_00]) == [20_00, 0, 5_00]
 }
 
+fn three_chairs(sum_insured: money.Amount?) -> Case {
+  Case { items: List.filled(3, Item { name: "Chair", claimed: 100_00 }), sum_insured }
+}
+
+test "what's over the sum insured is shared, down to a single penny" {
+  chairs: List<Pence> = [100_00, 100_00, 100_00]
+  expect Clause.sum_insured.deductions(three_chairs(200_00), chairs) == [33_34, 33_33, 33_33]
+  expect Clause.sum_insured.deductions(three_chairs(299_99), chairs) == [1, 0, 0]
+  expect Clause.sum_insured.deductions(three_chairs(0), chairs) == chairs
+}
+
+test "the sum insured is in force only if the whole claim is more than it" {
+  expect three_chairs(each(0, 299_99)).clauses_in_force() == [Clause.sum_insured]
+  expect three_chairs(each(300_00, 300_01)).clauses_in_force().is_empty()
+  expect three_chairs(none).clauses_in_force().is_empty()
+}
+
 test "a clause is in force only if the case has terms for it" {
-  expect Clause.all.all(clause => clause.is_in_force(burglary()))
+  expect Clause.all.all(clause => clause.is_in_force(Case { ..burglary(), sum_insured: 1_999_99 }))
   bare = Case {
     items: [Item { name: "Rug", claimed: 80_00 }],
     limits: burglary().limits,

@@ -14,6 +14,37 @@ test "the same clauses in another order pay another amount" {
   expect ledger.payable.sum() == 3_970_00
 }
 
+// What each clause takes, and what's then paid.
+fn taken_and_paid(case: Case, order: [Clause]) -> (List<Pence>, Pence) {
+  ledger = settle(case, order)
+  (ledger.steps.map(step => step.taken.sum()), ledger.payable.sum())
+}
+
+fn kitchen() -> Case {
+  Case { items: [cases.Item { name: "Kitchen", claimed: 60_000_00 }], sum_insured: 40_000_00 }
+}
+
+test "the excess may come off before or after the sum insured" {
+  case = Case { ..kitchen(), full_value: 40_000_00, excess: 250_00 }
+  expect case.order() == [Clause.excess, :sum_insured]
+  expect taken_and_paid(case, [:excess, :sum_insured]) == ([250_00, 19_750_00], 40_000_00)
+  expect taken_and_paid(case, [:sum_insured, :excess]) == ([20_000_00, 250_00], 39_750_00)
+}
+
+test "underinsurance and the sum insured both apply, in either order" {
+  case = Case { ..kitchen(), full_value: 50_000_00 }
+  expect case.order() == [Clause.underinsurance, :sum_insured]
+  expect taken_and_paid(case, case.order()) == ([12_000_00, 8_000_00], 40_000_00)
+  expect taken_and_paid(case, case.order().reversed()) == ([20_000_00, 8_000_00], 32_000_00)
+}
+
+test "the sum insured takes nothing once the claim is within it" {
+  items = [cases.Item { name: "Rug", claimed: 1_000_00, wear: 20_00 }]
+  case = Case { items, sum_insured: 900_00 }
+  expect taken_and_paid(case, [:wear, :sum_insured]) == ([200_00, 0], 800_00)
+  expect taken_and_paid(case, [:sum_insured, :wear]) == ([100_00, 180_00], 720_00)
+}
+
 test "a clause that's named twice applies once" {
   ledger = settle(Example.bicycle.case(), [:excess, :wear, :excess])
   expect ledger.order() == [Clause.excess, :wear]

@@ -21,7 +21,7 @@ fn rounded_in(step: Step, case: Case) -> Int {
       uninsured = cover.full_value - cover.sum_insured
       count_inexact(step.taken, step.before, _ => (uninsured, cover.full_value))
     }
-    :excess => rounded_shares(step.taken, step.before)
+    :excess | :sum_insured => rounded_shares(step.taken, step.before)
   }
 }
 

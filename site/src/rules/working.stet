@@ -12,6 +12,7 @@ pub fn show_working(case: Case, step: Step) -> Working {
     :limits => about_limits(case, step)
     :underinsurance => about_underinsurance(case, step)
     :excess => about_excess(case, step)
+    :sum_insured => about_sum_insured(case, step)
   }
 
   Working { rule, sums, outcome: outcome_of(step) }
@@ -77,6 +78,15 @@ fn about_excess(case: Case, step: Step) -> (Text, List<Text>) {
 
   if how_shared(case, step.taken) is some(shared) { sums.push(shared) }
   ("The customer bears an excess of {pounds(excess)}, once for the whole claim.", sums)
+}
+
+fn about_sum_insured(case: Case, step: Step) -> (Text, List<Text>) {
+  insured = pounds(case.ceiling() else panic("the sum insured isn't in force"))
+  (before, taken) = (pounds(step.before.sum()), step.taken.sum())
+  standing = if taken == 0 { "within" } else { "{pounds(taken)} over" }
+  var sums: List<Text> = ["{before} is {standing} the sum insured."]
+  if how_shared(case, step.taken) is some(shared) { sums.push(shared) }
+  ("The policy pays no more than the sum insured of {insured} for all the items together.", sums)
 }
 
 // Writes "20%", or "about 27.08%" if that isn't exact.

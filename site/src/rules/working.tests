@@ -52,6 +52,18 @@ test "an excess that's just what's left needs no explaining" {
   expect working.sums.is_empty()
 }
 
+test "the sum insured is compared with what's left" {
+  case = Case { ..Example.bicycle.case(), sum_insured: 1_000_00 }
+  expect last_working(case, [:wear, :sum_insured]) == Working {
+    rule: "The policy pays no more than the sum insured of £1,000.00 for all the items together.",
+    sums: ["£1,160.00 is £160.00 over the sum insured."],
+    outcome: "Taking £160.00 from £1,160.00 leaves £1,000.00.",
+  }
+
+  expect last_working(case, [:limits, :sum_insured]).sums
+    == ["£1,000.00 is within the sum insured."]
+}
+
 test "a shared deduction lists each item's share, down to a single penny" (seed: u32) {
   case = by_hand.small_case(seed)
   for at, clause in case.arrangement {

@@ -1,6 +1,7 @@
 import ./by_hand
 import ./examples { Example }
 import ./search
+import ./clauses
 
 test "a case reads back from its file" {
   case = Case { ..Example.all[each(0..3)].case(), arrangement: [:excess, :wear] }
@@ -10,6 +11,14 @@ test "a case reads back from its file" {
 test "any small case reads back from its file, and from the browser" (seed: u32) {
   case = by_hand.small_case(seed)
   expect read_case(write_case(case)) == case and read_kept_case(json.encode(case)) == case
+}
+
+test "a case from before the sum insured was a clause opens with it last" {
+  kept = `{"items":[{"name":"Kitchen","claimed":6000000,"wear":1000}],"sum_insured":4000000,`
+    + `"full_value":5000000,"excess":25000,"arrangement":["excess","wear"]}`
+  for opened in [read_kept_case(kept), read_case(write_kept_text(kept))] {
+    expect opened?.order() == [clauses.Clause.excess, :wear, :underinsurance, :sum_insured]
+  }
 }
 
 test "other files are refused" {

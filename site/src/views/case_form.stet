@@ -12,6 +12,7 @@ pub view CaseForm() {
     <Items/>
     <div class="terms">
       <Term clause={:limits}><Limits/></Term>
+      <Term clause={:sum_insured}><SumInsured/></Term>
       <Term clause={:underinsurance}><Underinsurance/></Term>
       <Term clause={:excess}>
         <AmountField
@@ -85,17 +86,28 @@ view Limits() {
   </p>
 }
 
-view Underinsurance() {
+view SumInsured() {
   <AmountField
     label="Sum insured"
     amount={desk.case.sum_insured}
     on.change={desk.change(it => it.sum_insured = value)}
   />
+  <p class="muted">
+    if desk.case.ceiling() is some(insured) {
+      "The claim is {pounds(desk.case.claimed() - insured)} over this, the most that the policy pays."
+    } else {
+      "This is the most that the policy pays. It applies if the whole claim is more."
+    }
+  </p>
+}
+
+view Underinsurance() {
   <AmountField
     label="Full value"
     amount={desk.case.full_value}
     on.change={desk.change(it => it.full_value = value)}
   />
+  <p class="muted">"This is compared with the sum insured."</p>
   match (desk.case.sum_insured, desk.case.full_value) {
     (none, none) => <p class="muted">
       "The full value is what everything insured was really worth."

@@ -64,7 +64,18 @@ test "underinsurance needs both of its figures" {
   expect tab.is_visible("£10,000.00 was uninsured, so the claim is reduced by 20%.")
   enter(tab, "Full value", "")
   expect tab.is_visible("There is no reduction until both figures are entered.")
-  expect tab.texts(css(".term .badge")) == ["Applies", "Doesn’t apply", "Applies"]
+  expect tab.texts(css(".term .badge")) == ["Applies", "Doesn’t apply", "Doesn’t apply", "Applies"]
+}
+
+test "the sum insured applies once the claim is over it, and needs no full value" {
+  tab = open_case_form()
+  badge = css(".term[data-clause=sum_insured] .badge")
+  enter(tab, "Full value", "")
+  enter(tab, "Sum insured", "8,500")
+  expect tab.texts(badge) == ["Doesn’t apply"] and summary(tab)[2] == "£5,410.00"
+  enter(tab, "Sum insured", "5,000")
+  expect tab.texts(badge) == ["Applies"] and summary(tab)[2] == "£5,000.00"
+  expect tab.is_visible("The claim is £3,500.00 over this, the most that the policy pays.")
 }
 
 test "a replay that was part way through copes with losing clauses" {

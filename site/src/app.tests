@@ -1,17 +1,9 @@
-import json
 import test_tabs { BrowserTab, css, open_tab, role }
 import ./rules/cases { Case, Item }
 import ./rules/examples { Example }
-import ./views/helpers { enter, open_case_form, row, summary }
+import ./views/helpers { enter, open_case_form, open_with, row, summary }
 
 with test_tabs
-
-fn open_with(case: Case) -> BrowserTab {
-  tab = open_tab("/")
-  tab.store(:local, "case", json.encode(case))
-  tab.reload()
-  tab
-}
 
 test "every screen fits a phone, even with long names and the largest amounts" {
   var case = Example.burst_pipe.case()

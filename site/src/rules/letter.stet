@@ -20,6 +20,7 @@ pub fn write_letter(case: Case) -> List<Block> {
   settled = settle(case, case.order())
   var blocks = opening(case)
   blocks.append(the_claim(case))
+  blocks.append(what_was_left_out(case))
   blocks.append(the_steps(case, settled))
   blocks.append(the_amount_payable(case, settled))
   blocks.append(the_offer(case))
@@ -71,6 +72,17 @@ fn the_claim(case: Case) -> List<Block> {
 fn claimed_for(item: Item) -> Text {
   category = if item.category == "" { "" } else { " ({item.category})" }
   "{item.name}{category}: {pounds(item.claimed)}"
+}
+
+// With only one of its two figures, underinsurance is skipped, and the reader should know that.
+fn what_was_left_out(case: Case) -> List<Block> {
+  missing = match (case.sum_insured, case.full_value) {
+    (some(_), none) => "the full value"
+    (none, some(_)) => "the sum insured"
+    else => return []
+  }
+
+  [:paragraph("No reduction is made for underinsurance, because {missing} has not been given.")]
 }
 
 fn the_steps(case: Case, settled: Ledger) -> List<Block> {

@@ -92,6 +92,46 @@ test "a letter for one clause, or for none, says so" {
     .has(:paragraph("One of the policy’s terms applies: the excess."))
 }
 
+test "a claim that's over the sum insured is paid that much, and the letter says why" {
+  items = [Item { name: "Kitchen", claimed: 60_000_00 }]
+  letter = write_letter(Case { items, sum_insured: 40_000_00, offer: 40_000_00 })
+  expect plain_text(letter[4..10]) == """
+    One of the policy’s terms applies: the sum insured.
+
+    No reduction is made for underinsurance, because the full value has not been given.
+
+    Step 1: Sum insured
+
+    The policy pays no more than the sum insured of £40,000.00 for all the items together.
+
+    - £60,000.00 is £20,000.00 over the sum insured.
+
+    Taking £20,000.00 from £60,000.00 leaves £40,000.00.
+
+    """
+  expect letter.has(
+    :paragraph("The insurer offered £40,000.00. This calculation reproduces that figure exactly.")
+  )
+}
+
+test "the letter names a missing figure of underinsurance before any step, if just one is" (
+  seed: u32,
+) {
+  var case = by_hand.small_case(seed)
+  (has_sum, has_value) = (each(true, false), each(true, false))
+  case.sum_insured = if has_sum { case.sum_insured else 0 } else { none }
+  case.full_value = if has_value { case.full_value else 0 } else { none }
+  text = plain_text(write_letter(case))
+  if has_sum == has_value {
+    expect not text.contains("No reduction is made")
+  } else {
+    figure = if has_sum { "full value" } else { "sum insured" }
+    sentence = "No reduction is made for underinsurance, because the {figure} has not been given."
+    expect text.lines().filter(line => line.contains("No reduction")).join("\n") == sentence
+    expect text.cut_text("Step 1").0.contains(sentence)
+  }
+}
+
 test "any case has a letter, which gives what its order pays" (case: Case) {
   expect plain_text(write_letter(case))
     .contains("leaves {pounds(try_current_order(case).pays)} to be paid")

@@ -1,5 +1,7 @@
 // Ways of using and reading the page that several files of tests share.
+import json
 import test_tabs { BrowserTab, css, open_tab }
+import ../rules/cases { Case }
 
 // What's claimed, what's offered, what the order pays, and the verdict.
 pub fn summary(tab: BrowserTab) -> List<Text> { tab.texts(css(".summary dd")) }
@@ -9,6 +11,13 @@ pub fn row(tab: BrowserTab, number: Int) -> Text {
   width = tab.count(css("thead th"))
   cells = tab.texts(css("tbody tr:has(span) > *"))
   cells.chunk(number - 1, width).filter(cell => cell != "").join(" | ")
+}
+
+pub fn open_with(case: Case) -> BrowserTab {
+  tab = open_tab("/")
+  tab.store(:local, "case", json.encode(case))
+  tab.reload()
+  tab
 }
 
 pub fn open_case_form() -> BrowserTab {

@@ -1,5 +1,6 @@
 import test_tabs { css, open_tab }
-import ./helpers { enter, open_case_form }
+import ../rules/cases { Case, Item }
+import ./helpers { enter, open_case_form, open_with, summary }
 
 with test_tabs
 
@@ -42,6 +43,19 @@ test "half-entered underinsurance gets a warning beside the letter" {
   enter(tab, "Sum insured", "")
   tab.click("Letter")
   expect tab.is_visible("Underinsurance is left out, as only one of its two figures is entered.")
+}
+
+test "the letter says what was left out, whether it's shown, copied, downloaded or printed" {
+  items = [Item { name: "Sofa", claimed: 2_000_00, wear: 20_00 }]
+  tab = open_with(Case { items, excess: 100_00, full_value: 50_000_00 })
+  sentence = "No reduction is made for underinsurance, because the sum insured has not been given."
+  tab.click("Letter")
+  expect summary(tab)[2] == "£1,500.00" and tab.is_visible(sentence)
+  tab.click("Copy the text")
+  tab.click("Download")
+  expect (tab.copied() else "").contains(sentence) and tab.downloads()[0].body.contains(sentence)
+  tab.set_printing(true)
+  expect tab.is_visible(sentence)
 }
 
 test "a printout has the letter and nothing else" {

@@ -22,7 +22,7 @@ h3 { font-size: 1.15rem }
 [data-clause="limits"] { --clause: light-dark(#6d4bb8, #b59cf0) }
 [data-clause="underinsurance"] { --clause: light-dark(#2563ad, #7db4f2) }
 [data-clause="excess"] { --clause: light-dark(#b63a56, #f08ba1) }
-[data-clause="sum_insured"] { --clause: light-dark(#55700d, #b3d15e) }
+[data-clause="sum_insured"] { --clause: light-dark(#44770c, #a6d45f) }
 
 .page {
   display: grid;

@@ -33,6 +33,19 @@
 .taken { color: var(--clause); font-size: 1.25rem; font-weight: 600 }
 small { color: var(--muted-foreground) }
 
+/* Five cards have smaller type, and take two rows on a tablet. */
+:global(.five-clauses) .clause-card { padding-inline: 0.55rem }
+:global(.five-clauses) .title { font-size: 0.8rem }
+:global(.five-clauses) .taken { font-size: 1.05rem }
+
+@media (46rem <= width < 57rem) {
+  :global(.five-clauses) .clause-cards {
+    grid-template-columns: repeat(3, minmax(0, 1fr));
+    grid-auto-flow: row;
+    margin-bottom: 0.75rem;
+  }
+}
+
 @media (width < 46rem) {
   .clause-cards { grid-template-columns: repeat(2, minmax(0, 1fr)); grid-auto-flow: row; padding: 0 }
   .title { font-size: 0.8rem }

@@ -33,6 +33,24 @@
   .ledger :global(tr > :nth-child(2)) { display: none }
 }
 
+/* A fifth clause's column takes its room from the bars, and then from the gaps and the names. */
+:global(.five-clauses) .bar { min-width: clamp(3rem, 45vw - 28rem, 8rem) }
+
+@media (48rem < width < 68rem) {
+  :global(.five-clauses) .ledger :global(tr > :nth-child(2)) { display: none }
+}
+
+@media (48rem < width < 60rem) {
+  :global(.five-clauses) .ledger :global(tr > *) {
+    min-width: 0;
+    padding-inline: 0.25rem;
+    font-size: 0.8rem;
+    white-space: normal;
+  }
+
+  :global(.five-clauses) .taken { white-space: nowrap }
+}
+
 @media (prefers-reduced-motion: no-preference) {
   .bar span { transition: flex-grow 0.6s }
   .bar [data-clause] { animation: bite 0.6s }

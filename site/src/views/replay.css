@@ -10,6 +10,10 @@
   .replay { --gutter: 0rem }
 }
 
+@media (width < 72rem) {
+  .five-clauses { --gutter: 0rem }
+}
+
 /* The controls stay in reach while the table and the working are being read. */
 .controls {
   position: sticky;

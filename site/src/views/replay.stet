@@ -10,7 +10,7 @@ import ./ledger_table { LedgerTable }
 import ./river { River }
 
 pub view Replay() {
-  <div class="replay">
+  <div class="replay" class.five-clauses={desk.order.size == 5}>
     <Controls/>
     <section class="panel stage" aria-label="The order of the clauses">
       if desk.order.is_empty() {

@@ -1,5 +1,6 @@
 import test_tabs { css, open_tab, wait }
-import ./helpers { row, summary }
+import ../rules/clauses { Clause }
+import ./helpers { house_fire, open_with, row, summary }
 
 with test_tabs
 
@@ -27,6 +28,33 @@ test "each step applies one clause, and the sums balance after each" {
     tab.click("Next clause")
     expect tab.is_visible(heading)
     expect tab.is_visible("{payable} payable + {deducted} deducted = £8,500.00 claimed")
+  }
+}
+
+test "the sum insured is the fifth step, and can be moved like the others" {
+  tab = open_with(house_fire())
+  expect tab.is_visible("5 of 5 clauses applied") and tab.is_visible("Step 5: Sum insured")
+  expect row(tab, 4)
+    == "Total | £50,000.00 | −£11,000.00 | −£4,000.00 | −£14,000.00 | −£500.00 | £0.00 | £20,500.00"
+  tab.press_in("Move Sum insured", "space")
+  for key in ["left", "left", "space"] { tab.press(key) }
+  tab.reload()
+  expect tab.is_visible("3. Sum insured")
+  expect row(tab, 4)
+    == "Total | £50,000.00 | −£11,000.00 | −£4,000.00 | −£5,000.00 | −£12,000.00 | −£500.00 | £17,500.00"
+}
+
+test "five clauses' cards and columns fit, from a phone to a desk" {
+  set_time_limit(120s)
+  tab = open_with(house_fire())
+  for width in [360, 768, 769, 912, 960, 1024, 1088, 1152, 1280] {
+    tab.resize(width, 900)
+    expect (width, tab.overflows_horizontally(css(".ledger"))) == (width, false)
+
+    // A card whose title or figure had to wrap would be taller than the others.
+    heights =
+      Clause.all.map(it => tab.bounding_box(css(".clause-card[data-clause={it.name}]")).height)
+    expect (width, heights.min()) == (width, heights.max())
   }
 }
 

@@ -58,6 +58,10 @@ svg { flex: 1; min-width: 0; height: 100%; margin-inline-end: -1px }
   .bank > * { display: none }
 }
 
+@media (width < 72rem) {
+  :global(.five-clauses) .bank > * { display: none }
+}
+
 @media (prefers-reduced-motion: no-preference) {
   path { transition: d 0.7s }
   svg { transition: opacity 0.7s }

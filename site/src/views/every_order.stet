@@ -54,6 +54,7 @@ view OrderTable() {
       }
     }
   </data_table.Table>
+  if @lines.size > (data_table.Query {}).page_size { <data_table.Footer table={@table}/> }
 }
 
 view Chain(order: Order) {

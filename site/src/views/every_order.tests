@@ -1,5 +1,6 @@
 import test_tabs { BrowserTab, css, open_tab, wait }
-import ./helpers { enter, open_case_form, summary }
+import ../rules/by_hand
+import ./helpers { enter, house_fire, open_case_form, open_with, summary }
 
 with test_tabs
 
@@ -28,6 +29,29 @@ test "all 24 orders are listed with what they pay, from the nearest to the offer
     == ["Explains the offer", "Explains the offer", "£70.00 above the offer"]
   expect tab.count(css("td .verdict.success")) == 2
   expect tab.is_visible("2 of the 24 orders explain the offer of £3,970.00.")
+}
+
+test "all 120 orders can be read, a page at a time" {
+  set_time_limit(120s)
+  tab = open_with(house_fire())
+  tab.click("Every order")
+  expect tab.is_visible("7 of the 120 orders explain the offer of £20,500.00.")
+  expect tab.has_text(css(".findings"), "runs from £13,195.65 to £23,166.00")
+  expect tab.count(css("td .verdict.success")) == 7
+  var listed = List<(Text, Text)>()
+  for page in 1..=5 {
+    if page > 1 { tab.click("Next page") }
+    titles = tab.texts(css(".chain [data-clause]"))
+    for i, amount in tab.texts(css(".amount")) {
+      listed.push((titles.chunk(i, 5).join(" "), amount))
+    }
+  }
+
+  expected = by_hand.orders_of(house_fire()).map(order => {
+    (order.map(clause => "{clause.title}").join(" "), pounds(by_hand.pays(house_fire(), order)))
+  })
+
+  expect listed.sorted() == expected.sorted()
 }
 
 test "the dots are placed by what they pay" {

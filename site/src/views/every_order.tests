@@ -1,5 +1,6 @@
 import test_tabs { BrowserTab, css, open_tab, wait }
 import ../rules/by_hand
+import ../rules/cases { Case }
 import ./helpers { enter, house_fire, open_case_form, open_with, summary }
 
 with test_tabs
@@ -73,6 +74,32 @@ test "the line stretches to reach the offer, and equal orders are stacked" {
   expect tab.count(css(".dot.explains")) == 0
   lowest = [2, 1].map(n => tab.attribute(css(".dot:nth-last-child({n})"), "style") else "")
   expect lowest == ["left: 0%; --height: 0;", "left: 0%; --height: 1;"]
+}
+
+test "120 orders share dots that count them, and only the matches have the tick" {
+  tab = open_with(house_fire())
+  tab.click("Every order")
+  expect tab.attribute(css(".dot.explains.current"), "aria-label") == "7 orders pay £20,500.00"
+
+  // These were worked out apart from the page. The second 3 miss the offer by only £119.57.
+  expect tab.texts(css(".dot")).reversed()
+    == ["18", "22", "2", "3", "4", "11", "✓", "3", "10", "32", "8"]
+  tab.click("32 orders pay from £22,900.00 to £23,100.00")
+  expect summary(tab)[2] == "£23,100.00"
+}
+
+test "the dots of 120 orders fit on a phone's screen, however they bunch" {
+  set_time_limit(120s)
+  case = each(
+    house_fire(),
+    Case { ..house_fire(), sum_insured: 0 },
+    Case { ..house_fire(), offer: 9_000_000_00 },
+  )
+  tab = open_with(case)
+  tab.resize(360, 740)
+  tab.click("Every order")
+  expect tab.bounding_box(css(".plot")).height < 250.0
+  expect not tab.overflows_horizontally(css("html"))
 }
 
 test "an order can be replayed from its row or its dot" {

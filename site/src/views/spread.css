@@ -23,8 +23,11 @@
   translate: -50% 0;
 }
 
-.dot:hover { background: var(--foreground) }
-.dot.explains { background: var(--success); color: var(--card) }
+.counted { --dot: 1.6rem }
+.counted .dot { background: var(--muted-foreground); color: var(--card); font-size: 0.75rem; font-weight: 600 }
+
+.spread .dot:hover { background: var(--foreground) }
+.spread .dot.explains { background: var(--success); color: var(--card) }
 .dot.current { box-shadow: 0 0 0 2px var(--card), 0 0 0 4px var(--primary-text) }
 
 .offer { position: absolute; inset-block: 0; border-left: 1.5px dashed var(--foreground) }

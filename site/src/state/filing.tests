@@ -42,6 +42,22 @@ test "another case doesn't inherit a replay or a half-typed item" {
   expect tab.value(css("#new-item")) == ""
 }
 
+// How many fields of the form for a new item are marked as wrong.
+fn marks(tab: BrowserTab) -> Int { tab.count(css(".item-form [role=alert]")) }
+
+test "a new case doesn't start with the last one's red marks" {
+  tab = open_case_form()
+  tab.click("Add item")
+  tab.click("New case")
+  expect marks(tab) == 0
+  tab.click("Add item")
+  expect marks(tab) == 2
+  tab.click("Examples")
+  tab.click(css("[role=menuitem] b", text: "Burglary"))
+  tab.click("The case")
+  expect marks(tab) == 0
+}
+
 test "work isn't replaced without asking, and can be got back if it is" {
   tab = open_case_form()
   enter(tab, "Excess", "100")

@@ -58,6 +58,66 @@ test "a new case doesn't start with the last one's red marks" {
   expect marks(tab) == 0
 }
 
+type Replacement = new_case | example | empty_file | full_file | undo | redo
+
+fn replace_by(way: Replacement, tab: BrowserTab) {
+  match way {
+    :new_case => tab.click("New case")
+    :example => {
+      tab.click("Examples")
+      tab.click(css("[role=menuitem] b", text: "Burglary"))
+    }
+    :empty_file => choose_file(tab, `{"settlement_case":{"reference":"R-2"}}`)
+    :full_file => choose_file(tab, ring_file)
+    :undo => tab.click("Undo")
+    :redo => tab.press_in("Add item", "ctrl+shift+z")
+  }
+}
+
+// The form's words and marks, and what's in each of its fields.
+fn form_of(tab: BrowserTab) -> List<Text> {
+  tab.texts(css(".item-form")) + ["Item", "Category", "Claimed (£)", "Wear (%)"].map(label => {
+    field = css(".item-form input[aria-label='{label}']")
+    "{tab.value(field)} {tab.attribute(field, "aria-invalid") else ""}"
+  })
+}
+
+test "however another case replaces the open one, the form is as it was when the page opened" {
+  set_time_limit(4m)
+  (way, is_typed) = (each(Replacement.all), each(false, true))
+  tab = open_case_form()
+  fresh = form_of(tab)
+  if way is :undo | :redo { tab.click("New case") }
+  if way == :redo { tab.click("Undo") }
+  if is_typed { tab.type("Wear (%)", "101") }
+  tab.click("Add item")
+  expect form_of(tab) != fresh
+  replace_by(way, tab)
+  if is_typed { tab.click("Replace") }
+  tab.click("The case")
+  expect form_of(tab) == fresh
+}
+
+test "another tab's case takes the marks off the form, but can't ask to empty it" {
+  (first, second) = (open_case_form(), open_case_form())
+  first.type(css("#new-item"), "Lamp")
+  first.click("Add item")
+  expect marks(first) == 1
+  second.click("New case")
+  expect marks(first) == 0 and first.value(css("#new-item")) == "Lamp"
+}
+
+test "the form is left alone while the case stays the same one" {
+  tab = open_case_form()
+  tab.click("New case")
+  tab.type("Item", "Lamp")
+  tab.click("Add item")
+  refused = form_of(tab)
+  enter(tab, "Excess", "100")
+  for button in ["Undo", "Redo", "Undo", "Undo", "Cancel"] { tab.click(button) }
+  expect form_of(tab) == refused and summary(tab)[0] == "£0.00"
+}
+
 test "work isn't replaced without asking, and can be got back if it is" {
   tab = open_case_form()
   enter(tab, "Excess", "100")

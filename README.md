@@ -18,7 +18,7 @@ It's written in Stet, whose pages are experimental. It has only been tried in Ch
 
 The browser keeps one case, which all its tabs share. A tab that has missed another's change, as a sleeping one can, turns down the next change, says so and shows the newest case. Two tabs that save at the same instant can lose a change. *Save file* and *Open file* are for keeping more. Changes can be undone until the page is reloaded, or another tab changes the case.
 
-What's still being typed isn't stored, so the browser asks before it reloads or closes the page. It also asks if it couldn't store the case, unless that has been saved to a file. The page asks before another case replaces a half-typed item. If another tab changes the items while one is being edited, the edit is closed and quoted in a notice. If the browser's case can't be read, the page shows an example, and offers the case as a file to mend until the next change replaces it.
+What's still being typed isn't stored, so the browser asks before it reloads or closes the page. It also asks if it couldn't store the case, unless that has been saved to a file. When another case replaces the open one, by Undo or Redo too, the form for a new item is left empty and unmarked, and the page asks first if it holds a half-typed item. A change in another tab takes the marks off, but keeps what was typed, as the page can't ask. If another tab changes the items while one is being edited, the edit is closed and quoted in a notice. If the browser's case can't be read, the page shows an example, and offers the case as a file to mend until the next change replaces it.
 
 ## How it calculates
 

@@ -1,6 +1,6 @@
 // The keyboard's shortcuts. The arrow keys are left to the tabs and to the clauses' cards.
 import widgets/shortcuts { Command }
-import ./desk
+import ./filing
 import ./playback
 import ./screens
 
@@ -25,8 +25,8 @@ live available = if screens.current == :replay { everywhere + in_replay } else {
 pub fn press(event: KeyEvent) {
   chosen = @listener.press(event, @available) else return
   match chosen {
-    :undo => desk.undo()
-    :redo => desk.redo()
+    :undo => filing.retrace(:undo)
+    :redo => filing.retrace(:redo)
     :rewind => playback.go_to(0)
     :back => playback.back()
     :next => playback.forward()

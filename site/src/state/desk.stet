@@ -10,14 +10,25 @@ import ../rules/search
 
 const storage_key = "case"
 
-var history = undoing.History<Case>.new()
+// Each case that's opened gets the next number, so that Undo can tell one case from another.
+data Version { number: Int, case: Case }
+pub type Direction = undo | redo
+
+var history = undoing.History<Version>.new()
+var case_number = 0
+
+// Any of these may have put another case in this one's place.
+pub var changes_by_other_tabs = 0
 
 // After another tab has changed the case, an Undo here would erase its work.
 live saved = storage.slot(
   storage_key,
   Example.burst_pipe.case(),
   from_text: read_kept_case,
-  on.outside_change: @history.clear(),
+  on.outside_change: {
+    @history.clear()
+    @changes_by_other_tabs += 1
+  },
 )
 
 pub live case = @saved.value
@@ -48,27 +59,57 @@ fn was_up_to_date() -> Bool {
   false
 }
 
+fn current_version() -> Version { Version { number: @case_number, case: @case } }
+
+fn keep(version: Version) {
+  @case_number = version.number
+  @saved.set(version.case)
+}
+
+fn record(make_change: fn(edit Version)) -> Bool {
+  if not was_up_to_date() { return false }
+  var changed = current_version()
+  @history.change(edit changed, make_change)
+  keep(changed)
+  true
+}
+
 // Returns false if the change wasn't made.
 pub fn change(make_change: fn(edit Case)) -> ignorable Bool {
-  if not was_up_to_date() { return false }
-  var changed = copy @case
-  @history.change(edit changed, make_change)
-  @saved.set(changed)
-  true
+  record(it => make_change(edit it.case))
+}
+
+// Returns false if the case wasn't replaced.
+pub fn replace_with(case: Case) -> Bool {
+  record(it => if it.case != case { it = Version { number: it.number + 1, case } })
 }
 
 pub fn reorder(wanted: Order) {
   if wanted != @order { change(it => it.arrangement = copy wanted) }
 }
 
-pub fn undo() {
-  if not was_up_to_date() { return }
-  var earlier = copy @case
-  if @history.undo(edit earlier) { @saved.set(earlier) }
+// Undoes or redoes one change, and returns false if it didn't.
+pub fn retrace(direction: Direction) -> Bool {
+  if not was_up_to_date() { return false }
+  shown = current_version()
+  keep(step(edit @history, shown, direction) else return false)
+  true
 }
 
-pub fn redo() {
-  if not was_up_to_date() { return }
-  var later = copy @case
-  if @history.redo(edit later) { @saved.set(later) }
+pub fn leads_to_another_case(direction: Direction) -> Bool {
+  var steps = copy @history
+  step(edit steps, current_version(), direction) is some(version) and version.number != @case_number
+}
+
+fn step(
+  edit steps: undoing.History<Version>,
+  take version: Version,
+  direction: Direction,
+) -> Version? {
+  has_moved = match direction {
+    :undo => steps.undo(edit version)
+    :redo => steps.redo(edit version)
+  }
+
+  if has_moved { version } else { none }
 }

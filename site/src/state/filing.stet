@@ -54,6 +54,15 @@ pub action open(case: Case) {
   if await may_replace_case() { replace_case(case) }
 }
 
+// Undo and Redo can bring back another case too. That loses nothing but a half-typed item.
+pub action retrace(direction: desk.Direction) {
+  skip if running
+
+  is_another = desk.leads_to_another_case(direction)
+  if is_another and item_entry.is_under_way and not await may_replace_case() { return }
+  if desk.retrace(direction) and is_another { item_entry.start_over() }
+}
+
 fn may_replace_case() -> Bool {
   if not has_unfiled_work() and not item_entry.is_under_way { return true }
   to_keep = if item_entry.is_under_way {
@@ -77,8 +86,8 @@ fn has_unfiled_work() -> Bool {
 }
 
 fn replace_case(case: Case) -> ignorable Bool {
-  if not desk.change(it => it = copy case) { return false }
-  item_entry.clear_new()
+  if not desk.replace_with(case) { return false }
+  item_entry.start_over()
   playback.finish()
   screens.show(if case.items.is_empty() { :facts } else { :replay })
   true

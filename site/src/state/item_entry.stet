@@ -9,6 +9,9 @@ pub var new_item = ItemDraft {}
 // The position of the item that's being edited, and what has been typed for it.
 pub var editing: (Size, ItemDraft)? = none
 
+// A form takes its marks off whenever this goes up.
+pub var fresh_starts = 0
+
 // Whether something has been typed for an item that isn't in the case yet.
 pub live is_under_way = @new_item != ItemDraft {} or @editing is not none
 
@@ -26,10 +29,16 @@ task drop_stale_edit {
 }
 
 pub fn type_new(draft: ItemDraft) { @new_item = draft }
-pub fn clear_new() { @new_item = ItemDraft {} }
+
+// Leaves nothing of one case's items for the next.
+pub fn start_over() {
+  @new_item = ItemDraft {}
+  @editing = none
+  @fresh_starts += 1
+}
 
 pub fn add(item: Item) {
-  if desk.change(it => it.insert_item(it.items.size, item)) { clear_new() }
+  if desk.change(it => it.insert_item(it.items.size, item)) { @new_item = ItemDraft {} }
 }
 
 pub fn edit_at(position: Size, draft: ItemDraft) { @editing = (position, draft) }

@@ -14,7 +14,7 @@ pub view CaseTools() {
       aria-label="Undo"
       data-tip="Undo"
       disabled={not desk.can_undo}
-      on.click={desk.undo()}
+      on.click={filing.retrace(:undo)}
     >
       <Icon name={icons.undo_2}/>
     </button>
@@ -23,7 +23,7 @@ pub view CaseTools() {
       aria-label="Redo"
       data-tip="Redo"
       disabled={not desk.can_redo}
-      on.click={desk.redo()}
+      on.click={filing.retrace(:redo)}
     >
       <Icon name={icons.redo_2}/>
     </button>

@@ -4,6 +4,7 @@ import widgets/combobox
 import ../rules/cases { Item }
 import ../rules/item_drafts { ItemDraft }
 import ../state/desk
+import ../state/item_entry
 
 // `id` goes on the first field, and `children` are the buttons.
 pub view ItemForm(
@@ -15,6 +16,12 @@ pub view ItemForm(
 ) {
   // Nothing is marked as wrong until the person has tried to save it.
   var was_refused = false
+
+  task unmark {
+    restart on item_entry.fresh_starts, desk.changes_by_other_tabs
+
+    @was_refused = false
+  }
 
   fn submit() {
     @was_refused = draft.item() is none

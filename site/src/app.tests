@@ -37,6 +37,23 @@ test "a whole house's contents can be tried in every order" {
   expect tab.has_text(css(".findings"), "It applies the excess, then the reduction for under")
 }
 
+test "a whole house's contents can be tried in all 120 orders" {
+  set_time_limit(120s)
+  items = List.filled_by(400, i => {
+    Item { name: "Book {i}", category: "Electronics", claimed: 100_00 + i, wear: 10_00 }
+  })
+
+  case = Case { ..Example.burst_pipe.case(), items, sum_insured: 1_000_00, full_value: 1_250_00 }
+  tab = open_with(Case { ..case, offer: 1_000_00 })
+
+  // The limit leaves £1,500, underinsurance £1,200 and the excess £850.
+  expect summary(tab)[..3] == ["£40,798.00", "£1,000.00", "£850.00"]
+  tab.click("Every order")
+  expect tab.texts(css(".ends span"))[1] == "£1,000.00"
+  tab.click("Letter")
+  expect tab.has_text(css(".letter"), "of the 120 orders explain the offer of £1,000.00.")
+}
+
 test "random use breaks nothing" {
   set_time_limit(120s)
   tab = open_tab("/")

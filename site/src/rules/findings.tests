@@ -19,6 +19,21 @@ test "a single match is spelled out" {
   ]
 }
 
+test "an offer can show that the excess came off after the sum insured" {
+  case = Case {
+    items: [cases.Item { name: "Kitchen", claimed: 60_000_00 }],
+    sum_insured: 40_000_00,
+    full_value: 40_000_00,
+    excess: 250_00,
+    offer: 39_750_00,
+  }
+
+  expect sentences(case)[..2] == [
+    "One of the 2 orders explains the offer of £39,750.00.",
+    "It applies the sum insured, then the excess.",
+  ]
+}
+
 test "several matches are described by what they share" {
   expect sentences(bicycle_offered(1_000_00))[..3] == [
     "2 of the 6 orders explain the offer of £1,000.00.",

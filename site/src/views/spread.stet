@@ -28,6 +28,7 @@ pub view Spread() {
   } else {
     stack_dots(desk.trials.map(trial => [trial]), @axis, dot_spacing)
   }
+
   live tallest = @dots.map(dot => dot.height).max() else 0
 
   <figure class="spread" class.counted={@is_counted}>

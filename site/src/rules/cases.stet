@@ -257,7 +257,9 @@ pub fn Case.underinsurance(self) -> Underinsurance? {
 // Returns the sum insured if the whole claim, before any deduction, is more than it.
 pub fn Case.ceiling(self) -> Amount? {
   insured = try @sum_insured
-  if @claimed() > insured { insured } else { none }
+
+  // This total has room for any number of items, so asking what's in force can't fail.
+  if @items.sum(item => i128(item.claimed)) > insured { insured } else { none }
 }
 
 // Given an amount for each item, keeps those of one category and makes the others zero.

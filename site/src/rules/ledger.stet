@@ -62,10 +62,17 @@ pub fn settle(case: Case, order: [Clause]) -> Ledger {
   claim if order.all_distinct(clause => clause) { result.order() == order }
   claim result.follows_terms(case)
 
+  // Once the sum insured has been applied, no later clause can lift the payment back over it.
+  claim if case.sum_insured is some(insured) and order.has(:sum_insured) {
+    result.payable.sum() <= insured
+  }
+
   claimed = case.items.map(item => Pence(item.claimed))
   var ledger = Ledger { claimed, steps: [], payable: claimed }
   for at, clause in order {
     invariant if order.all_distinct(each => each) { ledger.order() == order[..at] }
+    invariant not order[..at].has(:sum_insured) or ledger.has_applied(:sum_insured)
+    invariant ledger.keeps_to_sum_insured(case)
 
     ledger.apply(case, clause)
   }
@@ -78,10 +85,17 @@ pub spec fn Ledger.follows_terms(self, case: Case) -> Bool {
   every step in @steps { step.clause.takes(step.taken, step.before, case) }
 }
 
+spec fn Ledger.keeps_to_sum_insured(self, case: Case) -> Bool {
+  if case.ceiling() is some(insured) and @has_applied(:sum_insured) { @payable.sum() <= insured }
+}
+
+fn Ledger.has_applied(self, clause: Clause) -> Bool { @steps.any(step => step.clause == clause) }
+
 fn Ledger.apply(edit self, case: Case, clause: Clause) {
   require @claimed.size == case.items.size
+  claim if (old self).keeps_to_sum_insured(case) { @keeps_to_sum_insured(case) }
 
-  if @steps.any(step => step.clause == clause) { return }
+  if @has_applied(clause) { return }
   step = Step { clause, before: @payable, taken: clause.deductions(case, @payable) }
   @payable = step.after()
   @steps.push(step)

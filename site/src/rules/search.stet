@@ -94,6 +94,12 @@ pub fn explaining(trials: [Trial]) -> List<Trial> {
   trials.filter(trial => trial.verdict == :explains)
 }
 
+// No policy pays more than its sum insured, whether or not that clause is in force.
+pub proof fn never_pays_over_sum_insured(case: Case, order: Order) {
+  require case.items.size <= max_items and is_permutation(order, case.clauses_in_force())
+  claim if case.sum_insured is some(insured) { settle(case, order).payable.sum() <= insured }
+}
+
 // An insurer is never told that no order gives its figure when one does.
 pub proof fn finds_any_match(case: Case, order: Order) {
   require is_permutation(order, case.clauses_in_force())

@@ -13,7 +13,7 @@ It's written in Stet, whose pages are experimental. It has only been tried in Ch
 
 1. **The case.** Press *New case*, and enter the offer, the damaged items with their wear, and any category limits, sum insured, full value and excess.
 2. **Replay.** Step through the clauses and watch the money leave each item. Drag a card to reorder it, or press Space on its handle and use the arrows. The keys R, B, N and P rewind, go back, apply the next clause and play.
-3. **Every order.** See what each order pays, and which of them explain the offer. *Replay* makes one your order.
+3. **Every order.** See what each order pays, and which of them explain the offer. *Replay* makes one your order. With five clauses, the 120 orders are listed a page at a time, nearest the offer first, and those that pay about the same share a dot that counts them.
 4. **Letter.** Copy, download or print the calculation for your order, in plain language. If just one of the sum insured and the full value is entered, the letter says before its first step that no reduction is made for underinsurance, and which figure hasn't been given.
 
 The browser keeps one case, which all its tabs share. A tab that has missed another's change, as a sleeping one can, turns down the next change, says so and shows the newest case. Two tabs that save at the same instant can lose a change. *Save file* and *Open file* are for keeping more. Changes can be undone until the page is reloaded, or another tab changes the case.
@@ -46,6 +46,7 @@ These are **proved**, for any case of up to 900 million items. Past that, a tota
 
 - At every step, the amount payable plus all deductions equals the claim to the penny, in total and for each item. Each step starts from what the last one left (`ledger.stet`).
 - No item falls below zero, and no clause applies twice (`ledger.stet`).
+- Whenever a sum insured is entered, no order of the clauses in force ends by paying more than it (`ledger.stet`, `search.stet`).
 - Each step takes what the table above says that its clause does (`clauses.stet`, `ledger.stet`).
 - Shares add up exactly, each is less than a penny from its true proportion, and the odd pennies go where it says above. Only one way of sharing does all that (`shares.stet`).
 - An order is judged to explain the offer when it pays exactly that, and only then. Otherwise the gap that's given is exact (`search.stet`).
@@ -53,7 +54,7 @@ These are **proved**, for any case of up to 900 million items. Past that, a tota
 - Each finding is true: how many orders match, how those start and end, that none pays less or more, the nearest miss, and the range of what's paid. The range is always given. So is the count if there's an offer, and the nearest miss if nothing matches. Of "could come from rounding", what's proved is that the gap is within both bounds above. Counting the figures that were rounded is only tested (`conclusions.stet`).
 - The steps by which the offer can be reached start from the claim, apply each clause in force by its terms, and end at the offer. They're found whenever an order matches (`conclusions.stet`).
 - A case that's read from a file or from the browser has each category spelled one way. Which spellings count as one is only tested. Respelling changes nothing else, and dropping a repeated limit loses no amount. Adding an item keeps a case so, and so does setting a limit for one of its categories, which changes nothing else (`cases.stet`, `case_files.stet`).
-- A clause that comes or goes leaves the others as the caseworker arranged them (`cases.stet`).
+- A clause that comes or goes leaves the others as the caseworker arranged them, and Sum insured is last unless it has been put before another clause (`cases.stet`).
 - Settling a case, trying one order and trying every order all finish, without a panic, unless the browser runs out of memory or stack (`ledger.stet`, `search.stet`). Writing the letter can't go on for ever (`letter.stet`).
 
 The proofs stop at figures and findings, before those are put into words or drawn. They assume that the calls in a claim return, and `stet prove` names `count_rounded` as one that isn't proved to. It counts the figures that were rounded, and is only tested.
@@ -61,12 +62,14 @@ The proofs stop at figures and findings, before those are put into words or draw
 These are **only tested**:
 
 - Reading and writing amounts and case files, which spellings count as one category, and that a clause with no terms is left out.
-- All the wording of the steps, the findings and the letter, which of the other findings are given, and that working out the findings and writing the letter don't panic. On generated cases, the findings and the letter's steps and totals are compared with a plain version that shares no code with the rules (`by_hand.tests`).
+- All the wording of the steps, the findings and the letter, that the letter names a missing figure of underinsurance, which of the other findings are given, and that working out the findings and writing the letter don't panic. On generated cases, the findings and the letter's steps and totals are compared with a plain version that shares no code with the rules (`by_hand.tests`).
 - Everything on the screen, and that the page hands the rules what was entered. Page tests read back the figures, the tables and both drawings, and compare them with answers that were worked out separately.
 - That the page only changes items and limits by those functions, since a case's type doesn't hold it to one spelling.
-- Saving, files, undo, two tabs at once, a tab that has missed a change, asking before work is lost, the keys, small screens and a case of 400 items.
+- Saving, files, undo, two tabs at once, a tab that has missed a change, asking before work is lost, a fresh form for another case, the keys, small screens and a case of 400 items.
 
 It's **checked at run time** that each amount and percentage is in range as it's typed or read, and that a case has no more items than the proofs cover.
+
+Trying all 120 orders takes under a second for 400 items, and about seven seconds for 2,000.
 
 ## The code
 

@@ -65,6 +65,9 @@ test "random use breaks nothing" {
 fn asks_before_reload(tab: BrowserTab) -> Bool {
   asked = tab.browser_messages().size
   tab.reload()
+
+  // Until someone scrolls, the browser goes back to the old place as soon as the page is that tall.
+  tab.scroll_by(css(".replay"), 0, -2000)
   tab.click("The case")
   tab.browser_messages().size > asked
 }

@@ -36,9 +36,29 @@ Check these rules against the policy's wording. Each clause works on what the on
 - A clause that comes into force goes after those that the caseworker has arranged. But Sum insured stays last until the caseworker moves it from there, also in a file or a saved case from before there was such a clause.
 - Rounding is to the nearest penny, and the customer keeps an exact half.
 - A deduction that several items bear is shared in proportion to what's left of each. Odd pennies go to the largest remainders, and then to the earliest items.
-- The search tries only orders. So an insurer that rounds or shares in another way may reach a figure that no order gives. The page shows the nearest order, and never calls it a match. Of two that are equally near, it names the one that pays more. It says that a gap could come from rounding only if a nearest order had to round a figure for each penny of it, and it's at most 5p, or a penny for each item.
+- An insurer that rounds or shares in another way may reach a figure that no order gives. The page shows the nearest order, and never calls it a match. Of two that are equally near, it names the one that pays more. It says that a gap could come from rounding only if a nearest order had to round a figure for each penny of it, and it's at most 5p, or a penny for each item.
 - Spellings that read the same are one category. They may differ in capitals, in the number or kind of their spaces, in the style of an apostrophe or a hyphen, and in marks that can't be seen. An item takes its limit's spelling, or else an earlier item's, whether it's typed or comes from a file. In a file or a saved case, a limit that's given twice for the same amount is one limit. The case is refused if it has two different limits for one category, or a limit with no category.
 - Amounts are in pounds, and each that's entered is under £100 million. A comma may only mark thousands, so "12,50" and "0,500" are refused.
+
+## When no order explains the offer
+
+The page then tries these *departures* from the terms, one at a time, each in every order of the clauses. One that changes a clause needs it in force. Everything else works as above.
+
+| Departure | What's different |
+|-|-|
+| A clause left out | Wear, Category limits, Underinsurance or Excess, each in turn. Never Sum insured. |
+| Excess doubled | One step takes twice the excess, or all that's left. |
+| Excess on each item | Each item bears the whole excess, or all that it has left. |
+| Cover rounded | Underinsurance uses the insured part of the full value to the nearest whole per cent, with a half going up. |
+| Wear rounded once | The items' exact wear is totalled, then rounded. Each bears its own, rounded down. Odd pennies go to the largest remainders, and then to the earliest items. |
+| Pence dropped | An extra last step cuts the total to whole pounds, shared as the excess is. |
+| An item left out | Each in turn. An extra first step takes all of it, and the clauses in force stay the same. With over 50 items this isn't tried, and the page says so. |
+
+- "Every order" lists, in that sequence, each departure that pays exactly the offer, with how many of its orders do. The order that's shown is the match that would come first in a dictionary, with the clauses numbered in the caseworker's order. No near miss is listed. If nothing matches, the page says what was tried.
+- A departure is never said to "explain" the offer, and the orders' own findings don't change.
+- A departure's replay is marked as the insurer's possible working, and its cards can't be moved. It changes neither the case nor "Your order pays". A button returns to the caseworker's order, as does any change to the case, including a choice for the letter.
+- A match may be chance, so the letter mentions none until the caseworker chooses one. It then names the departure and gives the steps of the order that's shown. It says that this doesn't follow the terms as entered, and doesn't prove that the insurer worked this way.
+- The choice is saved with the case, in files too, and can be undone. Changing the items, terms or offer clears it, with a notice. Reordering the clauses keeps it, as does changing the reference, customer or insurer. A file or a saved case whose choice wouldn't be listed opens without it.
 
 ## The rules that it keeps
 

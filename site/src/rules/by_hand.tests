@@ -1,8 +1,10 @@
 // A slow, plain way to settle a case, and small cases to try it on. It's written from README.md's
-// "How it calculates", and has to share no code with the rules that it checks.
+// "How it calculates" and "When no order explains the offer", and has to share no code with the
+// rules that it checks.
 import random
 import ./cases { Case, Item }
 import ./clauses { Clause }
+import ./departures { Departure }
 import ./money { Amount }
 
 // The figures come from a few small numbers, so that ties, odd pennies and exact matches are
@@ -53,7 +55,11 @@ pub fn pays(case: Case, order: [Clause]) -> Int { left_after(case, order).sum() 
 
 // What's left of each item.
 pub fn left_after(case: Case, order: [Clause]) -> List<Int> {
-  var left = case.items.map(item => Int(item.claimed))
+  go_on_from(case.items.map(item => Int(item.claimed)), case, order)
+}
+
+fn go_on_from(start: [Int], case: Case, order: [Clause]) -> List<Int> {
+  var left = start.list()
   everything = List.filled_by(left.size, i => i)
   for clause in order {
     match clause {
@@ -79,6 +85,72 @@ pub fn left_after(case: Case, order: [Clause]) -> List<Int> {
   }
 
   left
+}
+
+// Each departure that's tried on a small case, in the sequence in which they're listed.
+pub fn departures_of(case: Case) -> List<Departure> {
+  var tried = List<Departure>()
+  for clause in [Clause.wear, :limits, :underinsurance, :excess] {
+    if has_terms(case, clause) { tried.push(:clause_left_out(clause)) }
+  }
+
+  if has_terms(case, :excess) { tried.append([:excess_doubled, :excess_on_each_item]) }
+  if has_terms(case, :underinsurance) { tried.push(:cover_rounded) }
+  if has_terms(case, :wear) { tried.push(:wear_rounded_once) }
+  tried.push(:pence_dropped)
+  for position in 0..case.items.size { tried.push(:item_left_out(position)) }
+  tried
+}
+
+// Every order that a departure is tried in.
+pub fn orders_with(departure: Departure, case: Case) -> List<List<Clause>> {
+  :clause_left_out(clause) = departure else return orders_of(case)
+  orders_of(case).filter(order => order[0] == clause).map(order => order[1..].list())
+}
+
+// What's left of each item after each of a departure's steps, starting with the claim itself.
+pub fn trail(departure: Departure, case: Case, order: [Clause]) -> List<List<Int>> {
+  var left = left_after(case, [])
+  var stages: List<List<Int>> = [left]
+  everything = List.filled_by(left.size, i => i)
+  if departure is :item_left_out(position) {
+    left[position] = 0
+    stages.push(left)
+  }
+
+  for clause in order {
+    excess = Int(case.excess else 0)
+    match (departure, clause) {
+      (:excess_doubled, :excess) => {
+        borne = min(excess + excess, left.sum())
+        take_off(edit left, everything, borne)
+      }
+      (:excess_on_each_item, :excess) => left = left.map(amount => max(amount - excess, 0))
+      (:cover_rounded, :underinsurance) => {
+        (insured, value) = (Int(case.sum_insured else 0), Int(case.full_value else 0))
+        reduction = rounded(left.sum(), 100 - (200 * insured + value) / (2 * value), 100)
+        take_off(edit left, everything, reduction)
+      }
+      (:wear_rounded_once, :wear) => {
+        exact = everything.map(i => left[i] * case.items[i].wear)
+        odd_pennies = rounded(exact.sum(), 1, 100_00) - exact.sum(wear => wear / 100_00)
+        for i, wear in exact { left[i] -= wear / 100_00 }
+        in_turn = everything.sorted_by(i => (-(exact[i] % 100_00), i))
+        for i in in_turn[..odd_pennies] { left[i] -= 1 }
+      }
+      else => left = go_on_from(left, case, [clause])
+    }
+
+    stages.push(left)
+  }
+
+  if departure == :pence_dropped {
+    pence = left.sum() - left.sum() / 100 * 100
+    take_off(edit left, everything, pence)
+    stages.push(left)
+  }
+
+  stages
 }
 
 // How often an item's exact deduction has a fraction of a penny in it.

@@ -3,10 +3,11 @@
 import ./cases { Case, max_items }
 import ./clauses { Clause, fits_within }
 import ./money { Pence }
+import ./operations { Operation, by_terms }
 
-// One clause being applied. Both lists have an amount for each of the case's items.
+// One deduction being made. Both lists have an amount for each of the case's items.
 pub type Step {
-  pub readonly clause: Clause,
+  pub readonly operation: Operation,
   pub readonly before: List<Pence>,
   pub readonly taken: List<Pence>,
 }
@@ -39,12 +40,14 @@ pub type Ledger {
   }
   // No item falls below zero.
   claim every i, amount in @claimed { amount - @steps.sum(step => step.taken[i]) >= 0 }
-  // No clause applies twice.
+  // No clause applies twice, in any form, and at most one step belongs to no clause.
   claim every later in 0..@steps.size {
-    every earlier in 0..later { @steps[earlier].clause != @steps[later].clause }
+    every earlier in 0..later {
+      @steps[earlier].operation.clause() != @steps[later].operation.clause()
+    }
   }
 
-pub fn Ledger.order(self) -> List<Clause> { @steps.map(step => step.clause) }
+pub fn Ledger.order(self) -> List<Clause> { @steps.filter_map(step => step.operation.clause()) }
 
 pub fn Ledger.deducted(self) -> Pence {
   claim result + @payable.sum() == @claimed.sum()
@@ -67,36 +70,40 @@ pub fn settle(case: Case, order: [Clause]) -> Ledger {
     result.payable.sum() <= insured
   }
 
+  work_through(case, by_terms(order))
+}
+
+// Settles the case by steps that may depart from its terms.
+pub fn work_through(case: Case, operations: [Operation]) -> Ledger {
+  require case.items.size <= max_items
+
   claimed = case.items.map(item => Pence(item.claimed))
   var ledger = Ledger { claimed, steps: [], payable: claimed }
-  for at, clause in order {
-    invariant if order.all_distinct(each => each) { ledger.order() == order[..at] }
-    invariant not order[..at].has(:sum_insured) or ledger.has_applied(:sum_insured)
-    invariant ledger.keeps_to_sum_insured(case)
-
-    ledger.apply(case, clause)
-  }
-
+  for operation in operations { ledger.apply(case, operation) }
   ledger
 }
 
 // Each step took what its clause says that it should.
 pub spec fn Ledger.follows_terms(self, case: Case) -> Bool {
-  every step in @steps { step.clause.takes(step.taken, step.before, case) }
+  every step in @steps {
+    step.operation is :by_terms(clause) and clause.takes(step.taken, step.before, case)
+  }
 }
 
 spec fn Ledger.keeps_to_sum_insured(self, case: Case) -> Bool {
   if case.ceiling() is some(insured) and @has_applied(:sum_insured) { @payable.sum() <= insured }
 }
 
-fn Ledger.has_applied(self, clause: Clause) -> Bool { @steps.any(step => step.clause == clause) }
+fn Ledger.has_applied(self, clause: Clause?) -> Bool {
+  @steps.any(step => step.operation.clause() == clause)
+}
 
-fn Ledger.apply(edit self, case: Case, clause: Clause) {
+fn Ledger.apply(edit self, case: Case, operation: Operation) {
   require @claimed.size == case.items.size
   claim if (old self).keeps_to_sum_insured(case) { @keeps_to_sum_insured(case) }
 
-  if @has_applied(clause) { return }
-  step = Step { clause, before: @payable, taken: clause.deductions(case, @payable) }
+  if @has_applied(operation.clause()) { return }
+  step = Step { operation, before: @payable, taken: operation.deductions(case, @payable) }
   @payable = step.after()
   @steps.push(step)
 }

@@ -2,6 +2,7 @@
 // leaves the question of which order is fair to the caseworker.
 import ./cases { Case, Item }
 import ./conclusions { way_to_offer }
+import ./departure_words { step_title }
 import ./findings { findings_of, in_words }
 import ./ledger { Ledger, settle }
 import ./money { pounds }
@@ -89,7 +90,10 @@ fn the_steps(case: Case, settled: Ledger) -> List<Block> {
   var blocks = List<Block>()
   for at, step in settled.steps {
     shown = show_working(case, step)
-    blocks.append([:heading("Step {at + 1}: {step.clause.title}"), :paragraph(shown.rule)])
+    blocks.append([
+      :heading("Step {at + 1}: {step_title(step.operation, case)}"),
+      :paragraph(shown.rule),
+    ])
     if not shown.sums.is_empty() { blocks.push(:bullets(shown.sums)) }
     blocks.push(:paragraph(shown.outcome))
   }
@@ -139,17 +143,21 @@ fn the_other_orders(case: Case, is_explained: Bool) -> List<Block> {
     :bullets([found.headline] + found.details),
   ]
   if not is_explained and way_to_offer(searched) is some(way) {
-    lines = way.steps.map(step => {
-      "{step.clause.title}: {pounds(step.taken.sum())} comes off, leaving {pounds(step.after().sum())}."
-    })
-
     blocks.append([
       :paragraph(
         "The offer can be reached as follows, though that does not prove that the insurer worked this way."
       ),
-      :bullets(lines),
+      :bullets(in_brief(way, case)),
     ])
   }
 
   blocks
+}
+
+// A line for each step, with what it takes and leaves.
+fn in_brief(way: Ledger, case: Case) -> List<Text> {
+  way.steps.map(step => {
+    (taken, left) = (pounds(step.taken.sum()), pounds(step.after().sum()))
+    "{step_title(step.operation, case)}: {taken} comes off, leaving {left}."
+  })
 }

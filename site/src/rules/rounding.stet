@@ -11,7 +11,8 @@ pub fn count_rounded(case: Case, order: [Clause]) -> Int {
 }
 
 fn rounded_in(step: Step, case: Case) -> Int {
-  match step.clause {
+  :by_terms(clause) = step.operation else panic("an order keeps to the terms")
+  match clause {
     :wear => count_inexact(step.taken, step.before, i => (case.items[i].wear, whole_rate))
     :limits => case.limits.keys().sum(category => {
       rounded_shares(case.only_in(category, step.taken), case.only_in(category, step.before))

@@ -1,7 +1,10 @@
 import ./by_hand
+import ./cases { Item }
 import ./clauses { Clause }
+import ./departures { Departure }
 import ./examples { Example }
-import ./ledger { settle }
+import ./ledger { settle, work_through }
+import ./operations { departing_by }
 
 fn last_working(case: Case, order: [Clause]) -> Working {
   show_working(case, settle(case, order).steps[order.size - 1])
@@ -79,5 +82,81 @@ test "a shared deduction lists each item's share, down to a single penny" (seed:
     said = sums.filter(sum => sum.contains("shared")).join(" ")
     expect said
       == if shares.size < 2 { "" } else { "This is shared in proportion: {listed(shares)}." }
+  }
+}
+
+// The working of the step at which this departure differs from the terms.
+fn own_working(departure: Departure, case: Case) -> Working {
+  steps = work_through(case, departing_by(departure, case.order())).steps
+  own = steps.first_where(step => step.operation is :departing(_))
+    else panic("it should have a step")
+  show_working(case, own)
+}
+
+fn two_items() -> Case {
+  Case {
+    items: [
+      Item { name: "Sofa", claimed: 1_000_05, wear: 10_00 },
+      Item { name: "Lamp", claimed: 60_06, wear: 10_00 },
+    ],
+    excess: 100_00,
+  }
+}
+
+test "a doubled excess says so, and when there's too little left for it" {
+  expect own_working(:excess_doubled, Case { ..two_items(), excess: 500_00 }) == Working {
+    rule: "The excess of £500.00 is doubled, so the customer bears £1,000.00.",
+    sums: [
+      "Only £954.10 is left, so no more than that comes off.",
+      "This is shared in proportion: Sofa £900.05 and Lamp £54.05.",
+    ],
+    outcome: "Taking £954.10 from £954.10 leaves £0.00.",
+  }
+}
+
+test "an excess on each item isn't said to be shared" {
+  expect own_working(:excess_on_each_item, two_items()) == Working {
+    rule: "Each item bears the whole excess of £100.00, or all that it has left.",
+    sums: ["Sofa bears £100.00.", "Lamp bears £54.05, which is all that it has left."],
+    outcome: "Taking £154.05 from £954.10 leaves £800.05.",
+  }
+}
+
+test "rounded cover shows the percentage that was used" {
+  items = [Item { name: "Carpet", claimed: 10_000_00 }]
+  case = Case { items, sum_insured: 35_000_00, full_value: 48_000_00 }
+  expect own_working(:cover_rounded, case) == Working {
+    rule: "The sum insured of £35,000.00 was about 72.92% of the full value of £48,000.00. "
+      + "That is rounded to 73%, so the claim is reduced by 27%.",
+    sums: ["27% of £10,000.00 is £2,700.00."],
+    outcome: "Taking £2,700.00 from £10,000.00 leaves £7,300.00.",
+  }
+}
+
+test "wear that's rounded once gives the total, and what each item bears" {
+  working = own_working(:wear_rounded_once, two_items())
+  expect working.rule.starts_with(
+    "The exact wear on all the items is added up, and rounded once, to £106.01."
+  )
+  expect working.sums
+    == ["Sofa bears £100.00 for 10% wear on £1,000.05.", "Lamp bears £6.01 for 10% wear on £60.06."]
+}
+
+test "dropped pence are shared" {
+  expect own_working(:pence_dropped, two_items()) == Working {
+    rule: "The pence are dropped from the total, so that only whole pounds are paid.",
+    sums: ["This is shared in proportion: Sofa £0.09 and Lamp £0.01."],
+    outcome: "Taking £0.10 from £854.10 leaves £854.00.",
+  }
+}
+
+test "an item that's left out is named, with its number if the name could mean something else" {
+  (name, called) = each(("Lamp", "Lamp"), ("Sofa", "Sofa (item 2)"), ("Wear", "Wear (item 2)"))
+  var case = two_items()
+  case.items[1].name = name
+  expect own_working(:item_left_out(1), case) == Working {
+    rule: "{called} is left out of the claim, so nothing is paid for it.",
+    sums: [],
+    outcome: "Taking £60.06 from £1,060.11 leaves £1,000.05.",
   }
 }

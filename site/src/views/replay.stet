@@ -1,5 +1,6 @@
 // The screen where the clauses are applied one at a time.
 import icons { Icon }
+import ../rules/departure_words { step_title }
 import ../rules/money { pounds }
 import ../rules/working { show_working }
 import ../state/desk
@@ -93,10 +94,10 @@ view Balance() {
 view LatestStep() {
   latest = copy playback.so_far.steps.last()
 
-  <section class="panel working" data-clause={latest?.clause} aria-live="polite">
+  <section class="panel working" data-clause={latest?.operation.clause()} aria-live="polite">
     if latest is some(step) {
       shown = show_working(desk.case, step)
-      <h2>"Step {playback.applied}: {step.clause.title}"</h2>
+      <h2>"Step {playback.applied}: {step_title(step.operation, desk.case)}"</h2>
       <p>{shown.rule}</p>
       if not shown.sums.is_empty() {
         <ul>

@@ -1,0 +1,49 @@
+// What one step of a settlement does.
+import ./cases { Case }
+import ./clauses { Clause, fits_within }
+import ./departures { Departure }
+import ./money { Pence }
+
+pub type Operation = by_terms(Clause) | departing(Departure)
+
+// Returns the clause that this applies, in whatever way, or none for a departure's extra step.
+pub fn Operation.clause(self) -> Clause? {
+  match self {
+    :by_terms(clause) => clause
+    :departing(departure) => departure.clause()
+  }
+}
+
+// Returns what this takes from each item, given what's left of each.
+pub fn Operation.deductions(self, case: Case, balances: [Pence]) -> List<Pence> {
+  require balances.size == case.items.size
+  require balances.sum() <= Int.max_value()
+  claim terminates
+  claim never panics
+  claim fits_within(result, balances) and @takes(result, balances, case)
+
+  match self {
+    :by_terms(clause) => clause.deductions(case, balances)
+    :departing(departure) => departure.deductions(case, balances)
+  }
+}
+
+pub spec fn Operation.takes(self, taken: [Pence], balances: [Pence], case: Case) -> Bool {
+  match self {
+    :by_terms(clause) => clause.takes(taken, balances, case)
+    :departing(departure) => departure.takes(taken, balances, case)
+  }
+}
+
+pub fn by_terms(order: [Clause]) -> List<Operation> { order.map(clause => :by_terms(clause)) }
+
+// The steps that apply the clauses in this order, with this one departure from the terms.
+pub fn departing_by(departure: Departure, order: [Clause]) -> List<Operation> {
+  own_step = Operation.departing(departure)
+  match departure {
+    :item_left_out(_) => [own_step] + by_terms(order)
+    :pence_dropped => by_terms(order) + [own_step]
+    else =>
+      order.map(clause => if departure.clause() == clause { own_step } else { :by_terms(clause) })
+  }
+}

@@ -153,6 +153,36 @@ pub fn trail(departure: Departure, case: Case, order: [Clause]) -> List<List<Int
   stages
 }
 
+// A small case whose offer is what one of its departures pays, or now and then a penny more.
+pub fn departed_case(seed: u32) -> Case {
+  var case = small_case(seed), rng = random.new(seed ^ 0x5eed)
+  departures = departures_of(case)
+  departure = departures[rng.below(departures.size)]
+  orders = orders_with(departure, case)
+  slip = [0, 0, 0, 0, 1][rng.below(5)]
+  case.offer = Amount.of(pays_with(departure, case, orders[rng.below(orders.size)]) + slip)
+  case
+}
+
+fn pays_with(departure: Departure, case: Case, order: [Clause]) -> Int {
+  trail(departure, case, order).reversed()[0].sum()
+}
+
+// Each departure that should be listed, the order to show, and how many orders match out of how
+// many.
+pub fn listed_for(case: Case) -> List<(Departure, List<Clause>, Int, Int)> {
+  offer = case.offer else return []
+  if orders_of(case).any(order => pays(case, order) == offer) { return [] }
+  departures_of(case).filter_map(departure => {
+    orders = orders_with(departure, case)
+    matches = orders.filter(order => pays_with(departure, case, order) == offer)
+    first = try matches.min_by(
+      order => order.map(clause => case.arrangement.find(clause) else panic("it isn't arranged"))
+    )
+    (departure, first, matches.size, orders.size)
+  })
+}
+
 // How often an item's exact deduction has a fraction of a penny in it.
 pub fn roundings(case: Case, order: [Clause]) -> Int {
   var count = 0

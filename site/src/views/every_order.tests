@@ -1,7 +1,8 @@
 import test_tabs { BrowserTab, css, open_tab, wait }
 import ../rules/by_hand
 import ../rules/cases { Case }
-import ./helpers { enter, house_fire, open_case_form, open_with, summary }
+import ../rules/samples { house_fire }
+import ./helpers { enter, open_case_form, open_with, summary }
 
 with test_tabs
 

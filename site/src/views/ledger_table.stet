@@ -65,7 +65,11 @@ fn lines_of(items: [Item], ledger: Ledger) -> List<Line> {
 
 // `pick` is given an amount for each item, and returns this line's.
 fn line_of(id: Str, name: Str, ledger: Ledger, pick: fn([Pence]) -> Pence) -> Line {
-  deductions = ledger.steps.filter_map(step => Deduction { clause: try step.operation.clause(), amount: pick(step.taken) })
+  deductions = ledger.steps.filter_map(step => Deduction {
+    clause: try step.operation.clause(),
+    amount: pick(step.taken),
+  })
+
   Line { id, name, claimed: pick(ledger.claimed), deductions, payable: pick(ledger.payable) }
 }
 

@@ -1,6 +1,7 @@
 import test_tabs { css, open_tab, wait }
 import ../rules/clauses { Clause }
-import ./helpers { house_fire, open_with, row, summary }
+import ../rules/samples { house_fire }
+import ./helpers { open_with, row, summary }
 
 with test_tabs
 

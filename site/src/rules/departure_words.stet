@@ -2,8 +2,12 @@
 // explains the offer, which only an order of the policy's own terms can do.
 import ./cases { Case }
 import ./clauses { Clause }
-import ./departures { Departure }
+import ./departures { Departure, rounded_cover }
+import ./findings { Findings }
+import ./leads { Lead, departures_to_try, most_items_to_leave_out }
+import ./money { pounds }
 import ./operations { Operation }
+import ./working { proportion }
 
 pub fn title_of(departure: Departure, case: Case) -> Text {
   match departure {
@@ -23,6 +27,49 @@ pub fn step_title(operation: Operation, case: Case) -> Text {
     :departing(:cover_rounded) => "Underinsurance, cover rounded"
     :departing(departure) => title_of(departure, case)
   }
+}
+
+// Completes "The offer can be reached by", for a customer to read.
+pub fn what_was_done(departure: Departure, case: Case) -> Text {
+  excess = pounds(case.excess else 0)
+  match departure {
+    :clause_left_out(clause) => "leaving out {clause.phrase}"
+    :excess_doubled => "taking off twice the excess of {excess}"
+    :excess_on_each_item => "taking the excess of {excess} off each item, instead of once for the whole claim"
+    :cover_rounded => {
+      cover = case.underinsurance() else panic("underinsurance isn't in force")
+      "rounding the insured part of the full value from {proportion(cover.sum_insured, cover.full_value)} "
+        + "to {rounded_cover(case)}%"
+    }
+    :wear_rounded_once => "adding up the wear on all the items before rounding it, instead of rounding it item by item"
+    :pence_dropped => "dropping the pence from the final amount"
+    :item_left_out(position) => "leaving one item, {item_name(case, position)}, out of the claim"
+  }
+}
+
+// Heads the list of leads, or stands in for it.
+pub fn findings_of_leads(leads: [Lead], case: Case) -> Findings {
+  headline = match leads.size {
+    0 => "None of the departures that were tried pays the offer."
+    1 => "One departure from the terms pays exactly the offer."
+    else => "{leads.size} departures from the terms each pay exactly the offer."
+  }
+
+  var details: List<Text> = [if leads.is_empty() { what_was_tried(case) } else { caution }]
+  if case.items.size > most_items_to_leave_out {
+    details.push("Leaving out an item wasn’t tried, as there are more than {most_items_to_leave_out} items.")
+  }
+
+  Findings { headline, details }
+}
+
+const caution = "This may be what the insurer did differently, but a match may be chance."
+
+fn what_was_tried(case: Case) -> Text {
+  tried = departures_to_try(case)
+  var names = tried.filter(it => it is not :item_left_out(_)).map(it => title_of(it, case))
+  if tried.any(it => it is :item_left_out(_)) { names.push("Each item left out in turn") }
+  "Tried one at a time, in every order of the clauses: {names.join("; ")}."
 }
 
 // An item gets its number too, if another item or a clause has the same name.

@@ -5,6 +5,7 @@ import widgets/toasts
 import ../rules/case_files { read_kept_case }
 import ../rules/cases { Case }
 import ../rules/examples { Example }
+import ../rules/leads { find_leads }
 import ../rules/orders { Order }
 import ../rules/search
 
@@ -36,6 +37,7 @@ pub live order = @case.order()
 pub live trial = search.try_current_order(@case)
 pub live searched = search.Search(@case)
 pub live trials = @searched.trials
+pub live leads = find_leads(@searched)
 
 pub live is_unreadable = @saved.is_unreadable
 pub live is_stored = not @saved.has_failed

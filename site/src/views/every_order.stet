@@ -2,11 +2,14 @@
 import fields
 import extra/data_table
 import ../rules/findings { findings_of, in_words }
+import ../rules/leads { is_unexplained }
 import ../rules/money { Pence, pounds }
 import ../rules/orders { Order }
 import ../rules/search { Verdict }
 import ../state/desk
 import ../state/playback
+import ./chain { Chain }
+import ./lead_list { LeadList }
 import ./spread { Spread }
 import ./summary { VerdictBadge }
 
@@ -22,6 +25,7 @@ pub view EveryOrder() {
       <p>{@found.details.join(" ")}</p>
       <Spread/>
     </section>
+    if is_unexplained(desk.searched) { <LeadList/> }
     <section class="panel" aria-label="The orders"><OrderTable/></section>
   </div>
 }
@@ -41,7 +45,9 @@ view OrderTable() {
   <data_table.Table table={@table} label="What each order pays" class="orders">
     view cell(line, field) {
       match field {
-        "clauses" => <Chain order={line.order}/>
+        "clauses" => <Chain order={line.order}>
+          if line.order == desk.order { <small class="muted">"(your order)"</small> }
+        </Chain>
         "pays" => <b class="amount">{pounds(line.pays)}</b>
         "against" => <VerdictBadge verdict={line.verdict}/>
         else => <button
@@ -55,15 +61,4 @@ view OrderTable() {
     }
   </data_table.Table>
   if @lines.size > (data_table.Query {}).page_size { <data_table.Footer table={@table}/> }
-}
-
-view Chain(order: Order) {
-  <span class="chain">
-    for position, clause in order key clause {
-      if position > 0 { <span class="muted" aria-hidden="true">"→"</span> }
-      <span data-clause={clause}>{clause.title}</span>
-    }
-    if order.is_empty() { "No deductions" }
-    if order == desk.order { <small class="muted">"(your order)"</small> }
-  </span>
 }

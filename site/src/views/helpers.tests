@@ -20,6 +20,12 @@ pub fn open_with(case: Case) -> BrowserTab {
   tab
 }
 
+pub fn open_orders_of(case: Case) -> BrowserTab {
+  tab = open_with(case)
+  tab.click("Every order")
+  tab
+}
+
 pub fn open_case_form() -> BrowserTab {
   tab = open_tab("/")
   tab.click("The case")

@@ -1,0 +1,51 @@
+// The departures from the terms that pay an offer which no order explains.
+import fields
+import extra/data_table
+import ../rules/departure_words { findings_of_leads, title_of, what_was_done }
+import ../state/desk
+import ./chain { Chain }
+
+data Line { position: Size, title: Text }
+Line is fields.Fields
+
+pub view LeadList() {
+  live found = findings_of_leads(desk.leads, desk.case)
+
+  <section class="panel leads" aria-label="Departures from the terms">
+    <h2>{@found.headline}</h2>
+    <p>{@found.details.join(" ")}</p>
+    if not desk.leads.is_empty() { <LeadTable/> }
+  </section>
+}
+
+view LeadTable() {
+  live lines = List.filled_by(desk.leads.size, i => Line {
+    position: i,
+    title: title_of(desk.leads[i].departure, desk.case),
+  })
+
+  // Nothing sorts, and one page holds every line, so that they're read in sequence.
+  live columns = [
+    data_table.column("title", "Departure", sortable: false, cell_class: "wrap"),
+    data_table.column("matches", "Pays the offer in", has_data: false),
+    data_table.column("clauses", "One such order", cell_class: "wrap", has_data: false),
+  ]
+  live query = data_table.Query { page_size: @lines.size }
+  live table = data_table.table(@lines, line => "{line.position}", @columns, @query)
+
+  <data_table.Table table={@table} label="Departures that pay the offer">
+    view cell(line, field) {
+      lead = desk.leads.get(line.position) else return
+      match field {
+        "title" => <div class="departure">
+          <b>{line.title}</b>
+          <small class="muted">"By {what_was_done(lead.departure, desk.case)}"</small>
+        </div>
+        "matches" => <span class="tally">
+          "{lead.matches} of {lead.tried.with_noun("order", "orders")}"
+        </span>
+        else => <Chain order={lead.order}/>
+      }
+    }
+  </data_table.Table>
+}

@@ -35,13 +35,15 @@ pub fn what_was_done(departure: Departure, case: Case) -> Text {
   match departure {
     :clause_left_out(clause) => "leaving out {clause.phrase}"
     :excess_doubled => "taking off twice the excess of {excess}"
-    :excess_on_each_item => "taking the excess of {excess} off each item, instead of once for the whole claim"
+    :excess_on_each_item =>
+      "taking the excess of {excess} off each item, instead of once for the whole claim"
     :cover_rounded => {
       cover = case.underinsurance() else panic("underinsurance isn't in force")
       "rounding the insured part of the full value from {proportion(cover.sum_insured, cover.full_value)} "
         + "to {rounded_cover(case)}%"
     }
-    :wear_rounded_once => "adding up the wear on all the items before rounding it, instead of rounding it item by item"
+    :wear_rounded_once =>
+      "adding up the wear on all the items before rounding it, instead of rounding it item by item"
     :pence_dropped => "dropping the pence from the final amount"
     :item_left_out(position) => "leaving one item, {item_name(case, position)}, out of the claim"
   }
@@ -57,7 +59,9 @@ pub fn findings_of_leads(leads: [Lead], case: Case) -> Findings {
 
   var details: List<Text> = [if leads.is_empty() { what_was_tried(case) } else { caution }]
   if case.items.size > most_items_to_leave_out {
-    details.push("Leaving out an item wasn’t tried, as there are more than {most_items_to_leave_out} items.")
+    details.push(
+      "Leaving out an item wasn’t tried, as there are more than {most_items_to_leave_out} items."
+    )
   }
 
   Findings { headline, details }

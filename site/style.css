@@ -23,6 +23,7 @@ h3 { font-size: 1.15rem }
 [data-clause="underinsurance"] { --clause: light-dark(#2563ad, #7db4f2) }
 [data-clause="excess"] { --clause: light-dark(#b63a56, #f08ba1) }
 [data-clause="sum_insured"] { --clause: light-dark(#44770c, #a6d45f) }
+[data-clause="extra"] { --clause: light-dark(#57534e, #c4bfb8) }
 
 .page {
   display: grid;

@@ -14,6 +14,9 @@ pub fn Operation.clause(self) -> Clause? {
   }
 }
 
+// Tells a settlement's steps apart, as each has a clause of its own and at most one is extra.
+pub fn Operation.id(self) -> Str { @clause()?.name else "extra" }
+
 // Returns what this takes from each item, given what's left of each.
 pub fn Operation.deductions(self, case: Case, balances: [Pence]) -> List<Pence> {
   require balances.size == case.items.size

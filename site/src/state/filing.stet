@@ -88,7 +88,7 @@ fn has_unfiled_work() -> Bool {
 fn replace_case(case: Case) -> ignorable Bool {
   if not desk.replace_with(case) { return false }
   item_entry.start_over()
-  playback.finish()
+  playback.show_own_order()
   screens.show(if case.items.is_empty() { :facts } else { :replay })
   true
 }

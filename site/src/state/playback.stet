@@ -1,6 +1,9 @@
 // How far the replay has got. Only the number of steps is kept, and the ledger is worked out afresh
 // from the case, so rewinding or reordering can't leave a stale deduction behind.
-import ../rules/ledger { settle }
+import ../rules/cases { Case }
+import ../rules/leads { Lead }
+import ../rules/ledger { work_through }
+import ../rules/operations { by_terms, departing_by }
 import ../rules/orders { Order }
 import ./desk
 import ./screens
@@ -10,9 +13,32 @@ const time_per_step = 1.8s
 // This is none at the end, so that the replay stays there if a clause is added.
 var stopped_at: Int? = none
 
-pub live applied = min(@stopped_at else desk.order.size, desk.order.size)
-pub live is_finished = @applied == desk.order.size
-pub live so_far = settle(desk.case, desk.order[..@applied])
+// The last lead to be replayed, and the case that it was found in.
+var replayed: (Lead, Case)? = none
+
+// What's being replayed in place of the caseworker's order. It's never drawn with another case.
+pub live lead: Lead? = if @replayed is some((found, case)) and case == desk.case {
+  found
+} else {
+  none
+}
+
+pub live steps = if @lead is some(found) {
+  departing_by(found.departure, found.order)
+} else {
+  by_terms(desk.order)
+}
+
+pub live applied = min(@stopped_at else @steps.size, @steps.size)
+pub live is_finished = @applied == @steps.size
+pub live so_far = work_through(desk.case, @steps[..@applied])
+
+// Otherwise undoing the change would bring the lead back.
+task forget_stale_lead {
+  restart on desk.case
+
+  if @replayed is not none and @lead is none { show_own_order() }
+}
 
 pub fn go_to(step: Int) {
   play.stop()
@@ -21,7 +47,12 @@ pub fn go_to(step: Int) {
 
 pub fn back() { go_to(@applied - 1) }
 pub fn forward() { go_to(@applied + 1) }
-pub fn finish() { go_to(desk.order.size) }
+
+// Shows the whole of the caseworker's own calculation.
+pub fn show_own_order() {
+  @replayed = none
+  go_to(@steps.size)
+}
 
 pub fn play_or_pause() {
   if play.running { play.stop() } else { play() }
@@ -30,8 +61,19 @@ pub fn play_or_pause() {
 // Makes this the case's order, and plays it from the start.
 pub fn adopt(order: Order) {
   desk.reorder(order)
+  @replayed = none
+  play_from_start()
+}
+
+// Plays a departure from the start, and leaves the case as it is.
+pub fn replay(found: Lead) {
+  @replayed = (found, desk.case)
+  play_from_start()
+}
+
+fn play_from_start() {
   screens.jump_to(:replay)
-  finish()
+  go_to(@steps.size)
   play()
 }
 
@@ -47,5 +89,5 @@ pub action play() {
 }
 
 fn show(step: Int) {
-  @stopped_at = if step >= desk.order.size { none } else { max(step, 0) }
+  @stopped_at = if step >= @steps.size { none } else { max(step, 0) }
 }

@@ -28,12 +28,17 @@
   transition: background-color 0.4s;
 }
 
+/* A departure's title may name an item, so it can take several lines. */
+.fixed { list-style: none }
+.fixed .clause-card { grid-template-rows: 1fr; height: 100%; cursor: auto }
+.fixed .title { overflow-wrap: anywhere }
+
 .applied { border-style: solid; background: color-mix(in srgb, var(--clause) 8%, var(--card)) }
 
 .taken { color: var(--clause); font-size: 1.25rem; font-weight: 600 }
 small { color: var(--muted-foreground) }
 
-/* Five cards have smaller type, and take two rows on a tablet. */
+/* Five cards or six have smaller type, and take two rows on a tablet. */
 :global(.five-clauses) .clause-card { padding-inline: 0.55rem }
 :global(.five-clauses) .title { font-size: 0.8rem }
 :global(.five-clauses) .taken { font-size: 1.05rem }

@@ -1,7 +1,10 @@
-// The clauses in their order, as cards that can be dragged or moved with the keys.
+// The clauses in their order, as cards that can be dragged or moved with the keys. A departure's
+// steps have cards that stay where they are.
 import extra/sortable { Sortable }
 import ../rules/clauses { Clause }
+import ../rules/departure_words { step_title }
 import ../rules/money { pounds }
+import ../rules/operations { Operation }
 import ../state/desk
 import ../state/playback
 
@@ -15,8 +18,14 @@ pub view ClauseCards() {
     class="clause-cards"
     on.move={move_clause(value)}
   >
-    view row(clause) { <Card clause={clause}/> }
+    view row(clause) { <Card operation={:by_terms(clause)}/> }
   </Sortable>
+}
+
+pub view FixedCards() {
+  <ol class="clause-cards fixed" aria-label="Steps, in the order that they apply">
+    for operation in playback.steps key operation.id() { <li><Card operation={operation}/></li> }
+  </ol>
 }
 
 fn move_clause(move: sortable.Move<Clause>) {
@@ -25,11 +34,11 @@ fn move_clause(move: sortable.Move<Clause>) {
   desk.reorder(order)
 }
 
-view Card(clause: Clause) {
-  position = desk.order.find(clause) else return
+view Card(operation: Operation) {
+  position = playback.steps.find(operation) else return
 
-  <div class="clause-card" data-clause={clause} class.applied={position < playback.applied}>
-    <b class="title">"{position + 1}. {clause.title}"</b>
+  <div class="clause-card" data-clause={operation.id()} class.applied={position < playback.applied}>
+    <b class="title">"{position + 1}. {step_title(operation, desk.case)}"</b>
     if playback.so_far.steps.get(position) is some(step) {
       <span class="taken">{money.deduction(step.taken.sum())}</span>
       <small>"leaves {pounds(step.after().sum())}"</small>

@@ -3,6 +3,7 @@ import fields
 import extra/data_table
 import ../rules/departure_words { findings_of_leads, title_of, what_was_done }
 import ../state/desk
+import ../state/playback
 import ./chain { Chain }
 
 data Line { position: Size, title: Text }
@@ -29,6 +30,7 @@ view LeadTable() {
     data_table.column("title", "Departure", sortable: false, cell_class: "wrap"),
     data_table.column("matches", "Pays the offer in", has_data: false),
     data_table.column("clauses", "One such order", cell_class: "wrap", has_data: false),
+    data_table.actions_column("Replay", width: 96),
   ]
   live query = data_table.Query { page_size: @lines.size }
   live table = data_table.table(@lines, line => "{line.position}", @columns, @query)
@@ -44,7 +46,8 @@ view LeadTable() {
         "matches" => <span class="tally">
           "{lead.matches} of {lead.tried.with_noun("order", "orders")}"
         </span>
-        else => <Chain order={lead.order}/>
+        "clauses" => <Chain order={lead.order}/>
+        else => <button class="small" aria-label="Replay {line.title}" on.click={playback.replay(lead)}>"Replay"</button>
       }
     }
   </data_table.Table>

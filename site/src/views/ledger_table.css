@@ -33,6 +33,12 @@
   .ledger :global(tr > :nth-child(2)) { display: none }
 }
 
+/* A departure may have a longer heading, or a sixth column. */
+@media (width > 48rem) {
+  :global(.departing) .ledger :global(tr > *) { min-width: 0; padding-inline: 0.35rem; white-space: normal }
+  :global(.departing) .taken { white-space: nowrap }
+}
+
 /* A fifth clause's column takes its room from the bars, and then from the gaps and the names. */
 :global(.five-clauses) .bar { min-width: clamp(3rem, 45vw - 28rem, 8rem) }
 

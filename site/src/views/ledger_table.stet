@@ -1,20 +1,21 @@
-// A row for each item and a column for each clause, which is filled in once that's applied.
+// A row for each item and a column for each step, which is filled in once that's applied.
 import fields
 import extra/data_table { Column }
-import ../rules/clauses { Clause }
+import ../rules/departure_words { step_title }
 import ../rules/ledger { Ledger }
-import ../rules/cases { Item }
+import ../rules/cases { Case, Item }
 import ../rules/money { Pence, pounds }
+import ../rules/operations { Operation }
 import ../state/desk
 import ../state/playback
 
-data Deduction { key clause: Clause, amount: Pence }
+data Deduction { key step: Text, amount: Pence }
 data Line { id: Text, name: Text, claimed: Pence, deductions: List<Deduction>, payable: Pence }
 Line is fields.Fields
 
 pub view LedgerTable() {
   live lines = lines_of(desk.case.items, playback.so_far)
-  live columns = columns_for(desk.order)
+  live columns = columns_for(playback.steps, desk.case)
 
   // One page holds every line. Unlike a table without pages, it fits its columns to the figures.
   live query = data_table.Query { page_size: @lines.size }
@@ -27,7 +28,7 @@ pub view LedgerTable() {
         "bar" => <Bar line={line}/>
         "claimed" => "{pounds(line.claimed)}"
         "payable" => <b>{pounds(line.payable)}</b>
-        else => <Taken deduction={line.deductions.first_where(it => it.clause.name == field)}/>
+        else => <Taken deduction={line.deductions.first_where(it => it.step == field)}/>
       }
     }
   </data_table.Table>
@@ -37,7 +38,7 @@ view Taken(deduction: Deduction?) {
   match deduction {
     none => <span class="muted" role="img" aria-label="Not applied yet">"·"</span>
     some(made) if made.amount == 0 => <span class="muted">{pounds(0)}</span>
-    some(made) => <span class="taken" data-clause={made.clause}>
+    some(made) => <span class="taken" data-clause={made.step}>
       {money.deduction(made.amount)}
     </span>
   }
@@ -48,7 +49,7 @@ view Bar(line: Line) {
   <div class="bar" aria-hidden="true">
     <span style.flex-grow={line.payable}></span>
     for deduction in line.deductions.reversed() {
-      <span data-clause={deduction.clause} style.flex-grow={deduction.amount}></span>
+      <span data-clause={deduction.step} style.flex-grow={deduction.amount}></span>
     }
   </div>
 }
@@ -65,22 +66,23 @@ fn lines_of(items: [Item], ledger: Ledger) -> List<Line> {
 
 // `pick` is given an amount for each item, and returns this line's.
 fn line_of(id: Str, name: Str, ledger: Ledger, pick: fn([Pence]) -> Pence) -> Line {
-  deductions = ledger.steps.filter_map(step => Deduction {
-    clause: try step.operation.clause(),
-    amount: pick(step.taken),
-  })
-
+  deductions = ledger.steps.map(step => Deduction { step: step.operation.id(), amount: pick(step.taken) })
   Line { id, name, claimed: pick(ledger.claimed), deductions, payable: pick(ledger.payable) }
 }
 
 // Nothing sorts, so that the total stays at the foot.
-fn columns_for(order: [Clause]) -> List<Column> {
+fn columns_for(steps: [Operation], case: Case) -> List<Column> {
   var columns: List<Column> = [
     data_table.column("name", "Item", sortable: false, cell_class: "wrap"),
     data_table.column("bar", "Where it goes", has_data: false),
     money_column("claimed", "Claimed"),
   ]
-  for clause in order { columns.push(money_column(clause.name, clause.title)) }
+  for step in steps {
+    // An item's name may be too long for a heading, and its row shows which one it is.
+    label = if step is :departing(:item_left_out(_)) { "Item left out" } else { step_title(step, case) }
+    columns.push(money_column(step.id(), label))
+  }
+
   columns.push(money_column("payable", "Payable"))
   columns
 }

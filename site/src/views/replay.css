@@ -31,6 +31,14 @@
 .progress { margin-inline-start: 0.5rem; color: var(--muted-foreground) }
 .hint { margin-inline-start: auto; color: var(--muted-foreground) }
 
+.departing .try-all { margin-inline-start: auto }
+
+/* Every panel is marked, so that the working isn't taken for the caseworker's further down. */
+.departing .panel { border: 1.5px dashed var(--warning) }
+
+.panel.banner { display: flex; flex-wrap: wrap; align-items: center; background: var(--warning-soft) }
+.banner div { flex: 1 1 20rem; min-width: 0; overflow-wrap: anywhere }
+
 .stage { gap: 0 }
 
 .balance { color: var(--muted-foreground); font-variant-numeric: tabular-nums; text-align: end }

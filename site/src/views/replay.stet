@@ -1,24 +1,33 @@
 // The screen where the clauses are applied one at a time.
 import icons { Icon }
-import ../rules/departure_words { step_title }
+import ../rules/departure_words { step_title, title_of, what_was_done }
+import ../rules/departures { Departure }
 import ../rules/money { pounds }
 import ../rules/working { show_working }
 import ../state/desk
 import ../state/playback
 import ../state/screens
-import ./clause_cards { ClauseCards }
+import ./clause_cards { ClauseCards, FixedCards }
 import ./ledger_table { LedgerTable }
 import ./river { River }
 
+live is_departing = playback.lead is not none
+
+// A departure may have a step that isn't a clause.
+live unit = if @is_departing { "step" } else { "clause" }
+
 pub view Replay() {
-  <div class="replay" class.five-clauses={desk.order.size == 5}>
+  <div class="replay" class.departing={@is_departing} class.five-clauses={playback.steps.size >= 5}>
+    if playback.lead is some(lead) { <DepartureBanner departure={lead.departure}/> }
     <Controls/>
     <section class="panel stage" aria-label="The order of the clauses">
-      if desk.order.is_empty() {
-        <p>"None of the policy’s deductions applies, so the whole claim is payable."</p>
-      } else {
-        <ClauseCards/>
+      if not playback.steps.is_empty() {
+        if @is_departing { <FixedCards/> } else { <ClauseCards/> }
         <River/>
+      } else if @is_departing {
+        <p>"With its only deduction left out, the whole claim is paid."</p>
+      } else {
+        <p>"None of the policy’s deductions applies, so the whole claim is payable."</p>
       }
     </section>
     <section class="panel by-item" aria-label="Item by item">
@@ -27,6 +36,26 @@ pub view Replay() {
     </section>
     <LatestStep/>
   </div>
+}
+
+view DepartureBanner(departure: Departure) {
+  <section class="panel banner">
+    <div>
+      <h2>"The insurer’s possible working: {title_of(departure, desk.case)}"</h2>
+      <p>
+        "This reaches the offer by {what_was_done(departure, desk.case)}. "
+        "It doesn’t follow the policy’s terms, and it may be chance."
+      </p>
+    </div>
+    <button
+      on.click={
+        playback.show_own_order()
+        screens.jump_to(:replay)
+      }
+    >
+      "Return to your order"
+    </button>
+  </section>
 }
 
 view Controls() {
@@ -41,7 +70,7 @@ view Controls() {
     </button>
     <button
       disabled={playback.applied == 0}
-      data-tip="Take back one clause"
+      data-tip="Take back one {@unit}"
       data-tip-keys="B"
       on.click={playback.back()}
     >
@@ -49,15 +78,15 @@ view Controls() {
     </button>
     <button
       disabled={playback.is_finished}
-      data-tip="Apply one more clause"
+      data-tip="Apply one more {@unit}"
       data-tip-keys="N"
       on.click={playback.forward()}
     >
-      "Next clause"<Icon name={icons.chevron_right}/>
+      "Next {@unit}"<Icon name={icons.chevron_right}/>
     </button>
     <button
       class="primary"
-      disabled={desk.order.is_empty()}
+      disabled={playback.steps.is_empty()}
       data-tip="Play or pause the steps"
       data-tip-keys="P"
       on.click={playback.play_or_pause()}
@@ -69,9 +98,11 @@ view Controls() {
       }
     </button>
     <p class="progress">
-      "{playback.applied} of {desk.order.size.with_noun("clause", "clauses")} applied"
+      "{playback.applied} of {playback.steps.size.with_noun(@unit, "{@unit}s")} applied"
     </p>
-    if desk.order.size > 1 {
+    if @is_departing {
+      <button class="try-all" on.click={screens.jump_to(:orders)}>"List the departures"</button>
+    } else if desk.order.size > 1 {
       <p class="hint">"Drag the clauses into another order, or"</p>
       <button class="try-all" on.click={screens.jump_to(:orders)}>
         <Icon name={icons.shuffle}/>"Try every order"
@@ -94,7 +125,7 @@ view Balance() {
 view LatestStep() {
   latest = copy playback.so_far.steps.last()
 
-  <section class="panel working" data-clause={latest?.operation.clause()} aria-live="polite">
+  <section class="panel working" data-clause={latest?.operation.id()} aria-live="polite">
     if latest is some(step) {
       shown = show_working(desk.case, step)
       <h2>"Step {playback.applied}: {step_title(step.operation, desk.case)}"</h2>

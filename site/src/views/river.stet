@@ -1,6 +1,6 @@
 // A picture of the claim flowing past the clauses. The table under it has the same figures.
-import ../rules/clauses { Clause }
 import ../rules/money { pounds }
+import ../rules/operations { Operation }
 import ../state/desk
 import ../state/playback
 import ./river_shapes { Scale, streams_at }
@@ -20,8 +20,8 @@ pub view River() {
   >
     <div class="bank"><ItemNames/></div>
     <div class="water">
-      for position, clause in desk.order key position {
-        <Reach position={position} clause={clause}/>
+      for position, operation in playback.steps key position {
+        <Reach position={position} operation={operation}/>
       }
       if desk.case.offer is some(offer) {
         <div
@@ -53,14 +53,14 @@ view ItemNames() {
   }
 }
 
-// The stretch of river under one clause.
-view Reach(position: Size, clause: Clause) {
+// The stretch of river under one step.
+view Reach(position: Size, operation: Operation) {
   live streams = streams_at(playback.so_far, position, @scale)
 
   <svg
     viewBox="0 0 100 100"
     preserveAspectRatio="none"
-    data-clause={clause}
+    data-clause={operation.id()}
     class.waiting={position >= playback.applied}
   >
     <g class="bands">

@@ -1,6 +1,8 @@
 // A case as a file, to keep with the complaint or pass to a colleague.
 import json { Json }
 import ./cases { Case }
+import ./leads { lead_for }
+import ./search { Search }
 
 // Every field of a Case has a default. This one hasn't, so `{}` isn't taken for an empty case.
 data CaseFile is Json { settlement_case: Case }
@@ -16,11 +18,28 @@ pub fn write_kept_text(kept: Str) -> Text { `{"settlement_case":` + kept + `}` }
 pub fn read_case(text: Str) -> Case? {
   claim if result is some(case) { case.is_spelled_one_way() }
 
-  file = json.decode_strict<CaseFile>(text) catch _ { return none }
-  file.settlement_case.without_repeated_limits().as_if_typed()
+  file = try (read_file(text) else read_file(try without_choice(text)))
+  case = try file.settlement_case.without_repeated_limits().as_if_typed()
+  if case.choice is some(choice) and lead_for(choice, Search(case)) is none {
+    return Case { ..case, choice: none }
+  }
+
+  case
+}
+
+fn read_file(text: Str) -> CaseFile? {
+  json.decode_strict<CaseFile>(text) catch _ { return none }
+}
+
+// A choice that can't even be read wouldn't be listed, and it isn't one of the terms.
+fn without_choice(text: Str) -> Text? {
+  var file = json.parse(text).tree() catch _ { return none }
+  _ = try file.remove_at(["settlement_case", "choice"])
+  file.json()
 }
 
 // Reads the case that the browser keeps, which may have come from a file that was never respelled.
+// This runs before every change, so it doesn't search to see whether the choice is listed.
 pub fn read_kept_case(text: Str) -> Case? {
   claim if result is some(case) { case.is_spelled_one_way() }
 

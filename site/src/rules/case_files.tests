@@ -1,5 +1,7 @@
 import ./by_hand
 import ./examples { Example }
+import ./departures { Departure }
+import ./samples { sofa_and_lamp, with_clock }
 import ./search
 import ./clauses
 
@@ -76,4 +78,30 @@ test "a file's items share one spelling, so a limit that's set later covers them
   expect case.known_categories() == ["Café", "Cafe"]
   case.set_limit("Café", 5_00)
   expect search.try_current_order(case).pays == 25_00
+}
+
+test "a file keeps its choice just if that would be listed" (seed: u32, other: Departure) {
+  case = by_hand.departed_case(seed)
+  listed = by_hand.listed_for(case).map(((departure, _, _, _)) => departure)
+  for choice in listed + [other] {
+    kept: Departure? = if listed.has(choice) { choice } else { none }
+    expect read_case(write_case(Case { ..case, choice })) == Case { ..case, choice: kept }
+  }
+}
+
+test "a choice that pays the offer is still dropped if it wouldn't be tried" {
+  case = each(
+    Case { ..with_clock(50, 500_00), choice: :item_left_out(50) },
+    Case { ..with_clock(1, 85_00), sum_insured: 50_00, choice: :clause_left_out(:sum_insured) },
+    Case { ..sofa_and_lamp(1_200_00), choice: :pence_dropped },
+  )
+  expect read_case(write_case(case)) == Case { ..case, choice: none }
+}
+
+test "a choice that makes no sense is dropped, but doesn't excuse anything else" {
+  choice = `{"settlement_case":{"choice":` + each(`"a later one"`, `{"item_left_out":-1}`, "7")
+  expect read_case(choice + `,"excess":100}}`) == Case { excess: 100 }
+  for bad in [`"exces":100`, `"limits":{"Art":1,"Art":2}`, `"excess":1,"excess":2`] {
+    expect read_case(choice + `,` + bad + `}}`) is none
+  }
 }

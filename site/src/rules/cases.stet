@@ -2,6 +2,7 @@
 import json { Json }
 import unicode
 import ./clauses { Clause }
+import ./departures { Departure }
 import ./money { Amount, Pence, Rate }
 import ./orders { Order }
 
@@ -22,6 +23,9 @@ pub data Case {
   excess: Amount? = none,
   // How the caseworker last arranged the clauses. Some may have come or gone since then.
   arrangement: Order = [],
+  // The departure that the caseworker has chosen for the letter, which gives it only if it's
+  // listed.
+  choice: Departure? = none,
 }
 
 pub Case is Json

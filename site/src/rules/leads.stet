@@ -54,6 +54,15 @@ pub fn find_leads(searched: Search) -> List<Lead> {
   departures_to_try(searched.case).filter_map(departure => try_departure(searched.case, departure))
 }
 
+// Returns the lead that would be listed for this departure, if any, without trying the others.
+pub fn lead_for(departure: Departure, searched: Search) -> Lead? {
+  if not is_unexplained(searched) or not departures_to_try(searched.case).has(departure) {
+    return none
+  }
+
+  try_departure(searched.case, departure)
+}
+
 fn try_departure(case: Case, departure: Departure) -> Lead? {
   offer = try case.offer
   orders = every_order(case.order().filter(clause => departure != :clause_left_out(clause)))

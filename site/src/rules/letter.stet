@@ -2,8 +2,9 @@
 // leaves the question of which order is fair to the caseworker.
 import ./cases { Case, Item }
 import ./conclusions { way_to_offer }
-import ./departure_words { step_title }
+import ./departure_words { step_title, what_was_done }
 import ./findings { findings_of, in_words }
+import ./leads { lead_for }
 import ./ledger { Ledger, settle }
 import ./money { pounds }
 import ./search { Search, try_current_order }
@@ -128,15 +129,16 @@ fn the_offer(case: Case) -> List<Block> {
     :heading("The insurer’s offer"),
     :paragraph("The insurer offered {pounds(offer)}. {comparison}"),
   ]
+  searched = Search(case)
   if case.order().size > 1 {
-    blocks.append(the_other_orders(case, is_explained: verdict == :explains))
+    blocks.append(the_other_orders(searched, is_explained: verdict == :explains))
   }
 
+  blocks.append(the_departure(searched))
   blocks
 }
 
-fn the_other_orders(case: Case, is_explained: Bool) -> List<Block> {
-  searched = Search(case)
+fn the_other_orders(searched: Search, is_explained: Bool) -> List<Block> {
   found = findings_of(searched)
   var blocks: List<Block> = [
     :paragraph("The terms were also tried in every possible order:"),
@@ -147,11 +149,31 @@ fn the_other_orders(case: Case, is_explained: Bool) -> List<Block> {
       :paragraph(
         "The offer can be reached as follows, though that does not prove that the insurer worked this way."
       ),
-      :bullets(in_brief(way, case)),
+      :bullets(in_brief(way, searched.case)),
     ])
   }
 
   blocks
+}
+
+fn the_departure(searched: Search) -> List<Block> {
+  case = searched.case
+  choice = case.choice else return []
+  lead = lead_for(choice, searched) else return []
+  finding = Block.paragraph(
+    "The offer can be reached exactly by {what_was_done(choice, case)}. That does not follow the "
+      + "policy’s terms as entered, and it does not prove that the insurer worked this way."
+  )
+  (lines, claimed) = (in_brief(lead.steps(case), case), pounds(case.claimed()))
+  if lines.is_empty() {
+    return [finding, :paragraph("Nothing would then come off the claim of {claimed}.")]
+  }
+
+  [
+    finding,
+    :paragraph("Starting from the claim of {claimed}, the steps would be:"),
+    :bullets(lines),
+  ]
 }
 
 // A line for each step, with what it takes and leaves.

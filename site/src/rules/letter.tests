@@ -1,6 +1,8 @@
 import ./by_hand
 import ./clauses { Clause }
+import ./departures { Departure }
 import ./examples { Example }
+import ./samples { sofa_and_lamp }
 
 fn bicycle_letter(offer: money.Amount?) -> Text {
   plain_text(write_letter(Case { ..Example.bicycle.case(), offer }))
@@ -198,5 +200,75 @@ test "the letter has the findings whenever there's an offer and a choice of orde
   } else {
     found = findings_of(Search(case))
     expect shown == :bullets([found.headline] + found.details)
+  }
+}
+
+const caveat = "That does not follow the policy’s terms as entered, and it does not prove that the insurer worked this way."
+
+test "a chosen departure is added to the part on the offer, and nothing else changes" {
+  plain = write_letter(sofa_and_lamp(720_00))
+  letter = write_letter(Case { ..sofa_and_lamp(720_00), choice: :item_left_out(1) })
+  end = plain.size - 2
+  expect letter[..end] + letter[end + 3..] == plain
+  expect plain_text(letter[end..end + 3]) == """
+    The offer can be reached exactly by leaving one item, Lamp, out of the claim. {caveat}
+
+    Starting from the claim of £1,500.00, the steps would be:
+
+    - Lamp left out: £500.00 comes off, leaving £1,000.00.
+    - Excess: £100.00 comes off, leaving £900.00.
+    - Wear: £180.00 comes off, leaving £720.00.
+
+    """
+}
+
+test "the letter gives a departure though there's only one clause, which may be left out" {
+  items = [1_000_00, 500_00, 60_00].map(claimed => Item { name: "Vase", claimed })
+  case = Case { items, excess: 100_00, offer: 1_300_00, choice: :excess_on_each_item }
+  expect write_letter(case)
+    .has(:bullets(["Excess on each item: £260.00 comes off, leaving £1,300.00."]))
+  whole = write_letter(Case { ..case, offer: 1_560_00, choice: :clause_left_out(:excess) })
+  expect block_after(whole, "The offer can be reached exactly by leaving out the excess. {caveat}")
+    == :paragraph("Nothing would then come off the claim of £1,560.00.")
+}
+
+test "each departure is put in a customer's words" {
+  case = Case { ..sofa_and_lamp(none), sum_insured: 35_000_00, full_value: 48_000_00 }
+  named: List<Departure> = [
+    :clause_left_out(:wear), :excess_doubled, :excess_on_each_item, :cover_rounded,
+    :wear_rounded_once, :pence_dropped,
+  ]
+  expect named.map(departure => what_was_done(departure, case)) == [
+    "leaving out the deduction for wear",
+    "taking off twice the excess of £100.00",
+    "taking the excess of £100.00 off each item, instead of once for the whole claim",
+    "rounding the insured part of the full value from about 72.92% to 73%",
+    "adding up the wear on all the items before rounding it, instead of rounding it item by item",
+    "dropping the pence from the final amount",
+  ]
+}
+
+test "the letter gives a choice just if it's listed, with the steps that there are by hand" (
+  seed: u32,
+  other: Departure,
+) {
+  set_time_limit(120s)
+  case = by_hand.departed_case(seed)
+  (listed, plain) = (by_hand.listed_for(case), write_letter(case))
+  expect not plain_text(plain).contains(caveat)
+  if not listed.any(((departure, _, _, _)) => departure == other) {
+    expect write_letter(Case { ..case, choice: other }) == plain
+  }
+
+  for (choice, order, _, _) in listed {
+    text = plain_text(write_letter(Case { ..case, choice }))
+    part = text.cut_text(caveat).1 else panic("the letter should give the choice")
+    totals = by_hand.trail(choice, case, order).map(left => left.sum())
+    expect part.lines().filter_map(line => "{try line.cut_text(": ").1}") == List.filled_by(
+      totals.size - 1,
+      at => "{pounds(totals[at] - totals[at + 1])} comes off, leaving {pounds(totals[at + 1])}.",
+    )
+    expect text.split_text("xplain").list().size
+      == plain_text(plain).split_text("xplain").list().size
   }
 }

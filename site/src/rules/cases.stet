@@ -206,6 +206,14 @@ pub fn Case.set_limit(edit self, category: Str, limit: Amount?) {
   if limit is some(amount) { @limits[category] = amount } else { @limits.swap_remove(category) }
 }
 
+// Whether the two have the same items, terms and offer.
+pub fn Case.has_figures_of(self, other: Case) -> Bool {
+  @items == other.items
+    and @limits == other.limits
+    and (@sum_insured, @full_value, @excess) == (other.sum_insured, other.full_value, other.excess)
+    and @offer == other.offer
+}
+
 pub fn Case.clauses_in_force(self) -> List<Clause> {
   claim terminates
   claim never panics

@@ -67,7 +67,8 @@ pub fn findings_of_leads(leads: [Lead], case: Case) -> Findings {
   Findings { headline, details }
 }
 
-const caution = "This may be what the insurer did differently, but a match may be chance."
+const caution = "This may be what the insurer did differently, but a match may be chance. "
+  + "The letter mentions one only if you choose it."
 
 fn what_was_tried(case: Case) -> Text {
   tried = departures_to_try(case)

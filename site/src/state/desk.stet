@@ -4,8 +4,9 @@ import extra/undo as undoing
 import widgets/toasts
 import ../rules/case_files { read_kept_case }
 import ../rules/cases { Case }
+import ../rules/departures { Departure }
 import ../rules/examples { Example }
-import ../rules/leads { find_leads }
+import ../rules/leads { Lead, find_leads, lead_for }
 import ../rules/orders { Order }
 import ../rules/search
 
@@ -35,9 +36,19 @@ live saved = storage.slot(
 pub live case = @saved.value
 pub live order = @case.order()
 pub live trial = search.try_current_order(@case)
-pub live searched = search.Search(@case)
+
+// The search is given this, so that making a choice doesn't run it again.
+live unchosen = Case { ..@case, choice: none }
+
+pub live searched = search.Search(@unchosen)
 pub live trials = @searched.trials
 pub live leads = find_leads(@searched)
+
+pub live chosen: Lead? = if @case.choice is some(choice) {
+  lead_for(choice, @searched)
+} else {
+  none
+}
 
 pub live is_unreadable = @saved.is_unreadable
 pub live is_stored = not @saved.has_failed
@@ -64,6 +75,17 @@ fn was_up_to_date() -> Bool {
 fn current_version() -> Version { Version { number: @case_number, case: @case } }
 
 fn keep(version: Version) {
+  // Redo can clear a choice too.
+  if version.number == @case_number
+      and @case.choice is not none
+      and not version.case.has_figures_of(@case) {
+    toasts.show(
+      "The items, terms or offer changed, so the departure that you chose for the letter has been cleared.",
+      kind: :warning,
+      duration: 12s,
+    )
+  }
+
   @case_number = version.number
   @saved.set(version.case)
 }
@@ -78,7 +100,11 @@ fn record(make_change: fn(edit Version)) -> Bool {
 
 // Returns false if the change wasn't made.
 pub fn change(make_change: fn(edit Case)) -> ignorable Bool {
-  record(it => make_change(edit it.case))
+  record(it => {
+    before = copy it.case
+    make_change(edit it.case)
+    if not it.case.has_figures_of(before) { it.case.choice = none }
+  })
 }
 
 // Returns false if the case wasn't replaced.
@@ -89,6 +115,8 @@ pub fn replace_with(case: Case) -> Bool {
 pub fn reorder(wanted: Order) {
   if wanted != @order { change(it => it.arrangement = copy wanted) }
 }
+
+pub fn choose(departure: Departure?) { change(it => it.choice = departure) }
 
 // Undoes or redoes one change, and returns false if it didn't.
 pub fn retrace(direction: Direction) -> Bool {

@@ -1,15 +1,10 @@
 import test_tabs { BrowserTab, css, open_tab, wait }
-import ../views/helpers { enter, open_case_form, summary }
+import ../views/helpers { choose_file, enter, open_case_form, summary }
 
 with test_tabs
 
 const ring_file = `{"settlement_case":{"limits":{"Jewellery":100000},`
   + `"items":[{"name":"Ring","category":"jewellery","claimed":300000}]}}`
-
-fn choose_file(tab: BrowserTab, body: [u8]) {
-  tab.add_file("case.json", "application/json", body)
-  tab.type(css("input[type=file]"), "case.json")
-}
 
 test "a case can be entered from nothing, and its offer traced to an order" {
   tab = open_tab("/")

@@ -36,3 +36,8 @@ pub fn enter(tab: BrowserTab, label: Str, text: Str) {
   tab.type(label, text)
   tab.press("enter")
 }
+
+pub fn choose_file(tab: BrowserTab, body: [u8]) {
+  tab.add_file("case.json", "application/json", body)
+  tab.type(css("input[type=file]"), "case.json")
+}

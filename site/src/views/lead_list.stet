@@ -2,6 +2,7 @@
 import fields
 import extra/data_table
 import ../rules/departure_words { findings_of_leads, title_of, what_was_done }
+import ../rules/leads { Lead }
 import ../state/desk
 import ../state/playback
 import ./chain { Chain }
@@ -30,7 +31,7 @@ view LeadTable() {
     data_table.column("title", "Departure", sortable: false, cell_class: "wrap"),
     data_table.column("matches", "Pays the offer in", has_data: false),
     data_table.column("clauses", "One such order", cell_class: "wrap", has_data: false),
-    data_table.actions_column("Replay", width: 96),
+    data_table.actions_column("Replay or choose", width: 220),
   ]
   live query = data_table.Query { page_size: @lines.size }
   live table = data_table.table(@lines, line => "{line.position}", @columns, @query)
@@ -40,15 +41,39 @@ view LeadTable() {
       lead = desk.leads.get(line.position) else return
       match field {
         "title" => <div class="departure">
-          <b>{line.title}</b>
+          <span>
+            <b>{line.title}</b>
+            if desk.case.choice == lead.departure {
+              " " <span class="badge warning chosen">"In the letter"</span>
+            }
+          </span>
           <small class="muted">"By {what_was_done(lead.departure, desk.case)}"</small>
         </div>
         "matches" => <span class="tally">
           "{lead.matches} of {lead.tried.with_noun("order", "orders")}"
         </span>
         "clauses" => <Chain order={lead.order}/>
-        else => <button class="small" aria-label="Replay {line.title}" on.click={playback.replay(lead)}>"Replay"</button>
+        else => <Buttons lead={lead} title={line.title}/>
       }
     }
   </data_table.Table>
+}
+
+// One button both chooses and clears, so that it keeps the focus.
+view Buttons(lead: Lead, title: Text) {
+  is_chosen = desk.case.choice == lead.departure
+  label = if is_chosen { "Clear choice" } else { "Use in letter" }
+
+  <div class="lead-buttons">
+    <button class="small" aria-label="Replay {title}" on.click={playback.replay(lead)}>
+      "Replay"
+    </button>
+    <button
+      class="small"
+      aria-label="{label}: {title}"
+      on.click={desk.choose(if is_chosen { none } else { lead.departure })}
+    >
+      {label}
+    </button>
+  </div>
 }

@@ -6,6 +6,8 @@
   font: 1.05rem / 1.55 var(--font-heading);
 }
 
+.choice { padding-top: 0.75rem; border-top: 1px solid var(--border); overflow-wrap: anywhere }
+
 .letter h2 { font-size: 1.7rem; line-height: 1.2 }
 .letter h3 { margin-top: 1.75rem; break-after: avoid }
 .letter p, .letter ul { margin-block: 0.6rem 0 }

@@ -2,6 +2,8 @@
 import browser
 import icons { Icon }
 import widgets/toasts
+import ../rules/departure_words { title_of }
+import ../rules/departures { Departure }
 import ../rules/letter { Block, plain_text, write_letter }
 import ../state/desk
 import ../state/screens
@@ -21,6 +23,7 @@ pub view LetterPage() {
         </p>
       }
       <Buttons text={plain_text(@blocks)}/>
+      if desk.chosen is some(lead) { <Choice departure={lead.departure}/> }
     </aside>
     <article class="panel letter">
       for i, block in @blocks key i { <Part block={block}/> }
@@ -39,6 +42,15 @@ view Buttons(text: Text) {
   if desk.order.size > 1 {
     <button class="ghost" on.click={screens.jump_to(:orders)}>"Choose another order"</button>
   }
+}
+
+view Choice(departure: Departure) {
+  <p class="choice">
+    "Its part on the offer gives the departure that you chose: "
+    <b>{title_of(departure, desk.case)}</b>"."
+  </p>
+  <button on.click={screens.jump_to(:orders)}>"Change the choice"</button>
+  <button on.click={desk.choose(none)}>"Clear the choice"</button>
 }
 
 view Part(block: Block) {

@@ -2,5 +2,7 @@
 
 .departure { display: grid; font-weight: 400; overflow-wrap: anywhere }
 
-.lead-buttons { display: flex; justify-content: end; gap: 0.4rem }
+.matches { display: grid; gap: 0.25rem; padding-block: 0.35rem }
+
+.lead-buttons { display: grid; gap: 0.35rem; padding-block: 0.35rem }
 .lead-buttons button { margin: 0 }

@@ -29,9 +29,8 @@ view LeadTable() {
   // Nothing sorts, and one page holds every line, so that they're read in sequence.
   live columns = [
     data_table.column("title", "Departure", sortable: false, cell_class: "wrap"),
-    data_table.column("matches", "Pays the offer in", has_data: false),
-    data_table.column("clauses", "One such order", cell_class: "wrap", has_data: false),
-    data_table.actions_column("Replay or choose", width: 220),
+    data_table.column("orders", "Pays the offer in", cell_class: "wrap", has_data: false),
+    data_table.actions_column("Replay or choose", width: 120),
   ]
   live query = data_table.Query { page_size: @lines.size }
   live table = data_table.table(@lines, line => "{line.position}", @columns, @query)
@@ -49,10 +48,13 @@ view LeadTable() {
           </span>
           <small class="muted">"By {what_was_done(lead.departure, desk.case)}"</small>
         </div>
-        "matches" => <span class="tally">
-          "{lead.matches} of {lead.tried.with_noun("order", "orders")}"
-        </span>
-        "clauses" => <Chain order={lead.order}/>
+        "orders" => <div class="matches">
+          <span>
+            <span class="tally">"{lead.matches} of {lead.tried.with_noun("order", "orders")}"</span>
+            if lead.matches > 1 { ", such as" }
+          </span>
+          <Chain order={lead.order}/>
+        </div>
         else => <Buttons lead={lead} title={line.title}/>
       }
     }

@@ -46,7 +46,7 @@ view Buttons(text: Text) {
 
 view Choice(departure: Departure) {
   <p class="choice">
-    "Its part on the offer gives the departure that you chose: "
+    "The letter gives the departure that you chose: "
     <b>{title_of(departure, desk.case)}</b>"."
   </p>
   <button on.click={screens.jump_to(:orders)}>"Change the choice"</button>

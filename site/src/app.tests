@@ -17,6 +17,23 @@ test "every screen fits a phone, even with long names and the largest amounts" {
   }
 }
 
+test "the flooded flat shows two departures, from the list to the letter, on a phone" {
+  set_time_limit(120s)
+  tab = open_tab("/")
+  tab.resize(360, 740)
+  tab.click("Examples")
+  tab.click(css("[role=menuitem] b", text: "Flooded flat"))
+  tab.click("Every order")
+  expect tab.texts(css(".leads :is(b, .tally)"))
+    == ["Excess on each item", "1 of 6 orders", "Rug left out", "1 of 6 orders"]
+  for button in ["Use in letter: Rug left out", "Replay Excess on each item", "Letter"] {
+    tab.click(button)
+    expect (button, tab.overflows_horizontally(css("html"))) == (button, false)
+  }
+
+  expect tab.is_visible("Rug left out: £600.00 comes off, leaving £3,900.00.")
+}
+
 test "a tablet shows all of the ledger's figures" {
   tab = open_tab("/")
   tab.resize(800, 1000)

@@ -6,7 +6,7 @@ import ./search
 import ./clauses
 
 test "a case reads back from its file" {
-  case = Case { ..Example.all[each(0..3)].case(), arrangement: [:excess, :wear] }
+  case = Case { ..Example.all[each(0..4)].case(), arrangement: [:excess, :wear] }
   expect read_case(write_case(case)) == case
 }
 

@@ -5,6 +5,7 @@ pub table Example | title: Str       | lesson: Str {
   burst_pipe      | "Burst pipe"     | "Another order explains the offer"
   burglary        | "Burglary"       | "No order explains the offer"
   bicycle         | "Stolen bicycle" | "A penny out is not a match"
+  flood | "Flooded flat" | "What the insurer may have done differently"
 }
 
 pub fn Example.case(self) -> Case {
@@ -12,6 +13,7 @@ pub fn Example.case(self) -> Case {
     :burst_pipe => burst_pipe()
     :burglary => burglary()
     :bicycle => bicycle()
+    :flood => flood()
   }
 }
 
@@ -65,5 +67,23 @@ fn bicycle() -> Case {
     items: [Item { name: "Touring bicycle", category: "Bicycles", claimed: 1_450_00, wear: 20_00 }],
     limits: Map.of_pairs([("Bicycles", 1_000_00)]),
     excess: 100_00,
+  }
+}
+
+// Two unrelated departures pay this offer, which shows that a match may be chance.
+fn flood() -> Case {
+  Case {
+    reference: "EXAMPLE-4",
+    customer: "Mr Adeyemi",
+    insurer: "Tollgate Assurance",
+    offer: 2_700_00,
+    items: [
+      Item { name: "Sofa", category: "Furniture", claimed: 1_800_00, wear: 25_00 },
+      Item { name: "Television", category: "Electronics", claimed: 1_200_00, wear: 20_00 },
+      Item { name: "Laptop", category: "Electronics", claimed: 900_00, wear: 30_00 },
+      Item { name: "Rug", category: "Flooring", claimed: 600_00, wear: 25_00 },
+    ],
+    limits: Map.of_pairs([("Electronics", 1_500_00)]),
+    excess: 150_00,
   }
 }

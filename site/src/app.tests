@@ -1,6 +1,9 @@
 import test_tabs { BrowserTab, css, open_tab, role }
+import ./rules/by_hand
 import ./rules/cases { Case, Item }
+import ./rules/departures { Departure }
 import ./rules/examples { Example }
+import ./rules/money { Amount }
 import ./views/helpers { enter, open_case_form, open_with, row, summary }
 
 with test_tabs
@@ -69,6 +72,51 @@ test "a whole house's contents can be tried in all 120 orders" {
   expect tab.texts(css(".ends span"))[1] == "£1,000.00"
   tab.click("Letter")
   expect tab.has_text(css(".letter"), "of the 120 orders explain the offer of £1,000.00.")
+}
+
+// The worst that's known for speed: every item has a limit of its own, and all five clauses apply.
+fn own_limits(count: Size, departure: Departure) -> Case {
+  items = List.filled_by(count, i => {
+    Item { name: "Book {i}", category: "Shelf {i}", claimed: 300_00 + 79 * i, wear: 5_00 + 7 * i }
+  })
+
+  limits: Map<Text, Amount> = Map.of(items, item => (item.category, 200_00))
+  case = Case {
+    items,
+    limits,
+    sum_insured: 250_00 * count,
+    full_value: 333_33 * count,
+    excess: 50_33,
+  }
+
+  Case { ..case, offer: by_hand.trail(departure, case, case.order()).reversed()[0].sum() }
+}
+
+// `stet profile` on this test times the search, and shows that nothing after it searches again.
+test "departures are found, chosen and replayed for 50 items and for 400" {
+  set_time_limit(4m)
+  (case, title) = each(
+    (own_limits(50, :item_left_out(49)), "Book 49 left out"),
+    (own_limits(400, :excess_on_each_item), "Excess on each item"),
+  )
+  tab = open_with(case)
+  tab.click("Every order")
+  tab.click("Use in letter: {title}")
+  tab.click("Replay {title}")
+  tab.click("Next step")
+  expect tab.is_visible("The insurer’s possible working: {title}")
+  tab.click("The case")
+  enter(tab, "Customer", "Mr Ash")
+  tab.click("Letter")
+  expect tab.has_text(css(".letter"), "The offer can be reached exactly by")
+}
+
+test "random use of departures breaks nothing" {
+  set_time_limit(120s)
+  tab = open_with(Case { ..Example.flood.case(), choice: :item_left_out(3) })
+  tab.click("Every order")
+  if each(false, true) { tab.click("Replay Rug left out") }
+  tab.run_random_steps(40)
 }
 
 test "random use breaks nothing" {

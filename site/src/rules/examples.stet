@@ -5,7 +5,7 @@ pub table Example | title: Str       | lesson: Str {
   burst_pipe      | "Burst pipe"     | "Another order explains the offer"
   burglary        | "Burglary"       | "No order explains the offer"
   bicycle         | "Stolen bicycle" | "A penny out is not a match"
-  flood | "Flooded flat" | "What the insurer may have done differently"
+  flood           | "Flooded flat"   | "What the insurer may have done differently"
 }
 
 pub fn Example.case(self) -> Case {

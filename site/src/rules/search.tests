@@ -57,7 +57,8 @@ test "the sum insured is last until it's moved, even if another clause comes aft
 }
 
 test "only the first example's offer can be explained, as the menu says" {
-  expect Example.all.map(example => explaining(try_every_order(example.case())).size) == [2, 0, 0, 0]
+  expect Example.all.map(example => explaining(try_every_order(example.case())).size)
+    == [2, 0, 0, 0]
 }
 
 test "which item gets an odd penny can decide whether an order matches" {

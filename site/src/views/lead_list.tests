@@ -67,3 +67,8 @@ test "with over fifty items, the page says that none was left out, whatever else
   with_match = open_orders_of(Case { ..with_clock(50, 575_00), excess: 1_00 })
   expect listed(with_match)[0] == "Excess left out" and said(with_match)[1].ends_with(not_tried)
 }
+
+test "every one of many like items is listed, and told apart by its number" {
+  titles = open_orders_of(with_clock(49, 555_00)).texts(css(".leads b"))
+  expect titles == List.filled_by(49, i => "Cup (item {i + 1}) left out")
+}

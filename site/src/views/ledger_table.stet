@@ -38,9 +38,7 @@ view Taken(deduction: Deduction?) {
   match deduction {
     none => <span class="muted" role="img" aria-label="Not applied yet">"·"</span>
     some(made) if made.amount == 0 => <span class="muted">{pounds(0)}</span>
-    some(made) => <span class="taken" data-clause={made.step}>
-      {money.deduction(made.amount)}
-    </span>
+    some(made) => <span class="taken" data-clause={made.step}>{money.deduction(made.amount)}</span>
   }
 }
 
@@ -66,7 +64,8 @@ fn lines_of(items: [Item], ledger: Ledger) -> List<Line> {
 
 // `pick` is given an amount for each item, and returns this line's.
 fn line_of(id: Str, name: Str, ledger: Ledger, pick: fn([Pence]) -> Pence) -> Line {
-  deductions = ledger.steps.map(step => Deduction { step: step.operation.id(), amount: pick(step.taken) })
+  deductions =
+    ledger.steps.map(step => Deduction { step: step.operation.id(), amount: pick(step.taken) })
   Line { id, name, claimed: pick(ledger.claimed), deductions, payable: pick(ledger.payable) }
 }
 
@@ -79,7 +78,12 @@ fn columns_for(steps: [Operation], case: Case) -> List<Column> {
   ]
   for step in steps {
     // An item's name may be too long for a heading, and its row shows which one it is.
-    label = if step is :departing(:item_left_out(_)) { "Item left out" } else { step_title(step, case) }
+    label = if step is :departing(:item_left_out(_)) {
+      "Item left out"
+    } else {
+      step_title(step, case)
+    }
+
     columns.push(money_column(step.id(), label))
   }
 

@@ -1,7 +1,7 @@
 // A case as a file, to keep with the complaint or pass to a colleague.
 import json { Json }
 import ./cases { Case }
-import ./leads { lead_for }
+import ./leads { lead_for, should_be_listed }
 import ./search { Search }
 
 // Every field of a Case has a default. This one hasn't, so `{}` isn't taken for an empty case.
@@ -17,6 +17,7 @@ pub fn write_kept_text(kept: Str) -> Text { `{"settlement_case":` + kept + `}` }
 // A field that isn't known is refused, since to skip it might drop one of the policy's terms.
 pub fn read_case(text: Str) -> Case? {
   claim if result is some(case) { case.is_spelled_one_way() }
+  claim if result is some(case) and case.choice is some(choice) { should_be_listed(choice, case) }
 
   file = try (read_file(text) else read_file(try without_choice(text)))
   case = try file.settlement_case.without_repeated_limits().as_if_typed()

@@ -2,6 +2,7 @@
 // clauses before it have left, which is why their order matters.
 import ./cases { Case }
 import ./money { Pence, fraction_of, whole_rate }
+import ./padding { is_rising, zeros_add_nothing, zeros_bear_nothing }
 import ./shares { is_shared_fairly, share_out }
 
 // `phrase` names the clause in the middle of a sentence.
@@ -107,7 +108,7 @@ pub spec fn fits_within(taken: [Pence], balances: [Pence]) -> Bool {
 }
 
 // Whether `taken` is `part / whole` of `amount` to the nearest penny, with a half rounded down.
-spec fn is_fraction(taken: Int, amount: Int, part: Int, whole: Int) -> Bool {
+pub spec fn is_fraction(taken: Int, amount: Int, part: Int, whole: Int) -> Bool {
   -whole <= 2 * (taken * whole - amount * part) < whole
 }
 
@@ -123,16 +124,77 @@ fn take_over_limits(case: Case, balances: [Pence]) -> List<Pence> {
   claim fits_within(result, balances) and is_over_limits(result, balances, case)
 
   // Each category looks at just its own items, since a search takes this step thousands of times.
-  positions: List<Size> = List.filled_by(balances.size, i => i)
   var taken = List.filled(balances.size, Pence(0))
-  for category, members in positions.group_by(i => case.items[i].category) {
+  groups = positions_by_category(case)
+  for category, members in groups {
+    invariant fits_within(taken, balances)
+    invariant every i, item in case.items { case.limits.has(item.category) or taken[i] == 0 }
+    invariant every name, most in case.limits {
+      if groups.has(name) and not _rest.has(name) {
+        is_cut_to(most, case.only_in(name, taken), case.only_in(name, balances))
+      }
+    }
+
     limit = case.limits.get(category) else continue
-    own = members.map(i => balances[i])
-    cut = share_out(max(own.sum() - limit, 0), own)
-    for at, i in members { taken[i] = cut[at] }
+    spec before = taken
+    cut_category(edit taken, case, category, members, balances, limit)
+    prove every name, _ in case.limits {
+      name == category or case.only_in(name, taken) == case.only_in(name, before)
+    }
   }
 
   taken
+}
+
+fn positions_by_category(case: Case) -> Map<Text, List<Size>> {
+  claim every item in case.items { result.has(item.category) }
+  claim every category, members in result { are_members(members, category, case) }
+
+  positions: List<Size> = List.filled_by(case.items.size, i => i)
+  positions.group_by(i => case.items[i].category)
+}
+
+// These are the positions of the category's items, in order.
+spec fn are_members(members: [Size], category: Str, case: Case) -> Bool {
+  is_rising(members, case.items.size)
+    and every i, item in case.items { members.has(i) == (item.category == category) }
+}
+
+fn cut_category(
+  edit taken: List<Pence>,
+  case: Case,
+  category: Str,
+  members: [Size],
+  balances: [Pence],
+  limit: Pence,
+) {
+  proved require balances.size == case.items.size and taken.size == balances.size
+  proved require are_members(members, category, case)
+  claim taken.size == balances.size
+  claim every i, item in case.items { item.category == category or taken[i] == (old taken)[i] }
+  claim is_cut_to(limit, case.only_in(category, taken), case.only_in(category, balances))
+
+  own = members.map(i => balances[i])
+  proof zeros_add_nothing(own, members, case.only_in(category, balances))
+  cut = share_out(max(own.sum() - limit, 0), own)
+  for at, i in members {
+    invariant taken.size == balances.size
+    invariant every done in 0..at { taken[members[done]] == cut[done] }
+    invariant every j, item in case.items {
+      item.category == category or taken[j] == (old taken)[j]
+    }
+
+    taken[i] = cut[at]
+  }
+
+  proof zeros_add_nothing(cut, members, case.only_in(category, taken))
+  proof zeros_bear_nothing(
+    cut,
+    own,
+    members,
+    case.only_in(category, taken),
+    case.only_in(category, balances),
+  )
 }
 
 // The reduction is rounded once, on the total, as it would be by hand.

@@ -1,7 +1,7 @@
 // The ways in which an insurer may have departed from the policy's terms, and what each one takes.
-import ./cases { Case }
-import ./clauses { Clause, fits_within }
-import ./money { Amount, Pence, fraction_of, whole_rate }
+import ./cases { Case, max_items }
+import ./clauses { Clause, fits_within, is_fraction }
+import ./money { Pence, fraction_of, whole_rate }
 import ./shares { is_shared_fairly, share_out }
 
 pub type Departure =
@@ -13,21 +13,20 @@ pub type Departure =
   | pence_dropped
   | item_left_out(position: Size)
 
-// Returns the clause that this changes or leaves out, or none if it adds a step instead.
+// Returns the clause that this applies in another way, or none if it adds or leaves out a step.
 pub fn Departure.clause(self) -> Clause? {
   match self {
-    :clause_left_out(clause) => clause
     :excess_doubled | :excess_on_each_item => :excess
     :cover_rounded => :underinsurance
     :wear_rounded_once => :wear
-    :pence_dropped | :item_left_out(_) => none
+    :clause_left_out(_) | :pence_dropped | :item_left_out(_) => none
   }
 }
 
 // Returns what the departure's own step takes from each item, given what's left of each.
 pub fn Departure.deductions(self, case: Case, balances: [Pence]) -> List<Pence> {
   require balances.size == case.items.size
-  require balances.sum() <= Int.max_value()
+  require balances.size <= max_items and balances.sum() <= Int.max_value()
   claim terminates
   claim never panics
   claim @takes(result, balances, case)
@@ -48,11 +47,56 @@ pub fn Departure.deductions(self, case: Case, balances: [Pence]) -> List<Pence> 
 
 // Whether `taken` is what README.md says that this departure's step takes from those balances.
 pub spec fn Departure.takes(self, taken: [Pence], balances: [Pence], case: Case) -> Bool {
-  balances.size == case.items.size and fits_within(taken, balances)
+  excess = case.excess else 0
+  balances.size == case.items.size and fits_within(taken, balances) and match self {
+    :clause_left_out(_) => taken.sum() == 0
+    :excess_doubled =>
+      taken.sum() == min(2 * excess, balances.sum()) and is_shared_fairly(taken, balances)
+    :excess_on_each_item => every i, balance in balances { taken[i] == min(excess, balance) }
+    :cover_rounded => is_fraction(taken.sum(), balances.sum(), 100 - rounded_cover(case), 100)
+      and is_shared_fairly(taken, balances)
+    :wear_rounded_once => is_wear_rounded_once(taken, balances, case)
+    :pence_dropped => taken.sum() < 100
+      and (balances.sum() - taken.sum()) % 100 == 0
+      and is_shared_fairly(taken, balances)
+    :item_left_out(position) => every i, balance in balances {
+      taken[i] == if i == position { balance } else { 0 }
+    }
+  }
+}
+
+// The total is the exact wear to the nearest penny, and each item is less than a penny from its
+// own. One that's rounded up had a larger remainder than any that isn't, or else an equal one and
+// an earlier place.
+spec fn is_wear_rounded_once(taken: [Pence], balances: [Pence], case: Case) -> Bool {
+  require taken.size == case.items.size and balances.size == case.items.size
+
+  is_fraction(taken.sum(), exact_wear(balances, case, balances.size), 1, 100_00)
+    and every up, item in case.items {
+      over = taken[up] * 100_00 - balances[up] * item.wear
+      over.abs() < 100_00 and every down, other in case.items {
+        (won, lost) = (100_00 - over, balances[down] * other.wear - taken[down] * 100_00)
+        if over > 0 and lost >= 0 { won > lost or (won == lost and up < down) }
+      }
+    }
+}
+
+// The wear on the first `count` items, in ten-thousandths of a penny.
+spec fn exact_wear(balances: [Pence], case: Case, count: Int) -> Int {
+  require 0 <= count <= balances.size and balances.size == case.items.size
+
+  if count == 0 { return 0 }
+  exact_wear(balances, case, count - 1) + balances[count - 1] * case.items[count - 1].wear
 }
 
 // The insured part of the full value, to the nearest whole per cent. A half goes up.
 pub fn rounded_cover(case: Case) -> Percent {
+  claim if case.underinsurance() is some(cover) {
+    -cover.full_value
+      < 2 * (result * cover.full_value - 100 * cover.sum_insured)
+      <= cover.full_value
+  }
+
   cover = case.underinsurance() else return 100
   100 - fraction_of(100, cover.full_value - cover.sum_insured, cover.full_value)
 }
@@ -61,15 +105,42 @@ pub type Percent = Int where 0 <= it <= 100
 
 fn take_wear_rounded_once(case: Case, balances: [Pence]) -> List<Pence> {
   require balances.size == case.items.size
+  claim fits_within(result, balances) and is_wear_rounded_once(result, balances, case)
 
   var taken = List<Pence>(), remainders = List<Int>()
   for at, balance in balances {
+    invariant taken.size == at and remainders.size == at
+    invariant taken.sum() * whole_rate + remainders.sum() == exact_wear(balances, case, at)
+    invariant every i in 0..at {
+      taken[i] * whole_rate + remainders[i] == balances[i] * case.items[i].wear
+    }
+
+    invariant every remainder in remainders { 0 <= remainder < whole_rate }
+
     exact = i128(balance) * case.items[at].wear
     taken.push(Int(exact / whole_rate))
     remainders.push(Int(exact % whole_rate))
   }
 
-  for _ in 0..fraction_of(remainders.sum(), 1, whole_rate) {
+  left_over = remainders.sum()
+  for given in 0..fraction_of(left_over, 1, whole_rate) {
+    invariant taken.size == balances.size and remainders.size == balances.size
+    invariant taken.sum() * whole_rate + remainders.sum()
+      == exact_wear(balances, case, balances.size)
+    invariant remainders.sum() == left_over - given * whole_rate
+    invariant every i, item in case.items {
+      taken[i] * whole_rate + remainders[i] == balances[i] * item.wear
+    }
+
+    invariant every remainder in remainders { -whole_rate < remainder < whole_rate }
+    invariant every up, over in remainders {
+      every down, cut in remainders {
+        if over < 0 and cut >= 0 {
+          over + whole_rate > cut or (over + whole_rate == cut and up < down)
+        }
+      }
+    }
+
     most_cut = remainders.find_max_by(remainder => remainder) else panic("there are no items")
     taken[most_cut] += 1
     remainders[most_cut] -= whole_rate

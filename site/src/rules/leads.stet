@@ -1,8 +1,9 @@
 // Looks for a departure from the terms that pays the offer, when no order of them does.
-import ./cases { Case }
+import ./cases { Case, max_items }
 import ./clauses { Clause }
 import ./departures { Departure }
-import ./ledger { Ledger, work_through }
+import ./ledger { Ledger, settle, work_through }
+import ./money { Pence }
 import ./operations { departing_by }
 import ./orders { Order, every_order }
 import ./search { Search }
@@ -20,42 +21,111 @@ pub type Lead {
 }
 
 pub fn Lead.steps(self, case: Case) -> Ledger {
+  claim if @is_true_of(case) { case.offer is some(offer) and result.payable.sum() == offer }
+
   work_through(case, departing_by(@departure, @order))
+}
+
+pub spec fn Lead.is_true_of(self, case: Case) -> Bool {
+  is_match(@departure, @order, case) and 1 <= @matches <= @tried
+}
+
+// No order explains the offer, and this is a departure that's tried and pays it in some order.
+pub spec fn should_be_listed(departure: Departure, case: Case) -> Bool {
+  no_order_explains(case)
+    and is_tried(departure, case)
+    and any order: Order { is_match(departure, order, case) }
+}
+
+spec fn no_order_explains(case: Case) -> Bool {
+  case.items.size <= max_items and case.offer is some(offer) and every order: Order {
+    if is_permutation(order, case.clauses_in_force()) { settle(case, order).payable.sum() != offer }
+  }
+}
+
+spec fn is_tried(departure: Departure, case: Case) -> Bool {
+  match departure {
+    :clause_left_out(clause) => clause != :sum_insured and clause.is_in_force(case)
+    :excess_doubled | :excess_on_each_item => Clause.excess.is_in_force(case)
+    :cover_rounded => Clause.underinsurance.is_in_force(case)
+    :wear_rounded_once => Clause.wear.is_in_force(case)
+    :pence_dropped => true
+    :item_left_out(position) => position < case.items.size <= 50
+  }
+}
+
+spec fn is_match(departure: Departure, order: Order, case: Case) -> Bool {
+  case.items.size <= max_items
+    and is_permutation(order, clauses_kept(departure, case))
+    and case.offer is some(offer)
+    and work_through(case, departing_by(departure, order)).payable.sum() == offer
 }
 
 // Whether there's an offer, and no order explains it.
 pub fn is_unexplained(searched: Search) -> Bool {
+  claim result == no_order_explains(searched.case)
+
   searched.case.offer is not none and searched.trials.all(trial => trial.verdict != :explains)
 }
 
 // The departures that apply to this case, in the sequence in which they're listed.
 pub fn departures_to_try(case: Case) -> List<Departure> {
-  of_clauses: List<Departure> = [
-    :clause_left_out(:wear),
-    :clause_left_out(:limits),
-    :clause_left_out(:underinsurance),
-    :clause_left_out(:excess),
-    :excess_doubled,
-    :excess_on_each_item,
-    :cover_rounded,
-    :wear_rounded_once,
+  claim every departure: Departure { result.has(departure) == is_tried(departure, case) }
+
+  to_leave_out = case.clauses_in_force().filter(clause => clause != :sum_insured)
+  var tried: List<Departure> = to_leave_out.map(clause => :clause_left_out(clause))
+  changes: List<Departure> = [
+    :excess_doubled, :excess_on_each_item, :cover_rounded, :wear_rounded_once,
   ]
-  var tried = of_clauses.filter(it => it.clause() is some(clause) and clause.is_in_force(case))
+  tried.append(changes.filter(it => it.clause() is some(clause) and clause.is_in_force(case)))
   tried.push(:pence_dropped)
-  if case.items.size <= most_items_to_leave_out {
-    for position in 0..case.items.size { tried.push(:item_left_out(position)) }
+  prove every departure: Departure {
+    tried.has(departure) == (is_tried(departure, case) and departure is not :item_left_out(_))
   }
 
-  tried
+  tried + items_to_leave_out(case)
+}
+
+fn items_to_leave_out(case: Case) -> List<Departure> {
+  claim every departure: Departure {
+    result.has(departure) == (is_tried(departure, case) and departure is :item_left_out(_))
+  }
+
+  if case.items.size > most_items_to_leave_out { return [] }
+  each_item: List<Departure> = List.filled_by(case.items.size, position => :item_left_out(position))
+  prove every departure: Departure {
+    if departure is :item_left_out(position) and position < each_item.size {
+      each_item[position] == departure
+    }
+  }
+
+  each_item
 }
 
 pub fn find_leads(searched: Search) -> List<Lead> {
+  claim terminates
+  claim never panics except ["deep recursion"]
+  claim every lead in result {
+    lead.is_true_of(searched.case) and should_be_listed(lead.departure, searched.case)
+  }
+
+  claim every departure: Departure {
+    if should_be_listed(departure, searched.case) {
+      result.any(lead => lead.departure == departure)
+    }
+  }
+
   if not is_unexplained(searched) { return [] }
   departures_to_try(searched.case).filter_map(departure => try_departure(searched.case, departure))
 }
 
 // Returns the lead that would be listed for this departure, if any, without trying the others.
 pub fn lead_for(departure: Departure, searched: Search) -> Lead? {
+  claim (result is not none) == should_be_listed(departure, searched.case)
+  claim if result is some(lead) {
+    lead.departure == departure and lead.is_true_of(searched.case)
+  }
+
   if not is_unexplained(searched) or not departures_to_try(searched.case).has(departure) {
     return none
   }
@@ -64,10 +134,52 @@ pub fn lead_for(departure: Departure, searched: Search) -> Lead? {
 }
 
 fn try_departure(case: Case, departure: Departure) -> Lead? {
+  require case.items.size <= max_items
+  claim terminates
+  claim never panics except ["deep recursion"]
+  claim if result is some(lead) { lead.departure == departure and lead.is_true_of(case) }
+  claim if result is none {
+    every order: Order { not is_match(departure, order, case) }
+  }
+
   offer = try case.offer
-  orders = every_order(case.order().filter(clause => departure != :clause_left_out(clause)))
-  matches = orders.filter(
-    order => work_through(case, departing_by(departure, order)).payable.sum() == offer
-  )
+
+  // These come as in a dictionary, with the clauses numbered in the caseworker's order.
+  orders = every_order(clauses_kept(departure, case))
+  matches = orders.filter(order => amount_paid(case, departure, order) == offer)
   Lead { departure, order: try matches.first(), matches: matches.size, tried: orders.size }
+}
+
+fn amount_paid(case: Case, departure: Departure, order: [Clause]) -> Pence {
+  require case.items.size <= max_items
+  claim terminates
+  claim never panics
+  claim result == work_through(case, departing_by(departure, order)).payable.sum()
+
+  settled = work_through(case, departing_by(departure, order))
+  prove settled.payable.sum() <= settled.claimed.sum()
+  settled.payable.sum()
+}
+
+// The caseworker's order, less any clause that the departure leaves out.
+fn clauses_kept(departure: Departure, case: Case) -> Order {
+  claim every clause: Clause {
+    result.has(clause) == (clause.is_in_force(case) and departure != :clause_left_out(clause))
+  }
+
+  claim result.all_distinct(clause => clause)
+
+  order = case.order()
+  prove order.all_distinct(clause => clause)
+  order.filter(clause => departure != :clause_left_out(clause))
+}
+
+// No departure that's tried pays more than the sum insured, in any order, and none skips a step.
+pub proof fn departs_within_sum_insured(case: Case, departure: Departure, order: Order) {
+  require case.items.size <= max_items and is_tried(departure, case)
+  require is_permutation(order, clauses_kept(departure, case))
+
+  spec steps = departing_by(departure, order)
+  claim work_through(case, steps).operations() == steps
+  claim if case.sum_insured is some(insured) { work_through(case, steps).payable.sum() <= insured }
 }

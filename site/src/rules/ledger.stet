@@ -49,6 +49,8 @@ pub type Ledger {
 
 pub fn Ledger.order(self) -> List<Clause> { @steps.filter_map(step => step.operation.clause()) }
 
+pub spec fn Ledger.operations(self) -> List<Operation> { @steps.map(step => step.operation) }
+
 pub fn Ledger.deducted(self) -> Pence {
   claim result + @payable.sum() == @claimed.sum()
 
@@ -76,10 +78,36 @@ pub fn settle(case: Case, order: [Clause]) -> Ledger {
 // Settles the case by steps that may depart from its terms.
 pub fn work_through(case: Case, operations: [Operation]) -> Ledger {
   require case.items.size <= max_items
+  claim terminates
+  claim never panics
+  claim result.claimed == case.items.map(item => Pence(item.claimed))
+  claim result.claimed.sum() == case.claimed()
+  claim if operations.all_distinct(each => each.clause()) { result.operations() == operations }
+  claim every step in result.steps {
+    operations.has(step.operation) and step.operation.takes(step.taken, step.before, case)
+  }
+
+  claim if case.sum_insured is some(insured) and operations.has(:by_terms(:sum_insured)) {
+    result.payable.sum() <= insured
+  }
 
   claimed = case.items.map(item => Pence(item.claimed))
   var ledger = Ledger { claimed, steps: [], payable: claimed }
-  for operation in operations { ledger.apply(case, operation) }
+  for at, operation in operations {
+    invariant if operations.all_distinct(each => each.clause()) {
+      ledger.operations() == operations[..at]
+    }
+
+    invariant every step in ledger.steps {
+      operations.has(step.operation) and step.operation.takes(step.taken, step.before, case)
+    }
+
+    invariant not operations[..at].has(:by_terms(:sum_insured)) or ledger.has_applied(:sum_insured)
+    invariant ledger.keeps_to_sum_insured(case)
+
+    ledger.apply(case, operation)
+  }
+
   ledger
 }
 

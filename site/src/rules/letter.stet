@@ -4,7 +4,7 @@ import ./cases { Case, Item }
 import ./conclusions { way_to_offer }
 import ./departure_words { step_title, what_was_done }
 import ./findings { findings_of, in_words }
-import ./leads { lead_for }
+import ./leads { lead_for, should_be_listed }
 import ./ledger { Ledger, settle }
 import ./money { pounds }
 import ./search { Search, try_current_order }
@@ -157,6 +157,9 @@ fn the_other_orders(searched: Search, is_explained: Bool) -> List<Block> {
 }
 
 fn the_departure(searched: Search) -> List<Block> {
+  claim (result.size > 0)
+    == (searched.case.choice is some(chosen) and should_be_listed(chosen, searched.case))
+
   case = searched.case
   choice = case.choice else return []
   lead = lead_for(choice, searched) else return []

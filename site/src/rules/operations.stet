@@ -1,5 +1,5 @@
 // What one step of a settlement does.
-import ./cases { Case }
+import ./cases { Case, max_items }
 import ./clauses { Clause, fits_within }
 import ./departures { Departure }
 import ./money { Pence }
@@ -20,7 +20,7 @@ pub fn Operation.id(self) -> Str { @clause()?.name else "extra" }
 // Returns what this takes from each item, given what's left of each.
 pub fn Operation.deductions(self, case: Case, balances: [Pence]) -> List<Pence> {
   require balances.size == case.items.size
-  require balances.sum() <= Int.max_value()
+  require balances.size <= max_items and balances.sum() <= Int.max_value()
   claim terminates
   claim never panics
   claim fits_within(result, balances) and @takes(result, balances, case)
@@ -42,6 +42,9 @@ pub fn by_terms(order: [Clause]) -> List<Operation> { order.map(clause => :by_te
 
 // The steps that apply the clauses in this order, with this one departure from the terms.
 pub fn departing_by(departure: Departure, order: [Clause]) -> List<Operation> {
+  claim if order.all_distinct(clause => clause) { result.all_distinct(step => step.clause()) }
+  claim result.has(:by_terms(:sum_insured)) == order.has(:sum_insured)
+
   own_step = Operation.departing(departure)
   match departure {
     :item_left_out(_) => [own_step] + by_terms(order)

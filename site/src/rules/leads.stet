@@ -146,7 +146,16 @@ fn try_departure(case: Case, departure: Departure) -> Lead? {
 
   // These come as in a dictionary, with the clauses numbered in the caseworker's order.
   orders = every_order(clauses_kept(departure, case))
-  matches = orders.filter(order => amount_paid(case, departure, order) == offer)
+  var matches = List<Order>()
+  for at, order in orders {
+    invariant matches.size <= at and every found in matches { is_match(departure, found, case) }
+    invariant every missed in orders[..at] {
+      matches.size > 0 or not is_match(departure, missed, case)
+    }
+
+    if amount_paid(case, departure, order) == offer { matches.push(order) }
+  }
+
   Lead { departure, order: try matches.first(), matches: matches.size, tried: orders.size }
 }
 

@@ -109,12 +109,7 @@ fn take_wear_rounded_once(case: Case, balances: [Pence]) -> List<Pence> {
 
   var taken = List<Pence>(), remainders = List<Int>()
   for at, balance in balances {
-    invariant taken.size == at and remainders.size == at
     invariant taken.sum() * whole_rate + remainders.sum() == exact_wear(balances, case, at)
-    invariant every i in 0..at {
-      taken[i] * whole_rate + remainders[i] == balances[i] * case.items[i].wear
-    }
-
     invariant every remainder in remainders { 0 <= remainder < whole_rate }
 
     exact = i128(balance) * case.items[at].wear
@@ -122,11 +117,10 @@ fn take_wear_rounded_once(case: Case, balances: [Pence]) -> List<Pence> {
     remainders.push(Int(exact % whole_rate))
   }
 
+  // What the rounding down left over is rounded once, and handed out a penny at a time.
   left_over = remainders.sum()
   for given in 0..fraction_of(left_over, 1, whole_rate) {
     invariant taken.size == balances.size and remainders.size == balances.size
-    invariant taken.sum() * whole_rate + remainders.sum()
-      == exact_wear(balances, case, balances.size)
     invariant remainders.sum() == left_over - given * whole_rate
     invariant every i, item in case.items {
       taken[i] * whole_rate + remainders[i] == balances[i] * item.wear

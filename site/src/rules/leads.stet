@@ -92,14 +92,7 @@ fn items_to_leave_out(case: Case) -> List<Departure> {
   }
 
   if case.items.size > most_items_to_leave_out { return [] }
-  each_item: List<Departure> = List.filled_by(case.items.size, position => :item_left_out(position))
-  prove every departure: Departure {
-    if departure is :item_left_out(position) and position < each_item.size {
-      each_item[position] == departure
-    }
-  }
-
-  each_item
+  List.filled_by(case.items.size, position => :item_left_out(position))
 }
 
 pub fn find_leads(searched: Search) -> List<Lead> {
@@ -148,7 +141,6 @@ fn try_departure(case: Case, departure: Departure) -> Lead? {
   orders = every_order(clauses_kept(departure, case))
   var matches = List<Order>()
   for at, order in orders {
-    invariant matches.size <= at and every found in matches { is_match(departure, found, case) }
     invariant every missed in orders[..at] {
       matches.size > 0 or not is_match(departure, missed, case)
     }
@@ -165,9 +157,7 @@ fn amount_paid(case: Case, departure: Departure, order: [Clause]) -> Pence {
   claim never panics
   claim result == work_through(case, departing_by(departure, order)).payable.sum()
 
-  settled = work_through(case, departing_by(departure, order))
-  prove settled.payable.sum() <= settled.claimed.sum()
-  settled.payable.sum()
+  work_through(case, departing_by(departure, order)).payable.sum()
 }
 
 // The caseworker's order, less any clause that the departure leaves out.

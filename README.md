@@ -1,6 +1,6 @@
 # Settlement Replay
 
-A page for an ombudsman's caseworker. It applies an insurance policy's deductions one clause at a time, and tests whether a different order explains the insurer's offer. It runs in the browser, with no server, and opens on a made-up example.
+A page for an ombudsman's caseworker. It applies an insurance policy's deductions one clause at a time, and tests whether a different order explains the insurer's offer. If none does, it looks for what the insurer may have done differently. It runs in the browser, with no server, and opens on a made-up example.
 
 It's written in Stet, whose pages are experimental. It has only been tried in Chromium, and not with a screen reader.
 
@@ -13,7 +13,7 @@ It's written in Stet, whose pages are experimental. It has only been tried in Ch
 
 1. **The case.** Press *New case*, and enter the offer, the damaged items with their wear, and any category limits, sum insured, full value and excess.
 2. **Replay.** Step through the clauses and watch the money leave each item. Drag a card to reorder it, or press Space on its handle and use the arrows. The keys R, B, N and P rewind, go back, apply the next clause and play.
-3. **Every order.** See what each order pays, and which of them explain the offer. *Replay* makes one your order. With five clauses, the 120 orders are listed a page at a time, nearest the offer first, and those that pay about the same share a dot that counts them.
+3. **Every order.** See what each order pays, and which of them explain the offer. *Replay* makes one your order. With five clauses, the 120 orders are listed a page at a time, nearest the offer first, and those that pay about the same share a dot that counts them. If no order explains the offer, the departures from the terms that pay it are listed, each with *Replay* and *Use in letter*. The example *Flooded flat* has two.
 4. **Letter.** Copy, download or print the calculation for your order, in plain language. If just one of the sum insured and the full value is entered, the letter says before its first step that no reduction is made for underinsurance, and which figure hasn't been given.
 
 The browser keeps one case, which all its tabs share. A tab that has missed another's change, as a sleeping one can, turns down the next change, says so and shows the newest case. Two tabs that save at the same instant can lose a change. *Save file* and *Open file* are for keeping more. Changes can be undone until the page is reloaded, or another tab changes the case.
@@ -58,38 +58,42 @@ The page then tries these *departures* from the terms, one at a time, each in ev
 - A departure is never said to "explain" the offer, and the orders' own findings don't change.
 - A departure's replay is marked as the insurer's possible working, and its cards can't be moved. It changes neither the case nor "Your order pays". A button returns to the caseworker's order, as does any change to the case, including a choice for the letter.
 - A match may be chance, so the letter mentions none until the caseworker chooses one. It then names the departure and gives the steps of the order that's shown. It says that this doesn't follow the terms as entered, and doesn't prove that the insurer worked this way.
-- The choice is saved with the case, in files too, and can be undone. Changing the items, terms or offer clears it, with a notice. Reordering the clauses keeps it, as does changing the reference, customer or insurer. A file or a saved case whose choice wouldn't be listed opens without it.
+- The choice is saved with the case, in files too, and can be undone. Changing the items, terms or offer clears it, with a notice. Reordering the clauses keeps it, as does changing the reference, customer or insurer. A file whose choice wouldn't be listed, or can't be read, opens without it.
+- An item that's left out is given its number too, if another item or a clause has the same name.
 
 ## The rules that it keeps
 
 These are **proved**, for any case of up to 900 million items. Past that, a total could overflow.
 
-- At every step, the amount payable plus all deductions equals the claim to the penny, in total and for each item. Each step starts from what the last one left (`ledger.stet`).
-- No item falls below zero, and no clause applies twice (`ledger.stet`).
-- Whenever a sum insured is entered, no order of the clauses in force ends by paying more than it (`ledger.stet`, `search.stet`).
-- Each step takes what the table above says that its clause does (`clauses.stet`, `ledger.stet`).
+- At every step, in a departure too, the amount payable plus all deductions equals the claim to the penny, in total and for each item. Each step starts from what the last one left (`ledger.stet`).
+- No item falls below zero, and no clause applies twice, whether by its terms or by a departure (`ledger.stet`).
+- Whenever a sum insured is entered, no order of the clauses in force ends by paying more than it, and nor does any departure that's tried (`ledger.stet`, `search.stet`, `leads.stet`).
+- Each step takes what the tables above say that its clause or its departure does (`clauses.stet`, `departures.stet`, `ledger.stet`).
 - Shares add up exactly, each is less than a penny from its true proportion, and the odd pennies go where it says above. Only one way of sharing does all that (`shares.stet`).
 - An order is judged to explain the offer when it pays exactly that, and only then. Otherwise the gap that's given is exact (`search.stet`).
 - The search tries each order of the clauses that are in force once, and nothing else, so it misses no match. A clause that's left out would have taken nothing (`orders.stet`, `search.stet`, `clauses.stet`).
 - Each finding is true: how many orders match, how those start and end, that none pays less or more, the nearest miss, and the range of what's paid. The range is always given. So is the count if there's an offer, and the nearest miss if nothing matches. Of "could come from rounding", what's proved is that the gap is within both bounds above. Counting the figures that were rounded is only tested (`conclusions.stet`).
 - The steps by which the offer can be reached start from the claim, apply each clause in force by its terms, and end at the offer. They're found whenever an order matches (`conclusions.stet`).
+- A departure is listed when no order explains the offer, it's one that the table says to try, and it pays exactly the offer in some order, and only then. The order that's shown pays the offer. Where a departure's own step goes among the others is only tested, as are the list's sequence, its counts, and that the order shown is the first (`leads.stet`).
+- The letter's part on a departure is written just when one is chosen and would be listed. A case that's read from a file has no other kind of choice (`letter.stet`, `case_files.stet`).
 - A case that's read from a file or from the browser has each category spelled one way. Which spellings count as one is only tested. Respelling changes nothing else, and dropping a repeated limit loses no amount. Adding an item keeps a case so, and so does setting a limit for one of its categories, which changes nothing else (`cases.stet`, `case_files.stet`).
 - A clause that comes or goes leaves the others as the caseworker arranged them, and Sum insured is last unless it has been put before another clause (`cases.stet`).
-- Settling a case, trying one order and trying every order all finish, without a panic, unless the browser runs out of memory or stack (`ledger.stet`, `search.stet`). Writing the letter can't go on for ever (`letter.stet`).
+- Settling a case, trying one order, trying every order and trying the departures all finish, without a panic, unless the browser runs out of memory or stack (`ledger.stet`, `search.stet`, `leads.stet`). Writing the letter can't go on for ever (`letter.stet`).
 
 The proofs stop at figures and findings, before those are put into words or drawn. They assume that the calls in a claim return, and `stet prove` names `count_rounded` as one that isn't proved to. It counts the figures that were rounded, and is only tested.
 
 These are **only tested**:
 
 - Reading and writing amounts and case files, which spellings count as one category, and that a clause with no terms is left out.
-- All the wording of the steps, the findings and the letter, that the letter names a missing figure of underinsurance, which of the other findings are given, and that working out the findings and writing the letter don't panic. On generated cases, the findings and the letter's steps and totals are compared with a plain version that shares no code with the rules (`by_hand.tests`).
+- All the wording of the steps, the findings and the letter, that the letter names a missing figure of underinsurance, which of the other findings are given, and that working out the findings and writing the letter don't panic. That includes never saying that a departure explains the offer. On generated cases, the findings, the departures and the letter's steps and totals are compared with a plain version that shares no code with the rules (`by_hand.tests`).
 - Everything on the screen, and that the page hands the rules what was entered. Page tests read back the figures, the tables and both drawings, and compare them with answers that were worked out separately.
 - That the page only changes items and limits by those functions, since a case's type doesn't hold it to one spelling.
+- Replaying a departure, and what keeps or clears the choice of one.
 - Saving, files, undo, two tabs at once, a tab that has missed a change, asking before work is lost, a fresh form for another case, the keys, small screens and a case of 400 items.
 
 It's **checked at run time** that each amount and percentage is in range as it's typed or read, and that a case has no more items than the proofs cover.
 
-Trying all 120 orders takes under a second for 400 items, and about seven seconds for 2,000.
+With five clauses, trying every order and every departure took from 0.5 to 1.4 seconds for 50 items or 400, and about seven seconds for 2,000. Typing and stepping don't run either search.
 
 ## The code
 

@@ -11,7 +11,7 @@ It's written in Stet, whose pages are experimental. It has only been tried in Ch
 
 ## Using it
 
-1. **The case.** Press *New case*, and enter the offer, the damaged items with their wear, and any category limits, sum insured, full value and excess.
+1. **The case.** Press *New case*, and enter the offer, the damaged items with their wear, and any category limits, sum insured, full value and excess. Tick *Agreed*, as you add or edit an item, if the two sides have settled it.
 2. **Replay.** Step through the clauses and watch the money leave each item. Drag a card to reorder it, or press Space on its handle and use the arrows. The keys R, B, N and P rewind, go back, apply the next clause and play.
 3. **Every order.** See what each order pays, and which of them explain the offer. *Replay* makes one your order. With five clauses, the 120 orders are listed a page at a time, nearest the offer first, and those that pay about the same share a dot that counts them. If no order explains the offer, the departures from the terms that pay it are listed, each with *Replay* and *Use in letter*. The example *Flooded flat* has two.
 4. **Letter.** Copy, download or print the calculation for your order, in plain language. If just one of the sum insured and the full value is entered, the letter says before its first step that no reduction is made for underinsurance, and which figure hasn't been given.
@@ -39,6 +39,24 @@ Check these rules against the policy's wording. Each clause works on what the on
 - An insurer that rounds or shares in another way may reach a figure that no order gives. The page shows the nearest order, and never calls it a match. Of two that are equally near, it names the one that pays more. It says that a gap could come from rounding only if a nearest order had to round a figure for each penny of it, and it's at most 5p, or a penny for each item.
 - Spellings that read the same are one category. They may differ in capitals, in the number or kind of their spaces, in the style of an apostrophe or a hyphen, and in marks that can't be seen. An item takes its limit's spelling, or else an earlier item's, whether it's typed or comes from a file. In a file or a saved case, a limit that's given twice for the same amount is one limit. The case is refused if it has two different limits for one category, or a limit with no category.
 - Amounts are in pounds, and each that's entered is under £100 million. A comma may only mark thousands, so "12,50" and "0,500" are refused.
+
+## Agreed items
+
+An item that's marked *Agreed* is entered at its settled figure. It stays in the claim and the amount payable, and the offer includes it. The deductions fall on the other items, which are *disputed*.
+
+| Clause | With agreed items |
+|-|-|
+| Wear | Takes nothing from an agreed item. Its percentage is kept, in case the mark comes off. |
+| Category limits | An agreed item counts towards its category's limit, but the limit cuts only the disputed items, as far as they go. |
+| Underinsurance and Excess | Work on what the disputed items have left. |
+| Sum insured | Counts all the items, and cuts the disputed ones first. If the agreed items alone are over it, they share the rest of the cut. |
+
+- **For the owner to check:** that last row is the only way in which an agreed item is paid less than its figure. The ticket doesn't name the sum insured, and no order may pay more than that, so that rule was kept. The step and the letter say when it happens.
+- Only a disputed item brings Wear or Category limits into force. The other clauses are in force as before, even if everything is agreed.
+- The departures spare an agreed item too, and it's never the item left out. Dropped pence are still those of the whole total, and come off the disputed items, as far as they go.
+- Agreed items count among the 50 past which leaving one out isn't tried. They're never among the figures that had to be rounded, unless they share the sum insured's cut.
+- The list of items, the ledger and the letter show which items are agreed. Each step's working gives the figures that it used, and ends with the whole total.
+- Setting or removing the mark is a change to the items. It's saved, in files too, and can be undone. Older files open with nothing agreed.
 
 ## When no order explains the offer
 

@@ -1,6 +1,6 @@
 // A slow, plain way to settle a case, and small cases to try it on. It's written from README.md's
-// "How it calculates" and "When no order explains the offer", and has to share no code with the
-// rules that it checks.
+// "How it calculates", "Agreed items" and "When no order explains the offer", and has to share no
+// code with the rules that it checks.
 import random
 import ./cases { Case, Item }
 import ./clauses { Clause }
@@ -8,7 +8,7 @@ import ./departures { Departure }
 import ./money { Amount }
 
 // The figures come from a few small numbers, so that ties, odd pennies and exact matches are
-// common.
+// common. About half of the cases have agreed items.
 pub fn small_case(seed: u32) -> Case {
   var rng = random.new(seed), case = Case {}
   unit = [1, 7, 10_00, 1_234_567_89][rng.below(4)]
@@ -31,6 +31,10 @@ pub fn small_case(seed: u32) -> Case {
   if rng.below(8) > 0 { case.sum_insured = cover * rng.below(8) }
   if rng.below(8) > 0 { case.full_value = cover * rng.below(12) }
   if rng.below(8) > 0 { case.excess = unit * rng.below(12) }
+  if rng.below(3) > 0 {
+    for edit item in case.items { item.is_agreed = rng.below(5) < 2 }
+  }
+
   orders = orders_of(case)
   case.arrangement = orders[rng.below(orders.size)]
   slip = [0, 0, 0, 0, 0, 1, -1, 5, -5, 6, -6, 50_00][rng.below(12)]
@@ -60,31 +64,33 @@ pub fn left_after(case: Case, order: [Clause]) -> List<Int> {
 
 fn go_on_from(start: [Int], case: Case, order: [Clause]) -> List<Int> {
   var left = start.list()
-  everything = List.filled_by(left.size, i => i)
+  disputed = positions(case, item => not item.is_agreed)
   for clause in order {
     match clause {
-      :wear => for i, item in case.items { left[i] -= rounded(left[i], item.wear, 100_00) }
+      :wear => for i in disputed { left[i] -= rounded(left[i], case.items[i].wear, 100_00) }
       :limits => for category, limit in case.limits {
-        members = everything.filter(i => case.items[i].category == category)
-        over = members.sum(i => left[i]) - limit
-        if over > 0 { take_off(edit left, members, over) }
+        over = positions(case, item => item.category == category).sum(i => left[i]) - limit
+        take_up_to(edit left, disputed.filter(i => case.items[i].category == category), over)
       }
       :underinsurance => if (case.sum_insured, case.full_value) is (some(insured), some(value)) {
-        reduction = rounded(left.sum(), value - insured, value)
-        take_off(edit left, everything, reduction)
+        reduction = rounded(disputed.sum(i => left[i]), value - insured, value)
+        take_off(edit left, disputed, reduction)
       }
-      :excess => {
-        borne = min(case.excess else 0, left.sum())
-        take_off(edit left, everything, borne)
-      }
-      :sum_insured => if case.sum_insured is some(insured) and left.sum() > insured {
-        over = left.sum() - insured
-        take_off(edit left, everything, over)
+      :excess => take_up_to(edit left, disputed, case.excess else 0)
+      :sum_insured => if case.sum_insured is some(insured) {
+        for members in [disputed, positions(case, item => item.is_agreed)] {
+          over = left.sum() - insured
+          take_up_to(edit left, members, over)
+        }
       }
     }
   }
 
   left
+}
+
+fn positions(case: Case, is_wanted: fn(Item) -> Bool) -> List<Int> {
+  List.filled_by(case.items.size, i => Int(i)).filter(i => is_wanted(case.items[i]))
 }
 
 // Each departure that's tried on a small case, in the sequence in which they're listed.
@@ -189,22 +195,27 @@ pub fn roundings(case: Case, order: [Clause]) -> Int {
   for at, clause in order {
     left = left_after(case, order[..at])
     for i, item in case.items {
+      if item.is_agreed and clause != :sum_insured { continue }
+
+      // The items that share a deduction with this one, and what they have between them.
+      peers = positions(case, other => {
+        other.is_agreed == item.is_agreed and (clause != :limits or other.category == item.category)
+      })
+
+      held = peers.sum(j => left[j])
       (part, whole) = match clause {
         :wear => (Int(item.wear), 100_00)
         :limits => {
           limit = case.limits.get(item.category) else continue
-          together = List
-            .filled_by(left.size, j => if case.items[j].category == item.category {
-              left[j]
-            } else {
-              0
-            })
-            .sum()
-          (max(together - limit, 0), together)
+          together = positions(case, other => other.category == item.category).sum(j => left[j])
+          (min(together - limit, held), held)
         }
         :underinsurance => (Int(case.sum_insured else 0), Int(case.full_value else 0))
-        :excess => (min(case.excess else 0, left.sum()), left.sum())
-        :sum_insured => (max(left.sum() - (case.sum_insured else left.sum()), 0), left.sum())
+        :excess => (min(case.excess else 0, held), held)
+        :sum_insured => {
+          counted = if item.is_agreed { held } else { left.sum() }
+          (min(counted - (case.sum_insured else counted), held), held)
+        }
       }
 
       if part > 0 and i128(left[i]) * part % whole != 0 { count += 1 }
@@ -215,9 +226,10 @@ pub fn roundings(case: Case, order: [Clause]) -> Int {
 }
 
 fn has_terms(case: Case, clause: Clause) -> Bool {
+  disputed = case.items.filter(item => not item.is_agreed)
   match clause {
-    :wear => case.items.sum(item => Int(item.wear)) != 0
-    :limits => case.limits.any((category, _) => case.items.any(item => item.category == category))
+    :wear => disputed.sum(item => Int(item.wear)) != 0
+    :limits => case.limits.any((category, _) => disputed.any(item => item.category == category))
     :underinsurance => case.sum_insured is some(insured) and insured < (case.full_value else 0)
     :excess => case.excess is some(excess) and excess != 0
     :sum_insured => case.sum_insured is some(insured) and pays(case, []) > insured
@@ -227,6 +239,11 @@ fn has_terms(case: Case, clause: Clause) -> Bool {
 fn rounded(amount: Int, part: Int, whole: Int) -> Int {
   exact = i128(amount) * part
   Int(exact / whole) + if 2 * (exact % whole) > whole { 1 } else { 0 }
+}
+
+fn take_up_to(edit left: List<Int>, members: [Int], most: Int) {
+  held = members.sum(i => left[i])
+  if most > 0 { take_off(edit left, members, min(most, held)) }
 }
 
 fn take_off(edit left: List<Int>, members: [Int], amount: Int) {

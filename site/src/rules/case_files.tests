@@ -23,6 +23,14 @@ test "a case from before the sum insured was a clause opens with it last" {
   }
 }
 
+test "a case from before an item could be agreed opens with nothing agreed" {
+  kept = `{"items":[{"name":"Sofa","category":"","claimed":100000,"wear":2000},`
+    + `{"name":"Lamp","category":"","claimed":50000,"wear":0}],"excess":10000}`
+  for opened in [read_kept_case(kept), read_case(write_kept_text(kept))] {
+    expect opened == sofa_and_lamp(none)
+  }
+}
+
 test "other files are refused" {
   expect read_case(each("", "[]", `{}`, `{"name":"package"}`)) is none
 }

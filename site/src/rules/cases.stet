@@ -6,8 +6,15 @@ import ./departures { Departure }
 import ./money { Amount, Pence, Rate }
 import ./orders { Order }
 
-// `category` is empty for an item that has none.
-pub data Item { name: Text, category: Text = "", claimed: Amount, wear: Rate = 0 }
+// `category` is empty for an item that has none. If the two sides have agreed an item, `claimed` is
+// the settled figure. Any other item is disputed.
+pub data Item {
+  name: Text,
+  category: Text = "",
+  claimed: Amount,
+  wear: Rate = 0,
+  is_agreed: Bool = false,
+}
 
 pub data Case {
   reference: Text = "",
@@ -283,4 +290,28 @@ pub fn Case.only_in(self, category: Str, amounts: [Pence]) -> List<Pence> {
   }
 
   List.filled_by(amounts.size, i => if @items[i].category == category { amounts[i] } else { 0 })
+}
+
+// Given an amount for each item, keeps those of the disputed items and makes the others zero.
+pub fn Case.only_disputed(self, amounts: [Pence]) -> List<Pence> {
+  require amounts.size == @items.size
+  claim result.size == amounts.size and result.sum() <= amounts.sum()
+  claim every i, item in @items {
+    result[i] == if item.is_agreed { 0 } else { amounts[i] }
+  }
+
+  List.filled_by(amounts.size, i => if @items[i].is_agreed { 0 } else { amounts[i] })
+}
+
+// The same, for the agreed items.
+pub fn Case.only_agreed(self, amounts: [Pence]) -> List<Pence> {
+  require amounts.size == @items.size
+  claim result.size == amounts.size
+  claim every i, item in @items {
+    result[i] == if item.is_agreed { amounts[i] } else { 0 }
+  }
+
+  claim result.sum() + @only_disputed(amounts).sum() == amounts.sum()
+
+  List.filled_by(amounts.size, i => if @items[i].is_agreed { amounts[i] } else { 0 })
 }

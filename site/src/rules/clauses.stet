@@ -17,8 +17,8 @@ pub table Clause | title: Str        | phrase: Str {
 // Whether the case has terms for this clause. It may still take nothing in some orders.
 pub fn Clause.is_in_force(self, case: Case) -> Bool {
   match self {
-    :wear => case.items.any(item => item.wear > 0)
-    :limits => case.items.any(item => case.limits.has(item.category))
+    :wear => case.items.any(item => not item.is_agreed and item.wear > 0)
+    :limits => case.items.any(item => not item.is_agreed and case.limits.has(item.category))
     :underinsurance => case.underinsurance() is not none
     :excess => (case.excess else 0) > 0
     :sum_insured => case.ceiling() is not none
@@ -39,10 +39,10 @@ pub fn Clause.deductions(self, case: Case, balances: [Pence]) -> List<Pence> {
   }
 
   match self {
-    :wear => take_wear(case, balances)
+    :wear => take_wear(case, case.only_disputed(balances))
     :limits => take_over_limits(case, balances)
-    :underinsurance => take_underinsurance(case, balances)
-    :excess => take_excess(case, balances)
+    :underinsurance => take_underinsurance(case, case.only_disputed(balances))
+    :excess => take_excess(case, case.only_disputed(balances))
     :sum_insured => take_over_sum_insured(case, balances)
   }
 }
@@ -50,10 +50,10 @@ pub fn Clause.deductions(self, case: Case, balances: [Pence]) -> List<Pence> {
 // Whether `taken` is what the policy's terms say that this clause takes from those balances.
 pub spec fn Clause.takes(self, taken: [Pence], balances: [Pence], case: Case) -> Bool {
   balances.size == case.items.size and fits_within(taken, balances) and match self {
-    :wear => is_wear(taken, balances, case)
+    :wear => is_wear(taken, case.only_disputed(balances), case)
     :limits => is_over_limits(taken, balances, case)
-    :underinsurance => is_uninsured_part(taken, balances, case)
-    :excess => is_excess(taken, balances, case)
+    :underinsurance => is_uninsured_part(taken, case.only_disputed(balances), case)
+    :excess => is_excess(taken, case.only_disputed(balances), case)
     :sum_insured => is_over_sum_insured(taken, balances, case)
   }
 }
@@ -64,13 +64,19 @@ spec fn is_wear(taken: [Pence], balances: [Pence], case: Case) -> Bool {
   every i, item in case.items { is_fraction(taken[i], balances[i], item.wear, 100_00) }
 }
 
-// A category loses just what it's over its limit by, and an item with no limit loses nothing.
+// A category loses just what it's over its limit by, as far as its disputed items go, and an item
+// with no limit loses nothing.
 spec fn is_over_limits(taken: [Pence], balances: [Pence], case: Case) -> Bool {
   require taken.size == case.items.size and balances.size == case.items.size
 
   (every i, item in case.items { case.limits.has(item.category) or taken[i] == 0 })
     and every category, limit in case.limits {
-      is_cut_to(limit, case.only_in(category, taken), case.only_in(category, balances))
+      is_cut_towards(
+        limit,
+        case.only_in(category, taken),
+        case.only_in(category, case.only_disputed(balances)),
+        case.only_in(category, balances).sum(),
+      )
     }
 }
 
@@ -89,9 +95,14 @@ spec fn is_excess(taken: [Pence], balances: [Pence], case: Case) -> Bool {
 }
 
 // The items together lose just what they're over the sum insured by, if the claim was ever over it.
+// The agreed ones lose only what they're over it by on their own.
 spec fn is_over_sum_insured(taken: [Pence], balances: [Pence], case: Case) -> Bool {
+  require taken.size == case.items.size and balances.size == case.items.size
+
   if case.sum_insured is some(insured) and case.items.sum(item => Int(item.claimed)) > insured {
-    is_cut_to(insured, taken, balances)
+    taken.sum() == max(balances.sum() - insured, 0)
+      and is_shared_fairly(case.only_disputed(taken), case.only_disputed(balances))
+      and is_cut_to(insured, case.only_agreed(taken), case.only_agreed(balances))
   } else {
     every amount in taken { amount == 0 }
   }
@@ -101,6 +112,13 @@ spec fn is_cut_to(limit: Int, cut: [Pence], balances: [Pence]) -> Bool {
   fits_within(cut, balances)
     and is_shared_fairly(cut, balances)
     and cut.sum() == max(balances.sum() - limit, 0)
+}
+
+// `total` counts the agreed items too, but only the disputed ones are cut.
+spec fn is_cut_towards(limit: Int, cut: [Pence], disputed: [Pence], total: Int) -> Bool {
+  fits_within(cut, disputed)
+    and is_shared_fairly(cut, disputed)
+    and cut.sum() == min(max(total - limit, 0), disputed.sum())
 }
 
 pub spec fn fits_within(taken: [Pence], balances: [Pence]) -> Bool {
@@ -131,7 +149,12 @@ fn take_over_limits(case: Case, balances: [Pence]) -> List<Pence> {
     invariant every i, item in case.items { case.limits.has(item.category) or taken[i] == 0 }
     invariant every name, most in case.limits {
       if groups.has(name) and not _rest.has(name) {
-        is_cut_to(most, case.only_in(name, taken), case.only_in(name, balances))
+        is_cut_towards(
+          most,
+          case.only_in(name, taken),
+          case.only_in(name, case.only_disputed(balances)),
+          case.only_in(name, balances).sum(),
+        )
       }
     }
 
@@ -172,11 +195,19 @@ fn cut_category(
   proved require are_members(members, category, case)
   claim taken.size == balances.size
   claim every i, item in case.items { item.category == category or taken[i] == (old taken)[i] }
-  claim is_cut_to(limit, case.only_in(category, taken), case.only_in(category, balances))
+  claim is_cut_towards(
+    limit,
+    case.only_in(category, taken),
+    case.only_in(category, case.only_disputed(balances)),
+    case.only_in(category, balances).sum(),
+  )
 
-  own = members.map(i => balances[i])
-  proof zeros_add_nothing(own, members, case.only_in(category, balances))
-  cut = share_out(max(own.sum() - limit, 0), own)
+  counted = members.map(i => balances[i])
+  own: List<Pence> = members.map(i => if case.items[i].is_agreed { 0 } else { balances[i] })
+  spec disputed = case.only_in(category, case.only_disputed(balances))
+  proof zeros_add_nothing(counted, members, case.only_in(category, balances))
+  proof zeros_add_nothing(own, members, disputed)
+  cut = share_out(min(max(counted.sum() - limit, 0), own.sum()), own)
   for at, i in members {
     invariant taken.size == balances.size
     invariant every done in 0..at { taken[members[done]] == cut[done] }
@@ -188,13 +219,7 @@ fn cut_category(
   }
 
   proof zeros_add_nothing(cut, members, case.only_in(category, taken))
-  proof zeros_bear_nothing(
-    cut,
-    own,
-    members,
-    case.only_in(category, taken),
-    case.only_in(category, balances),
-  )
+  proof zeros_bear_nothing(cut, own, members, case.only_in(category, taken), disputed)
 }
 
 // The reduction is rounded once, on the total, as it would be by hand.
@@ -212,9 +237,14 @@ fn take_excess(case: Case, balances: [Pence]) -> List<Pence> {
   share_out(min(case.excess else 0, balances.sum()), balances)
 }
 
+// No policy pays more than its sum insured, so this is the one clause that may cut an agreed item.
 fn take_over_sum_insured(case: Case, balances: [Pence]) -> List<Pence> {
+  require balances.size == case.items.size
   claim fits_within(result, balances) and is_over_sum_insured(result, balances, case)
 
   ceiling = case.ceiling() else return List.filled(balances.size, 0)
-  share_out(max(balances.sum() - ceiling, 0), balances)
+  (disputed, agreed) = (case.only_disputed(balances), case.only_agreed(balances))
+  from_disputed = share_out(min(max(balances.sum() - ceiling, 0), disputed.sum()), disputed)
+  from_agreed = share_out(max(agreed.sum() - ceiling, 0), agreed)
+  List.filled_by(balances.size, i => from_disputed[i] + from_agreed[i])
 }

@@ -2,6 +2,7 @@ import ./by_hand
 import ./cases { Case }
 import ./examples { Example }
 import ./orders { Order }
+import ./samples
 
 fn sentences(case: Case) -> List<Text> {
   found = findings_of(Search(case))
@@ -78,6 +79,20 @@ test "a gap isn't put down to rounding if nothing was rounded" {
   expect sentences(Case { items, excess: 350_00, offer: 31_146_50 })[1..3] == [
     "The nearest that these terms come is £31,150.00, which is £3.50 more than the offer.",
     "The offer is less than these terms pay in any order.",
+  ]
+}
+
+test "an agreed item leaves no room for rounding" {
+  book = cases.Item { name: "Book", claimed: 10_05, wear: 10_00 }
+  items = [book] + List.filled(9, cases.Item { ..book, is_agreed: true })
+  expect sentences(Case { items, offer: 99_49 })[2].contains("could come from rounding")
+  expect not sentences(Case { items, offer: 99_48 })[2].contains("rounding")
+}
+
+test "an offer includes the agreed items" {
+  expect sentences(samples.sofa_and_agreed_lamp(1_220_00))[..2] == [
+    "One of the 2 orders explains the offer of £1,220.00.",
+    "It applies the excess, then the deduction for wear.",
   ]
 }
 

@@ -1,5 +1,6 @@
 import ./by_hand
 import ./examples { Example }
+import ./samples { sofa_and_agreed_lamp, sofa_and_lamp, with_agreed }
 
 test "each clause works on what the last one left" {
   ledger = settle(Example.burst_pipe.case(), [:wear, :limits, :underinsurance, :excess])
@@ -72,4 +73,53 @@ test "wherever a replay stops, each item has what it would by hand" (seed: u32) 
     payable = settle(case, case.order()[..applied]).payable.map(amount => Int(amount))
     expect payable == by_hand.left_after(case, case.arrangement[..applied])
   }
+}
+
+test "wear and the excess fall on the disputed item, in either order" {
+  case = sofa_and_agreed_lamp(none)
+  ledger = settle(case, [:wear, :excess])
+  expect ledger.steps.map(step => step.taken) == [[200_00, 0], [100_00, 0]]
+  expect ledger.payable == [700_00, 500_00]
+  expect settle(case, [:excess, :wear]).payable == [720_00, 500_00]
+}
+
+test "an agreed item's wear isn't in force" {
+  case = with_agreed(sofa_and_lamp(none), ["Sofa"])
+  expect case.order() == [Clause.excess]
+  expect settle(case, case.order()).payable == [1_000_00, 400_00]
+}
+
+test "an agreed item counts towards its limit, which cuts the others as far as they go" {
+  expect settle(samples.jewellery(1_200_00), [:limits]).payable == [1_200_00, 200_00, 100_00]
+  expect settle(samples.jewellery(1_800_00), [:limits]).payable == [1_800_00, 0, 0]
+}
+
+test "a limit isn't in force for agreed items alone" {
+  case = with_agreed(samples.jewellery(1_800_00), ["Ring", "Necklace", "Watch"])
+  expect case.order().is_empty()
+}
+
+test "underinsurance works on what's in dispute" {
+  expect taken_and_paid(samples.carpet_and_agreed_television(), [:underinsurance, :excess])
+    == ([2_708_33, 250_00], 7_842_17)
+}
+
+test "the excess stops at what's in dispute, which may be nothing" {
+  case = samples.agreed_sofa_and_small_lamp()
+  expect taken_and_paid(case, case.order()) == ([60_00], 1_000_00)
+  settled = with_agreed(case, ["Sofa", "Lamp"])
+  expect taken_and_paid(settled, settled.order()) == ([0], 1_060_00)
+}
+
+test "the sum insured cuts agreed items only if they're over it on their own" {
+  paid = [1_100_00, 900_00, 899_99, 600_00].map(insured => {
+    settle(samples.partly_agreed_study(insured), [:sum_insured]).payable
+  })
+
+  expect paid == [
+    [600_00, 150_00, 300_00, 50_00],
+    [600_00, 0, 300_00, 0],
+    [599_99, 0, 300_00, 0],
+    [400_00, 0, 200_00, 0],
+  ]
 }

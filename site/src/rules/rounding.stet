@@ -12,17 +12,20 @@ pub fn count_rounded(case: Case, order: [Clause]) -> Int {
 
 fn rounded_in(step: Step, case: Case) -> Int {
   :by_terms(clause) = step.operation else panic("an order keeps to the terms")
+  disputed = case.only_disputed(step.before)
   match clause {
-    :wear => count_inexact(step.taken, step.before, i => (case.items[i].wear, whole_rate))
+    :wear => count_inexact(step.taken, disputed, i => (case.items[i].wear, whole_rate))
     :limits => case.limits.keys().sum(category => {
-      rounded_shares(case.only_in(category, step.taken), case.only_in(category, step.before))
+      rounded_shares(case.only_in(category, step.taken), case.only_in(category, disputed))
     })
     :underinsurance => {
       cover = case.underinsurance() else panic("underinsurance isn't in force")
       uninsured = cover.full_value - cover.sum_insured
-      count_inexact(step.taken, step.before, _ => (uninsured, cover.full_value))
+      count_inexact(step.taken, disputed, _ => (uninsured, cover.full_value))
     }
-    :excess | :sum_insured => rounded_shares(step.taken, step.before)
+    :excess => rounded_shares(step.taken, disputed)
+    :sum_insured => rounded_shares(case.only_disputed(step.taken), disputed)
+      + rounded_shares(case.only_agreed(step.taken), case.only_agreed(step.before))
   }
 }
 

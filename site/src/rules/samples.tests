@@ -32,3 +32,50 @@ pub fn with_clock(others: Size, offer: Amount) -> Case {
   cups = List.filled(others, Item { name: "Cup", claimed: 10_00 })
   Case { items: cups + [Item { name: "Clock", claimed: 75_00 }], offer }
 }
+
+// Marks the items that have these names.
+pub fn with_agreed(take case: Case, names: [Str]) -> Case {
+  for edit item in case.items { item.is_agreed = names.has(item.name) }
+  case
+}
+
+pub fn sofa_and_agreed_lamp(offer: Amount?) -> Case { with_agreed(sofa_and_lamp(offer), ["Lamp"]) }
+
+// The limit is £1,500, and the disputed items come to £900.
+pub fn jewellery(agreed_ring: Amount) -> Case {
+  items = [
+    Item { name: "Ring", category: "Jewellery", claimed: agreed_ring, is_agreed: true },
+    Item { name: "Necklace", category: "Jewellery", claimed: 600_00 },
+    Item { name: "Watch", category: "Jewellery", claimed: 300_00 },
+  ]
+  Case { items, limits: Map.of_pairs([("Jewellery", 1_500_00)]) }
+}
+
+// Underinsurance and then the excess pay £7,842.17.
+pub fn carpet_and_agreed_television() -> Case {
+  items = [
+    Item { name: "Carpet", claimed: 10_000_00 },
+    Item { name: "Television", claimed: 800_50, is_agreed: true },
+  ]
+  Case { items, sum_insured: 35_000_00, full_value: 48_000_00, excess: 250_00 }
+}
+
+// The excess is more than what's in dispute.
+pub fn agreed_sofa_and_small_lamp() -> Case {
+  items = [
+    Item { name: "Sofa", claimed: 1_000_00, is_agreed: true },
+    Item { name: "Lamp", claimed: 60_00 },
+  ]
+  Case { items, excess: 100_00 }
+}
+
+// The agreed items come to £900, and the disputed ones to £400.
+pub fn partly_agreed_study(sum_insured: Amount) -> Case {
+  items = [
+    Item { name: "Desk", claimed: 600_00, is_agreed: true },
+    Item { name: "Rug", claimed: 300_00 },
+    Item { name: "Chair", claimed: 300_00, is_agreed: true },
+    Item { name: "Lamp", claimed: 100_00 },
+  ]
+  Case { items, sum_insured }
+}

@@ -104,7 +104,10 @@ pub fn departures_of(case: Case) -> List<Departure> {
   if has_terms(case, :underinsurance) { tried.push(:cover_rounded) }
   if has_terms(case, :wear) { tried.push(:wear_rounded_once) }
   tried.push(:pence_dropped)
-  for position in 0..case.items.size { tried.push(:item_left_out(position)) }
+  for position, item in case.items {
+    if not item.is_agreed { tried.push(:item_left_out(position)) }
+  }
+
   tried
 }
 
@@ -118,7 +121,7 @@ pub fn orders_with(departure: Departure, case: Case) -> List<List<Clause>> {
 pub fn trail(departure: Departure, case: Case, order: [Clause]) -> List<List<Int>> {
   var left = left_after(case, [])
   var stages: List<List<Int>> = [left]
-  everything = List.filled_by(left.size, i => i)
+  disputed = positions(case, item => not item.is_agreed)
   if departure is :item_left_out(position) {
     left[position] = 0
     stages.push(left)
@@ -127,21 +130,20 @@ pub fn trail(departure: Departure, case: Case, order: [Clause]) -> List<List<Int
   for clause in order {
     excess = Int(case.excess else 0)
     match (departure, clause) {
-      (:excess_doubled, :excess) => {
-        borne = min(excess + excess, left.sum())
-        take_off(edit left, everything, borne)
-      }
-      (:excess_on_each_item, :excess) => left = left.map(amount => max(amount - excess, 0))
+      (:excess_doubled, :excess) => take_up_to(edit left, disputed, excess + excess)
+      (:excess_on_each_item, :excess) => for i in disputed { left[i] = max(left[i] - excess, 0) }
       (:cover_rounded, :underinsurance) => {
         (insured, value) = (Int(case.sum_insured else 0), Int(case.full_value else 0))
-        reduction = rounded(left.sum(), 100 - (200 * insured + value) / (2 * value), 100)
-        take_off(edit left, everything, reduction)
+        percent = 100 - (200 * insured + value) / (2 * value)
+        reduction = rounded(disputed.sum(i => left[i]), percent, 100)
+        take_off(edit left, disputed, reduction)
       }
       (:wear_rounded_once, :wear) => {
-        exact = everything.map(i => left[i] * case.items[i].wear)
+        var exact = List.filled(left.size, 0)
+        for i in disputed { exact[i] = left[i] * case.items[i].wear }
         odd_pennies = rounded(exact.sum(), 1, 100_00) - exact.sum(wear => wear / 100_00)
         for i, wear in exact { left[i] -= wear / 100_00 }
-        in_turn = everything.sorted_by(i => (-(exact[i] % 100_00), i))
+        in_turn = disputed.sorted_by(i => (-(exact[i] % 100_00), i))
         for i in in_turn[..odd_pennies] { left[i] -= 1 }
       }
       else => left = go_on_from(left, case, [clause])
@@ -152,7 +154,7 @@ pub fn trail(departure: Departure, case: Case, order: [Clause]) -> List<List<Int
 
   if departure == :pence_dropped {
     pence = left.sum() - left.sum() / 100 * 100
-    take_off(edit left, everything, pence)
+    take_up_to(edit left, disputed, pence)
     stages.push(left)
   }
 

@@ -102,6 +102,7 @@ test "a choice that pays the offer is still dropped if it wouldn't be tried" {
     Case { ..with_clock(50, 500_00), choice: :item_left_out(50) },
     Case { ..with_clock(1, 85_00), sum_insured: 50_00, choice: :clause_left_out(:sum_insured) },
     Case { ..sofa_and_lamp(1_200_00), choice: :pence_dropped },
+    Case { ..samples.sofa_and_agreed_lamp(720_00), choice: :item_left_out(1) },
   )
   expect read_case(write_case(case)) == Case { ..case, choice: none }
 }

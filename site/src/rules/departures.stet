@@ -32,34 +32,36 @@ pub fn Departure.deductions(self, case: Case, balances: [Pence]) -> List<Pence> 
   claim @takes(result, balances, case)
 
   excess: Pence = case.excess else 0
+  disputed = case.only_disputed(balances)
   match self {
     :clause_left_out(_) => List.filled(balances.size, 0)
-    :excess_doubled => share_out(min(2 * excess, balances.sum()), balances)
-    :excess_on_each_item => balances.map(balance => min(excess, balance))
+    :excess_doubled => share_out(min(2 * excess, disputed.sum()), disputed)
+    :excess_on_each_item => disputed.map(balance => min(excess, balance))
     :cover_rounded =>
-      share_out(fraction_of(balances.sum(), 100 - rounded_cover(case), 100), balances)
-    :wear_rounded_once => take_wear_rounded_once(case, balances)
-    :pence_dropped => share_out(balances.sum() % 100, balances)
+      share_out(fraction_of(disputed.sum(), 100 - rounded_cover(case), 100), disputed)
+    :wear_rounded_once => take_wear_rounded_once(case, disputed)
+    :pence_dropped => share_out(min(balances.sum() % 100, disputed.sum()), disputed)
     :item_left_out(position) =>
-      List.filled_by(balances.size, i => if i == position { balances[i] } else { 0 })
+      List.filled_by(balances.size, i => if i == position { disputed[i] } else { 0 })
   }
 }
 
 // Whether `taken` is what README.md says that this departure's step takes from those balances.
 pub spec fn Departure.takes(self, taken: [Pence], balances: [Pence], case: Case) -> Bool {
+  if balances.size != case.items.size { return false }
   excess = case.excess else 0
-  balances.size == case.items.size and fits_within(taken, balances) and match self {
+  disputed = case.only_disputed(balances)
+  fits_within(taken, disputed) and match self {
     :clause_left_out(_) => taken.sum() == 0
     :excess_doubled =>
-      taken.sum() == min(2 * excess, balances.sum()) and is_shared_fairly(taken, balances)
-    :excess_on_each_item => every i, balance in balances { taken[i] == min(excess, balance) }
-    :cover_rounded => is_fraction(taken.sum(), balances.sum(), 100 - rounded_cover(case), 100)
-      and is_shared_fairly(taken, balances)
-    :wear_rounded_once => is_wear_rounded_once(taken, balances, case)
-    :pence_dropped => taken.sum() < 100
-      and (balances.sum() - taken.sum()) % 100 == 0
-      and is_shared_fairly(taken, balances)
-    :item_left_out(position) => every i, balance in balances {
+      taken.sum() == min(2 * excess, disputed.sum()) and is_shared_fairly(taken, disputed)
+    :excess_on_each_item => every i, balance in disputed { taken[i] == min(excess, balance) }
+    :cover_rounded => is_fraction(taken.sum(), disputed.sum(), 100 - rounded_cover(case), 100)
+      and is_shared_fairly(taken, disputed)
+    :wear_rounded_once => is_wear_rounded_once(taken, disputed, case)
+    :pence_dropped =>
+      taken.sum() == min(balances.sum() % 100, disputed.sum()) and is_shared_fairly(taken, disputed)
+    :item_left_out(position) => every i, balance in disputed {
       taken[i] == if i == position { balance } else { 0 }
     }
   }

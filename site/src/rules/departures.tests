@@ -40,6 +40,12 @@ test "wear that's rounded once favours the largest remainder, and the customer k
   expect Departure.wear_rounded_once.deductions(case, [14, 18, 14]) == [2, 2, 1]
 }
 
+test "dropped pence come off the disputed items, as far as they go" {
+  items = [true, false, false].map(is_agreed => Item { name: "Pin", claimed: 0, is_agreed })
+  expect Departure.pence_dropped.deductions(Case { items }, [5_90, 30, 10]) == [0, 23, 7]
+  expect Departure.pence_dropped.deductions(Case { items }, [5_50, 30, 10]) == [0, 30, 10]
+}
+
 test "each step of each departure leaves each item what it would by hand" (seed: u32) {
   case = by_hand.small_case(seed)
   var rng = random.new(seed)

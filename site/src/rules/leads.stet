@@ -50,7 +50,8 @@ spec fn is_tried(departure: Departure, case: Case) -> Bool {
     :cover_rounded => Clause.underinsurance.is_in_force(case)
     :wear_rounded_once => Clause.wear.is_in_force(case)
     :pence_dropped => true
-    :item_left_out(position) => position < case.items.size <= 50
+    :item_left_out(position) =>
+      position < case.items.size <= 50 and not case.items[position].is_agreed
   }
 }
 
@@ -92,7 +93,8 @@ fn items_to_leave_out(case: Case) -> List<Departure> {
   }
 
   if case.items.size > most_items_to_leave_out { return [] }
-  List.filled_by(case.items.size, position => :item_left_out(position))
+  positions: List<Size> = List.filled_by(case.items.size, i => i)
+  positions.filter(i => not case.items[i].is_agreed).map(i => :item_left_out(i))
 }
 
 pub fn find_leads(searched: Search) -> List<Lead> {

@@ -2,7 +2,7 @@ import ./by_hand
 import ./cases { Item }
 import ./departure_words { title_of }
 import ./money { Amount, figure }
-import ./samples { house_fire, sofa_and_lamp, with_clock }
+import ./samples { house_fire, sofa_and_agreed_lamp, sofa_and_lamp, with_agreed, with_clock }
 
 // Each lead, with what its steps take.
 fn listed(case: Case, offer: Amount?) -> List<Text> {
@@ -82,6 +82,27 @@ test "the sum insured is never left out" {
 test "an item is only left out of fifty or fewer" {
   expect listed(with_clock(49, 490_00), 490_00) == ["Clock left out, 1 of 1: : 75.00"]
   expect listed(with_clock(50, 500_00), 500_00).is_empty()
+}
+
+test "a departure spares an agreed item, which is never the one left out" {
+  case = sofa_and_agreed_lamp(1_100_00)
+  expect listed(case, 1_100_00) == ["Excess doubled, 1 of 2: wear excess: 200.00 200.00"]
+  expect find_leads(Search(case))[0].steps(case).payable == [600_00, 500_00]
+  expect listed(case, 500_00) == ["Sofa left out, 2 of 2: wear excess: 1,000.00 0.00 0.00"]
+  expect listed(case, 720_00).is_empty()
+}
+
+test "cover is rounded on what's in dispute, but the pence that are dropped are the whole total's" {
+  case = Case { ..samples.carpet_and_agreed_television(), offer: 7_842_00 }
+  expect listed(case, 7_850_50) == ["Cover rounded, 1 of 2: underinsurance excess: 2,700.00 250.00"]
+  expect listed(case, 7_842_00)
+    == ["Pence dropped, 1 of 2: underinsurance excess: 2,708.33 250.00 0.17"]
+  expect find_leads(Search(case))[0].steps(case).steps[2].taken == [17, 0]
+}
+
+test "agreed items count among the fifty" {
+  expect listed(with_agreed(with_clock(49, 490_00), ["Cup"]), 490_00).size == 1
+  expect listed(with_agreed(with_clock(50, 500_00), ["Cup"]), 500_00).is_empty()
 }
 
 test "the departures that are listed are those that are found by hand" (seed: u32) {

@@ -50,6 +50,8 @@ pub fn Case.claimed(self) -> Pence {
   @items.sum(item => Int(item.claimed))
 }
 
+pub fn Case.has_agreed_items(self) -> Bool { @items.any(item => item.is_agreed) }
+
 // A name for the case's downloads, with only the characters that every system allows.
 pub fn Case.file_name(self) -> Text {
   var words = "settlement "

@@ -7,7 +7,7 @@ import ./findings { Findings }
 import ./leads { Lead, departures_to_try, most_items_to_leave_out }
 import ./money { pounds }
 import ./operations { Operation }
-import ./working { proportion }
+import ./working { disputed_if_needed, proportion }
 
 pub fn title_of(departure: Departure, case: Case) -> Text {
   match departure {
@@ -31,19 +31,20 @@ pub fn step_title(operation: Operation, case: Case) -> Text {
 
 // Completes "The offer can be reached by", for a customer to read.
 pub fn what_was_done(departure: Departure, case: Case) -> Text {
-  excess = pounds(case.excess else 0)
+  (excess, disputed) = (pounds(case.excess else 0), disputed_if_needed(case))
   match departure {
     :clause_left_out(clause) => "leaving out {clause.phrase}"
     :excess_doubled => "taking off twice the excess of {excess}"
     :excess_on_each_item =>
-      "taking the excess of {excess} off each item, instead of once for the whole claim"
+      "taking the excess of {excess} off each {disputed}item, instead of once for the whole claim"
     :cover_rounded => {
       cover = case.underinsurance() else panic("underinsurance isn't in force")
       "rounding the insured part of the full value from {proportion(cover.sum_insured, cover.full_value)} "
         + "to {rounded_cover(case)}%"
     }
-    :wear_rounded_once =>
-      "adding up the wear on all the items before rounding it, instead of rounding it item by item"
+    :wear_rounded_once => "adding up the wear on all the {disputed}items before rounding it, instead of rounding it item by item"
+    :pence_dropped if case.has_agreed_items() =>
+      "dropping the pence from the final amount, as far as the disputed items go"
     :pence_dropped => "dropping the pence from the final amount"
     :item_left_out(position) => "leaving one item, {item_name(case, position)}, out of the claim"
   }
@@ -73,7 +74,10 @@ const caution = "This may be what the insurer did differently, but a match may b
 fn what_was_tried(case: Case) -> Text {
   tried = departures_to_try(case)
   var names = tried.filter(it => it is not :item_left_out(_)).map(it => title_of(it, case))
-  if tried.any(it => it is :item_left_out(_)) { names.push("Each item left out in turn") }
+  if tried.any(it => it is :item_left_out(_)) {
+    names.push("Each {disputed_if_needed(case)}item left out in turn")
+  }
+
   "Tried one at a time, in every order of the clauses: {names.join("; ")}."
 }
 

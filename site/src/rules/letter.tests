@@ -248,6 +248,15 @@ test "each departure is put in a customer's words" {
   ]
 }
 
+test "a departure isn't said to reach the agreed items" {
+  named: List<Departure> = [:excess_on_each_item, :wear_rounded_once, :pence_dropped]
+  expect named.map(departure => what_was_done(departure, samples.sofa_and_agreed_lamp(none))) == [
+    "taking the excess of £100.00 off each disputed item, instead of once for the whole claim",
+    "adding up the wear on all the disputed items before rounding it, instead of rounding it item by item",
+    "dropping the pence from the final amount, as far as the disputed items go",
+  ]
+}
+
 test "the letter gives a choice just if it's listed, with the steps that there are by hand" (
   seed: u32,
   other: Departure,

@@ -1,5 +1,5 @@
 // Puts a step's arithmetic into plain words, for both the replay and the letter.
-import ./cases { Case }
+import ./cases { Case, Item }
 import ./departure_words { item_name }
 import ./departures { rounded_cover }
 import ./ledger { Step }
@@ -33,6 +33,28 @@ pub fn listed(parts: [Text]) -> Text {
   "{parts[..parts.size - 1].join(", ")} and {parts[parts.size - 1]}"
 }
 
+// Goes before "item" where a sentence isn't true of the agreed ones, as in "each disputed item".
+pub fn disputed_if_needed(case: Case) -> Str {
+  if case.has_agreed_items() { "disputed " } else { "" }
+}
+
+pub fn what_is_reduced(case: Case) -> Str {
+  if case.has_agreed_items() { "disputed part of the claim" } else { "claim" }
+}
+
+// `outcome` gives the whole total, so a step that works on less has to say so first.
+fn what_it_works_on(case: Case, step: Step) -> List<Text> {
+  if not case.has_agreed_items() { return [] }
+  (disputed, agreed) = (left_in_dispute(case, step), case.only_agreed(step.before).sum())
+  [
+    "This works on the {pounds(disputed)} that is left in dispute, and not on the {pounds(agreed)} that is agreed.",
+  ]
+}
+
+fn left_in_dispute(case: Case, step: Step) -> Pence { case.only_disputed(step.before).sum() }
+
+fn spared(item: Item) -> Text { "{item.name} is agreed, so nothing comes off it." }
+
 fn outcome_of(step: Step) -> Text {
   (before, taken) = (step.before.sum(), step.taken.sum())
   if taken == 0 { return "Nothing comes off, which leaves {pounds(before)}." }
@@ -44,7 +66,8 @@ fn about_wear(case: Case, step: Step) -> (Text, List<Text>) {
   for i, item in case.items {
     if item.wear == 0 { continue }
     (before, taken) = (pounds(step.before[i]), pounds(step.taken[i]))
-    sums.push("{item.name}: {percentage(item.wear)}% of {before} is {taken}.")
+    sum = "{item.name}: {percentage(item.wear)}% of {before} is {taken}."
+    sums.push(if item.is_agreed { spared(item) } else { sum })
   }
 
   ("The policy takes off a percentage for the wear that an item already had.", sums)
@@ -55,15 +78,22 @@ fn about_limits(case: Case, step: Step) -> (Text, List<Text>) {
     about_limit(case, step, category, try case.limits.get(category))
   })
 
-  ("The policy pays no more than a set amount for some categories of item.", sums)
+  var rule = "The policy pays no more than a set amount for some categories of item."
+  if case.items.any(item => item.is_agreed and case.limits.has(item.category)) {
+    rule.add(" An agreed item counts towards its limit, but only the disputed items are cut.")
+  }
+
+  (rule, sums)
 }
 
 fn about_limit(case: Case, step: Step, category: Str, limit: Pence) -> Text {
-  start = "{category}: {pounds(case.only_in(category, step.before).sum())}"
-  taken = case.only_in(category, step.taken)
-  if taken.sum() == 0 { return "{start} is within the limit of {pounds(limit)}." }
-  over = "{start} is {pounds(taken.sum())} over the limit of {pounds(limit)}."
-  if how_shared(case, taken) is some(shared) { "{over} {shared}" } else { over }
+  before = case.only_in(category, step.before)
+  (total, agreed) = (before.sum(), case.only_agreed(before).sum())
+  part = if agreed == 0 { "" } else { ", of which {pounds(agreed)} is agreed," }
+  start = "{category}: {pounds(total)}{part}"
+  if total <= limit { return "{start} is within the limit of {pounds(limit)}." }
+  over = "{start} is {pounds(total - limit)} over the limit of {pounds(limit)}."
+  ([over] + how_borne(total - limit, case, case.only_in(category, step.taken))).join(" ")
 }
 
 fn about_underinsurance(case: Case, step: Step) -> (Text, List<Text>) {
@@ -71,9 +101,10 @@ fn about_underinsurance(case: Case, step: Step) -> (Text, List<Text>) {
   (value, uninsured) = (cover.full_value, cover.full_value - cover.sum_insured)
   rule = "The sum insured was {pounds(cover.sum_insured)} but the full value was {pounds(value)}, "
     + "so {pounds(uninsured)} ({proportion(uninsured, value)}) was uninsured. "
-    + "The claim is reduced in the same proportion."
-  (before, taken) = (pounds(step.before.sum()), pounds(step.taken.sum()))
-  var sums: List<Text> = ["{before} × {pounds(uninsured)} ÷ {pounds(value)} is {taken}."]
+    + "The {what_is_reduced(case)} is reduced in the same proportion."
+  (before, taken) = (pounds(left_in_dispute(case, step)), pounds(step.taken.sum()))
+  var sums = what_it_works_on(case, step)
+  sums.push("{before} × {pounds(uninsured)} ÷ {pounds(value)} is {taken}.")
   if how_shared(case, step.taken) is some(shared) { sums.push(shared) }
   (rule, sums)
 }
@@ -81,16 +112,21 @@ fn about_underinsurance(case: Case, step: Step) -> (Text, List<Text>) {
 fn about_excess(case: Case, step: Step) -> (Text, List<Text>) {
   excess = case.excess else panic("the excess isn't in force")
   rule = "The customer bears an excess of {pounds(excess)}, once for the whole claim."
-  (rule, how_borne(excess, case, step))
+  (rule, what_it_works_on(case, step) + how_borne(excess, case, step.taken))
 }
 
-fn how_borne(excess: Pence, case: Case, step: Step) -> List<Text> {
+// If less was taken than was due, that's all that the disputed items had.
+fn how_borne(due: Pence, case: Case, taken: [Pence]) -> List<Text> {
   var sums = List<Text>()
-  if step.before.sum() < excess {
-    sums.push("Only {pounds(step.before.sum())} is left, so no more than that comes off.")
+  if taken.sum() < due {
+    sums.push(match (case.has_agreed_items(), taken.sum()) {
+      (false, left) => "Only {pounds(left)} is left, so no more than that comes off."
+      (true, 0) => "Nothing is left in dispute, so nothing comes off."
+      (true, left) => "Only {pounds(left)} is left in dispute, so no more than that comes off."
+    })
   }
 
-  if how_shared(case, step.taken) is some(shared) { sums.push(shared) }
+  if how_shared(case, taken) is some(shared) { sums.push(shared) }
   sums
 }
 
@@ -99,33 +135,49 @@ fn about_sum_insured(case: Case, step: Step) -> (Text, List<Text>) {
   (before, taken) = (pounds(step.before.sum()), step.taken.sum())
   standing = if taken == 0 { "within" } else { "{pounds(taken)} over" }
   var sums: List<Text> = ["{before} is {standing} the sum insured."]
-  if how_shared(case, step.taken) is some(shared) { sums.push(shared) }
+  (from_disputed, from_agreed) = (case.only_disputed(step.taken), case.only_agreed(step.taken))
+  if case.has_agreed_items() and from_disputed.sum() > 0 {
+    (cut, left) = (pounds(from_disputed.sum()), pounds(left_in_dispute(case, step)))
+    sums.push("{cut} comes off the {left} that is left in dispute.")
+  }
+
+  if how_shared(case, from_disputed) is some(shared) { sums.push(shared) }
+  if from_agreed.sum() > 0 {
+    (cut, agreed) = (pounds(from_agreed.sum()), pounds(case.only_agreed(step.before).sum()))
+    sums.push("{cut} comes off the {agreed} that is agreed, as that alone is over the sum insured.")
+  }
+
+  if how_shared(case, from_agreed) is some(shared) { sums.push(shared) }
   ("The policy pays no more than the sum insured of {insured} for all the items together.", sums)
 }
 
 fn about_doubled_excess(case: Case, step: Step) -> (Text, List<Text>) {
   excess: Pence = case.excess else panic("the excess isn't in force")
   rule = "The excess of {pounds(excess)} is doubled, so the customer bears {pounds(2 * excess)}."
-  (rule, how_borne(2 * excess, case, step))
+  (rule, what_it_works_on(case, step) + how_borne(2 * excess, case, step.taken))
 }
 
 fn about_excess_on_each(case: Case, step: Step) -> (Text, List<Text>) {
   excess = case.excess else panic("the excess isn't in force")
   sums = List.filled_by(case.items.size, i => {
+    if case.items[i].is_agreed { return spared(case.items[i]) }
     reason = if step.taken[i] < excess { ", which is all that it has left" } else { "" }
     "{case.items[i].name} bears {pounds(step.taken[i])}{reason}."
   })
 
-  ("Each item bears the whole excess of {pounds(excess)}, or all that it has left.", sums)
+  bearer = "Each {disputed_if_needed(case)}item"
+  ("{bearer} bears the whole excess of {pounds(excess)}, or all that it has left.", sums)
 }
 
 fn about_rounded_cover(case: Case, step: Step) -> (Text, List<Text>) {
   cover = case.underinsurance() else panic("underinsurance isn't in force")
   (insured, value, percent) = (cover.sum_insured, cover.full_value, rounded_cover(case))
   rule = "The sum insured of {pounds(insured)} was {proportion(insured, value)} of the full value "
-    + "of {pounds(value)}. That is rounded to {percent}%, so the claim is reduced by {100 - percent}%."
-  (before, taken) = (pounds(step.before.sum()), pounds(step.taken.sum()))
-  var sums: List<Text> = ["{100 - percent}% of {before} is {taken}."]
+    + "of {pounds(value)}. That is rounded to {percent}%, "
+    + "so the {what_is_reduced(case)} is reduced by {100 - percent}%."
+  (before, taken) = (pounds(left_in_dispute(case, step)), pounds(step.taken.sum()))
+  var sums = what_it_works_on(case, step)
+  sums.push("{100 - percent}% of {before} is {taken}.")
   if how_shared(case, step.taken) is some(shared) { sums.push(shared) }
   (rule, sums)
 }
@@ -135,19 +187,28 @@ fn about_wear_rounded_once(case: Case, step: Step) -> (Text, List<Text>) {
   for i, item in case.items {
     if item.wear == 0 { continue }
     (before, taken) = (pounds(step.before[i]), pounds(step.taken[i]))
-    sums.push("{item.name} bears {taken} for {percentage(item.wear)}% wear on {before}.")
+    sum = "{item.name} bears {taken} for {percentage(item.wear)}% wear on {before}."
+    sums.push(if item.is_agreed { spared(item) } else { sum })
   }
 
-  rule =
-    "The exact wear on all the items is added up, and rounded once, to {pounds(step.taken.sum())}. "
-      + "Each item bears its own wear, rounded down. Any odd pennies go to the items that were "
-      + "rounded down most, and then to the earliest."
+  (disputed, total) = (disputed_if_needed(case), pounds(step.taken.sum()))
+  rule = "The exact wear on all the {disputed}items is added up, and rounded once, to {total}. "
+    + "Each {disputed}item bears its own wear, rounded down. Any odd pennies go to the items that "
+    + "were rounded down most, and then to the earliest."
   (rule, sums)
 }
 
 fn about_dropped_pence(case: Case, step: Step) -> (Text, List<Text>) {
-  sums: List<Text> = if how_shared(case, step.taken) is some(shared) { [shared] } else { [] }
-  ("The pence are dropped from the total, so that only whole pounds are paid.", sums)
+  (total, pence) = (step.before.sum(), step.before.sum() % 100)
+  sums = how_borne(pence, case, step.taken)
+  if not case.has_agreed_items() {
+    return ("The pence are dropped from the total, so that only whole pounds are paid.", sums)
+  }
+
+  (
+    "The pence are dropped from the whole total. They come off the disputed items, as far as those go.",
+    ["The pence in {pounds(total)} are {pounds(pence)}."] + sums,
+  )
 }
 
 fn about_item_left_out(case: Case, position: Size) -> (Text, List<Text>) {

@@ -5,6 +5,7 @@ import ./departures { Departure }
 import ./examples { Example }
 import ./ledger { settle, work_through }
 import ./operations { departing_by }
+import ./samples { with_agreed }
 
 fn last_working(case: Case, order: [Clause]) -> Working {
   show_working(case, settle(case, order).steps[order.size - 1])
@@ -73,15 +74,21 @@ test "a shared deduction lists each item's share, down to a single penny" (seed:
     if clause is :wear | :limits { continue }
     before = by_hand.left_after(case, case.arrangement[..at])
     after = by_hand.left_after(case, case.arrangement[..at + 1])
-    var shares = List<Text>()
-    for i, left in after {
-      if left != before[i] { shares.push("Item {i} {pounds(before[i] - left)}") }
-    }
+
+    // If the sum insured reaches the agreed items, they share their part among themselves.
+    expected = [false, true].filter_map(is_agreed => {
+      var shares = List<Text>()
+      for i, left in after {
+        if left != before[i] and case.items[i].is_agreed == is_agreed {
+          shares.push("Item {i} {pounds(before[i] - left)}")
+        }
+      }
+
+      if shares.size < 2 { none } else { some("This is shared in proportion: {listed(shares)}.") }
+    })
 
     sums = last_working(case, case.arrangement[..at + 1]).sums
-    said = sums.filter(sum => sum.contains("shared")).join(" ")
-    expect said
-      == if shares.size < 2 { "" } else { "This is shared in proportion: {listed(shares)}." }
+    expect sums.filter(sum => sum.contains("shared")) == expected
   }
 }
 
@@ -158,5 +165,128 @@ test "an item that's left out is named, with its number if the name could mean s
     rule: "{called} is left out of the claim, so nothing is paid for it.",
     sums: [],
     outcome: "Taking £60.06 from £1,060.11 leaves £1,000.05.",
+  }
+}
+
+test "wear isn't shown as a sum on an agreed item" {
+  case = with_agreed(two_items(), ["Lamp"])
+  lamp = "Lamp is agreed, so nothing comes off it."
+  expect last_working(case, [:wear]).sums == ["Sofa: 10% of £1,000.05 is £100.00.", lamp]
+  once = own_working(:wear_rounded_once, case)
+  expect once.sums == ["Sofa bears £100.00 for 10% wear on £1,000.05.", lamp]
+  expect once.rule.starts_with("The exact wear on all the disputed items is added up")
+}
+
+test "a limit counts what's agreed, and says why it takes less than the category is over by" {
+  expect last_working(samples.jewellery(1_200_00), [:limits]).rule
+    .ends_with("An agreed item counts towards its limit, but only the disputed items are cut.")
+  expect last_working(samples.jewellery(1_200_00), [:limits]).sums == [
+    "Jewellery: £2,100.00, of which £1,200.00 is agreed, is £600.00 over the limit of £1,500.00. "
+      + "This is shared in proportion: Necklace £400.00 and Watch £200.00.",
+  ]
+  expect last_working(samples.jewellery(1_800_00), [:limits]).sums == [
+    "Jewellery: £2,700.00, of which £1,800.00 is agreed, is £1,200.00 over the limit of £1,500.00. "
+      + "Only £900.00 is left in dispute, so no more than that comes off. "
+      + "This is shared in proportion: Necklace £600.00 and Watch £300.00.",
+  ]
+}
+
+test "a category that's all agreed isn't said to be within a limit that it's over" {
+  case = with_agreed(Example.burst_pipe.case(), ["Oil painting"])
+  expect last_working(case, [:limits]).sums[1]
+    == "Valuables: £2,000.00, of which £2,000.00 is agreed, is £500.00 over the limit of £1,500.00. "
+      + "Nothing is left in dispute, so nothing comes off."
+}
+
+test "underinsurance starts from what's in dispute, with or without rounded cover" {
+  case = samples.carpet_and_agreed_television()
+  start =
+    "This works on the £10,000.00 that is left in dispute, and not on the £800.50 that is agreed."
+  expect last_working(case, [:underinsurance]) == Working {
+    rule: "The sum insured was £35,000.00 but the full value was £48,000.00, so £13,000.00 (about "
+      + "27.08%) was uninsured. The disputed part of the claim is reduced in the same proportion.",
+    sums: [start, "£10,000.00 × £13,000.00 ÷ £48,000.00 is £2,708.33."],
+    outcome: "Taking £2,708.33 from £10,800.50 leaves £8,092.17.",
+  }
+
+  rounded = own_working(:cover_rounded, case)
+  expect rounded.sums == [start, "27% of £10,000.00 is £2,700.00."]
+  expect rounded.rule.ends_with("so the disputed part of the claim is reduced by 27%.")
+}
+
+test "an excess says when there's too little in dispute for it" {
+  case = samples.agreed_sofa_and_small_lamp()
+  for working in [last_working(case, [:excess]), own_working(:excess_doubled, case)] {
+    expect working.sums == [
+      "This works on the £60.00 that is left in dispute, and not on the £1,000.00 that is agreed.",
+      "Only £60.00 is left in dispute, so no more than that comes off.",
+    ]
+  }
+
+  settled = last_working(with_agreed(case, ["Sofa", "Lamp"]), [:excess])
+  expect settled.sums[1] == "Nothing is left in dispute, so nothing comes off."
+  expect settled.outcome == "Nothing comes off, which leaves £1,060.00."
+}
+
+test "an excess on each item doesn't say that an agreed one has nothing left" {
+  expect own_working(:excess_on_each_item, samples.agreed_sofa_and_small_lamp()) == Working {
+    rule: "Each disputed item bears the whole excess of £100.00, or all that it has left.",
+    sums: [
+      "Sofa is agreed, so nothing comes off it.",
+      "Lamp bears £60.00, which is all that it has left.",
+    ],
+    outcome: "Taking £60.00 from £1,060.00 leaves £1,000.00.",
+  }
+}
+
+test "dropped pence are the whole total's, and whole pounds aren't promised" {
+  items = [
+    Item { name: "Sofa", claimed: 1_000_50, is_agreed: true },
+    Item { name: "Pin", claimed: 20 },
+  ]
+  expect own_working(:pence_dropped, Case { items }) == Working {
+    rule: "The pence are dropped from the whole total. They come off the disputed items, as far as those go.",
+    sums: [
+      "The pence in £1,000.70 are £0.70.",
+      "Only £0.20 is left in dispute, so no more than that comes off.",
+    ],
+    outcome: "Taking £0.20 from £1,000.70 leaves £1,000.50.",
+  }
+}
+
+test "the sum insured says what the disputed items bear, and why any agreed ones do" {
+  expect last_working(samples.partly_agreed_study(1_100_00), [:sum_insured]).sums == [
+    "£1,300.00 is £200.00 over the sum insured.",
+    "£200.00 comes off the £400.00 that is left in dispute.",
+    "This is shared in proportion: Rug £150.00 and Lamp £50.00.",
+  ]
+  expect last_working(samples.partly_agreed_study(600_00), [:sum_insured]).sums == [
+    "£1,300.00 is £700.00 over the sum insured.",
+    "£400.00 comes off the £400.00 that is left in dispute.",
+    "This is shared in proportion: Rug £300.00 and Lamp £100.00.",
+    "£300.00 comes off the £900.00 that is agreed, as that alone is over the sum insured.",
+    "This is shared in proportion: Desk £200.00 and Chair £100.00.",
+  ]
+}
+
+test "a step that works on what's in dispute gives the figures that there are by hand" (seed: u32) {
+  case = by_hand.small_case(seed)
+  for at, clause in case.arrangement {
+    if clause is not :underinsurance | :excess { continue }
+    before = by_hand.left_after(case, case.arrangement[..at])
+    var disputed = 0
+    for i, item in case.items {
+      if not item.is_agreed { disputed += before[i] }
+    }
+
+    sums = last_working(case, case.arrangement[..at + 1]).sums
+    start = "This works on the {pounds(disputed)} that is left in dispute, "
+      + "and not on the {pounds(before.sum() - disputed)} that is agreed."
+    expect sums.has(start) == case.items.any(item => item.is_agreed)
+    expect if clause == :underinsurance {
+      sums.any(sum => sum.starts_with("{pounds(disputed)} × "))
+    } else {
+      sums.any(sum => sum.ends_with("comes off.")) == (disputed < (case.excess else 0))
+    }
   }
 }

@@ -6,7 +6,7 @@ import ./departure_words { step_title, what_was_done }
 import ./findings { findings_of, in_words }
 import ./leads { lead_for, should_be_listed }
 import ./ledger { Ledger, settle }
-import ./money { pounds }
+import ./money { Pence, pounds }
 import ./search { Search, try_current_order }
 import ./working { show_working }
 
@@ -22,6 +22,7 @@ pub fn write_letter(case: Case) -> List<Block> {
   settled = settle(case, case.order())
   var blocks = opening(case)
   blocks.append(the_claim(case))
+  blocks.append(what_was_agreed(case))
   blocks.append(what_was_left_out(case))
   blocks.append(the_steps(case, settled))
   blocks.append(the_amount_payable(case, settled))
@@ -73,7 +74,26 @@ fn the_claim(case: Case) -> List<Block> {
 
 fn claimed_for(item: Item) -> Text {
   category = if item.category == "" { "" } else { " ({item.category})" }
-  "{item.name}{category}: {pounds(item.claimed)}"
+  "{item.name}{category}: {pounds(item.claimed)}{if item.is_agreed { " (agreed)" } else { "" }}"
+}
+
+fn paid_for(item: Item, paid: Pence) -> Text {
+  line = "{item.name}: {pounds(paid)}"
+  if not item.is_agreed { return line }
+  if paid == item.claimed { return "{line} (agreed)" }
+  "{line} (agreed at {pounds(item.claimed)}, and cut by the sum insured)"
+}
+
+fn what_was_agreed(case: Case) -> List<Block> {
+  if not case.has_agreed_items() { return [] }
+  agreed = case.items.filter(item => item.is_agreed).sum(item => Int(item.claimed))
+  effect = if case.sum_insured is some(insured) and agreed > insured {
+    "That is more than the sum insured, so it cannot all be paid. No other deduction comes off it."
+  } else {
+    "That is paid in full, and any deductions fall on what is still in dispute."
+  }
+
+  [:paragraph("Of the claim, {pounds(agreed)} has been agreed. {effect}")]
 }
 
 // With only one of its two figures, underinsurance is skipped, and the reader should know that.
@@ -109,9 +129,7 @@ fn the_amount_payable(case: Case, settled: Ledger) -> List<Block> {
       "The deductions come to {pounds(settled.deducted())}. Taking them from the claim of "
         + "{pounds(case.claimed())} leaves {pounds(settled.payable.sum())} to be paid."
     ),
-    :bullets(
-      List.filled_by(case.items.size, i => "{case.items[i].name}: {pounds(settled.payable[i])}")
-    ),
+    :bullets(List.filled_by(case.items.size, i => paid_for(case.items[i], settled.payable[i]))),
   ]
 }
 

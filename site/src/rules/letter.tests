@@ -116,6 +116,59 @@ test "a claim that's over the sum insured is paid that much, and the letter says
   )
 }
 
+test "the letter says which items are agreed, and pays them in full" {
+  expect plain_text(write_letter(samples.sofa_and_agreed_lamp(none))[2..17]) == """
+    The claim is for 2 items and comes to £1,500.00.
+
+    - Sofa: £1,000.00
+    - Lamp: £500.00 (agreed)
+
+    This calculation applies the deduction for wear, then the excess. Each works on what the one before it has left.
+
+    Of the claim, £500.00 has been agreed. That is paid in full, and any deductions fall on what is still in dispute.
+
+    Step 1: Wear
+
+    The policy takes off a percentage for the wear that an item already had.
+
+    - Sofa: 20% of £1,000.00 is £200.00.
+
+    Taking £200.00 from £1,500.00 leaves £1,300.00.
+
+    Step 2: Excess
+
+    The customer bears an excess of £100.00, once for the whole claim.
+
+    - This works on the £800.00 that is left in dispute, and not on the £500.00 that is agreed.
+
+    Taking £100.00 from £1,300.00 leaves £1,200.00.
+
+    The amount payable
+
+    The deductions come to £300.00. Taking them from the claim of £1,500.00 leaves £1,200.00 to be paid.
+
+    - Sofa: £700.00
+    - Lamp: £500.00 (agreed)
+
+    """
+}
+
+test "the letter says when the sum insured cuts an agreed item" {
+  letter = write_letter(samples.partly_agreed_study(600_00))
+  expect letter.has(
+    :paragraph(
+      "Of the claim, £900.00 has been agreed. That is more than the sum insured, so it cannot all "
+        + "be paid. No other deduction comes off it."
+    )
+  )
+  expect letter.has(:bullets([
+    "Desk: £400.00 (agreed at £600.00, and cut by the sum insured)",
+    "Rug: £0.00",
+    "Chair: £200.00 (agreed at £300.00, and cut by the sum insured)",
+    "Lamp: £0.00",
+  ]))
+}
+
 test "the letter names a missing figure of underinsurance before any step, if just one is" (
   seed: u32,
 ) {
@@ -169,8 +222,22 @@ test "the letter's steps and totals are those that are worked out by hand" (seed
   (claimed, left) = (by_hand.pays(case, []), by_hand.left_after(case, case.arrangement))
   totals = "The deductions come to {pounds(claimed - left.sum())}. Taking them from the claim of "
     + "{pounds(claimed)} leaves {pounds(left.sum())} to be paid."
-  expect block_after(letter, totals)
-    == :bullets(List.filled_by(left.size, i => "Item {i}: {pounds(left[i])}"))
+  lines = List.filled_by(left.size, i => {
+    item = case.items[i]
+    cut = if left[i] < item.claimed {
+      " at {pounds(item.claimed)}, and cut by the sum insured"
+    } else {
+      ""
+    }
+
+    "Item {i}: {pounds(left[i])}{if item.is_agreed { " (agreed{cut})" } else { "" }}"
+  })
+
+  expect block_after(letter, totals) == :bullets(lines)
+  text = plain_text(letter)
+  expect text.contains("is paid in full")
+    == (text.contains("(agreed") and not text.contains("cut by"))
+  expect text.contains("greed") == case.items.any(item => item.is_agreed)
 }
 
 test "the letter shows a way to the offer just when only another order has one" (seed: u32) {

@@ -143,7 +143,12 @@ test "the browser asks before it loses what's being typed in any field" {
   labels = tab.texts(css(".case-form label"))
   expect labels.size == tab.count(css(".case-form input"))
   for label in labels {
-    tab.type(role(:field, label.strip_suffix(" £") else label), "7")
+    if label == "Agreed" {
+      tab.click(label)
+    } else {
+      tab.type(role(:field, label.strip_suffix(" £") else label), "7")
+    }
+
     expect (label, asks_before_reload(tab)) == (label, true)
   }
 }

@@ -3,7 +3,13 @@ import unicode
 import ./cases { Item }
 import ./money { Rate, amount_advice, figure, percentage, read_amount, read_rate }
 
-pub data ItemDraft { name: Text = "", category: Text = "", claimed: Text = "", wear: Text = "" }
+pub data ItemDraft {
+  name: Text = "",
+  category: Text = "",
+  claimed: Text = "",
+  wear: Text = "",
+  is_agreed: Bool = false,
+}
 
 pub fn ItemDraft.from(item: Item) -> ItemDraft {
   ItemDraft {
@@ -11,6 +17,7 @@ pub fn ItemDraft.from(item: Item) -> ItemDraft {
     category: item.category,
     claimed: figure(item.claimed),
     wear: percentage(item.wear),
+    is_agreed: item.is_agreed,
   }
 }
 
@@ -18,7 +25,8 @@ pub fn ItemDraft.from(item: Item) -> ItemDraft {
 pub fn ItemDraft.in_words(self) -> Text {
   claimed = if @claimed.is_blank() { "" } else { "£{@claimed.strip_prefix("£") else @claimed}" }
   wear = if @wear.is_blank() { "" } else { "{@wear.strip_suffix("%") else @wear}% wear" }
-  [@name, @category, claimed, wear].filter(part => not part.is_blank()).join(", ")
+  mark = if @is_agreed { "agreed" } else { "" }
+  [@name, @category, claimed, wear, mark].filter(part => not part.is_blank()).join(", ")
 }
 
 // Returns none if any field has a problem.
@@ -29,6 +37,7 @@ pub fn ItemDraft.item(self) -> Item? {
     category: unicode.trim(@category),
     claimed: try read_amount(@claimed),
     wear: try @wear_rate(),
+    is_agreed: @is_agreed,
   }
 }
 

@@ -1,5 +1,5 @@
 test "an item that's opened for editing is saved as it was" (claimed: money.Amount, wear: Rate) {
-  item = Item { name: "Rug", category: "Flooring", claimed, wear }
+  item = Item { name: "Rug", category: "Flooring", claimed, wear, is_agreed: each(false, true) }
   expect ItemDraft.from(item).item() == item
 }
 
@@ -12,4 +12,5 @@ test "a draft is quoted as it was typed, without its blanks" {
   expect ItemDraft { name: "Rug", claimed: each("80", "£80"), wear: each("5", "5%") }.in_words()
     == "Rug, £80, 5% wear"
   expect ItemDraft { category: "Art" }.in_words() == "Art"
+  expect ItemDraft { name: "Rug", is_agreed: true }.in_words() == "Rug, agreed"
 }

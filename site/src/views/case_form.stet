@@ -1,7 +1,7 @@
 // The screen where the facts of the case are entered. Each field takes effect when it's left.
 import ../rules/clauses { Clause }
 import ../rules/money { pounds }
-import ../rules/working { proportion }
+import ../rules/working { proportion, what_is_reduced }
 import ../state/desk
 import ./inputs { AmountField, NameField }
 import ./items { Items }
@@ -113,7 +113,8 @@ view Underinsurance() {
       "The full value is what everything insured was really worth."
     </p>
     (some(insured), some(full)) if insured < full => <p class="muted">
-      "{pounds(full - insured)} was uninsured, so the claim is reduced by {proportion(full - insured, full)}."
+      "{pounds(full - insured)} was uninsured, so the {what_is_reduced(desk.case)} "
+      "is reduced by {proportion(full - insured, full)}."
     </p>
     (some(_), some(_)) => <p class="muted">
       "The sum insured was enough, so there is no reduction."

@@ -41,3 +41,10 @@ pub fn choose_file(tab: BrowserTab, body: [u8]) {
   tab.add_file("case.json", "application/json", body)
   tab.type(css("input[type=file]"), "case.json")
 }
+
+// Sets or removes an item's mark, by editing it.
+pub fn toggle_agreed(tab: BrowserTab, name: Str) {
+  for target in ["The case", "Edit {name}", css("dialog input[type=checkbox]"), "Save"] {
+    tab.click(target)
+  }
+}

@@ -6,5 +6,10 @@
   max-width: none;
 }
 
-/* The margin is the height of a label, so that the buttons line up with the fields. */
-.buttons { display: flex; gap: 0.5rem; margin-top: 1.65rem }
+/* The margin is the height of a label, so that these line up with the fields. */
+.mark, .buttons { display: flex; align-items: center; gap: 0.5rem; min-height: 2rem; margin-top: 1.65rem }
+
+/* On a phone there's no field beside them. */
+@media (width < 24rem) {
+  .mark, .buttons { margin-top: 0 }
+}

@@ -55,6 +55,14 @@ pub view ItemForm(
       problem={if @was_refused { draft.wear_problem() } else { none }}
       on.type={on.input(ItemDraft { ..draft, wear: value })}
     />
+    <label class="mark">
+      <input
+        type="checkbox"
+        checked={draft.is_agreed}
+        on.change={on.input(ItemDraft { ..draft, is_agreed: checked })}
+      />
+      "Agreed"
+    </label>
     <div class="buttons">children()</div>
   </form>
 }

@@ -9,6 +9,7 @@ import ../rules/money { percentage, pounds }
 import ../state/desk
 import ../state/item_entry
 import ./item_form { ItemForm }
+import ./item_name { ItemName }
 
 data Line { position: Size, item: Item }
 Line is fields.Fields
@@ -32,6 +33,9 @@ pub view Items() {
     >
       <button class="primary"><Icon name={icons.plus}/>"Add item"</button>
     </ItemForm>
+    <p class="muted">
+      "If the two sides have settled an item, enter the settled figure and tick Agreed. The deductions then fall on the others."
+    </p>
   </section>
   if item_entry.editing is some((position, draft)) {
     <dialog.AlertDialog aria-label="Edit item" on.close={item_entry.stop_editing()}>
@@ -66,6 +70,9 @@ view ItemTable() {
   <data_table.Table table={@table} label="Damaged items">
     view cell(line, field) {
       match field {
+        "item.name" => <span>
+          <ItemName name={line.item.name} is_agreed={line.item.is_agreed}/>
+        </span>
         "item.claimed" => <span>{pounds(line.item.claimed)}</span>
         "item.wear" => "{percentage(line.item.wear)}%"
         "actions" => <div class="row-buttons"><RowButtons line={line}/></div>

@@ -1,5 +1,6 @@
 import test_tabs { BrowserTab, css }
-import ./helpers { enter, open_case_form, row, summary }
+import ../rules/samples { sofa_and_lamp }
+import ./helpers { enter, open_case_form, open_with, row, summary, toggle_agreed }
 
 with test_tabs
 
@@ -102,4 +103,43 @@ test "a case with no items, and then no deductions, says so" {
   tab.click("Replay")
   expect tab.is_visible("None of the policy’s deductions applies, so the whole claim is payable.")
   expect row(tab, 1) == "Lamp | £80.00 | £80.00" and tab.is_disabled("Play")
+}
+
+test "an item can be agreed as it's added, and the next one isn't" {
+  tab = open_case_form()
+  tab.click("Agreed")
+  add_item(tab, "Lamp", "", "80", "12.5")
+  expect row(tab, 6) == "Lamp Agreed | £80.00 | 12.5%" and not tab.is_checked("Agreed")
+  expect summary(tab)[..3] == ["£8,580.00", "£3,970.00", "£4,338.00"]
+  expect tab.is_visible(
+    "£10,000.00 was uninsured, so the disputed part of the claim is reduced by 20%."
+  )
+}
+
+test "an agreed item is marked in the ledger, and has its wear again when the mark comes off" {
+  tab = open_with(sofa_and_lamp(none))
+  toggle_agreed(tab, "Sofa")
+  expect row(tab, 1) == "Sofa Agreed | £1,000.00 | 20%" and row(tab, 2) == "Lamp | £500.00 | 0%"
+  tab.click("Replay")
+  expect [1, 2, 3].map(number => row(tab, number)) == [
+    "Sofa Agreed | £1,000.00 | £0.00 | £1,000.00",
+    "Lamp | £500.00 | −£100.00 | £400.00",
+    "Total | £1,500.00 | −£100.00 | £1,400.00",
+  ]
+  toggle_agreed(tab, "Sofa")
+  tab.click("Replay")
+  expect row(tab, 3) == "Total | £1,500.00 | −£200.00 | −£100.00 | £1,200.00"
+  expect tab.count(css(".agreed")) == 0
+}
+
+test "the mark outlasts an edit of something else, and one that's cancelled" {
+  tab = open_case_form()
+  toggle_agreed(tab, "Sofa")
+  tab.click("Edit Sofa")
+  tab.type(field("Claimed (£)", within: "dialog"), "2000")
+  for target in ["Save", "Edit Sofa", css("dialog input[type=checkbox]"), "Cancel"] {
+    tab.click(target)
+  }
+
+  expect row(tab, 1) == "Sofa Agreed | Furniture | £2,000.00 | 25%"
 }

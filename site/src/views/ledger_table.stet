@@ -8,9 +8,10 @@ import ../rules/money { Pence, pounds }
 import ../rules/operations { Operation }
 import ../state/desk
 import ../state/playback
+import ./item_name { ItemName }
 
 data Deduction { key step: Text, amount: Pence }
-data Line { id: Text, name: Text, claimed: Pence, deductions: List<Deduction>, payable: Pence }
+data Line { id: Text, name: Text, is_agreed: Bool = false, claimed: Pence, deductions: List<Deduction>, payable: Pence }
 Line is fields.Fields
 
 pub view LedgerTable() {
@@ -24,7 +25,9 @@ pub view LedgerTable() {
   <data_table.Table table={@table} label="Money leaving each item" class="ledger">
     view cell(line, field) {
       match field {
-        "name" => <span class.total={line.id == "total"}>{line.name}</span>
+        "name" => <span class.total={line.id == "total"}>
+          <ItemName name={line.name} is_agreed={line.is_agreed}/>
+        </span>
         "bar" => <Bar line={line}/>
         "claimed" => "{pounds(line.claimed)}"
         "payable" => <b>{pounds(line.payable)}</b>
@@ -55,7 +58,8 @@ view Bar(line: Line) {
 fn lines_of(items: [Item], ledger: Ledger) -> List<Line> {
   var lines = List<Line>()
   for i, item in items {
-    lines.push(line_of("{i}", item.name, ledger, amounts => amounts[i]))
+    line = line_of("{i}", item.name, ledger, amounts => amounts[i])
+    lines.push(Line { ..line, is_agreed: item.is_agreed })
   }
 
   lines.push(line_of("total", "Total", ledger, amounts => amounts.sum()))

@@ -12,6 +12,7 @@ test "every screen fits a phone, even with long names and the largest amounts" {
   var case = Example.burst_pipe.case()
   long = "Chesterfield".repeat(8)
   case.items.push(Item { name: long, category: long, claimed: 99_999_999_99, wear: 33_33 })
+  case.items.push(Item { name: long, category: long, claimed: 99_999_999_99, is_agreed: true })
   tab = open_with(Case { ..case, customer: long })
   tab.resize(360, 740)
   for screen in Screen.all {
@@ -72,6 +73,20 @@ test "a whole house's contents can be tried in all 120 orders" {
   expect tab.texts(css(".ends span"))[1] == "£1,000.00"
   tab.click("Letter")
   expect tab.has_text(css(".letter"), "of the 120 orders explain the offer of £1,000.00.")
+}
+
+test "a whole house's contents can be half agreed" {
+  set_time_limit(120s)
+  items = List.filled_by(400, i => {
+    Item { name: "Book {i}", claimed: 100_00, wear: 10_00, is_agreed: i % 2 == 0 }
+  })
+
+  // Of the £20,000 in dispute, wear leaves £18,000, underinsurance £14,400 and the excess £14,050.
+  tab = open_with(Case { ..Example.burst_pipe.case(), items, offer: 33_700_00 })
+  expect row(tab, 401) == "Total | £40,000.00 | −£2,000.00 | −£3,600.00 | −£350.00 | £34,050.00"
+  expect tab.count(css(".ledger .agreed")) == 200
+  for button in ["Every order", "Use in letter: Excess doubled", "Letter"] { tab.click(button) }
+  expect tab.is_visible("Excess doubled: £700.00 comes off, leaving £33,700.00.")
 }
 
 // The worst that's known for speed: every item has a limit of its own, and all five clauses apply.

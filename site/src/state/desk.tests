@@ -1,6 +1,8 @@
 import test_tabs { BrowserTab, css, open_tab }
-import ../rules/samples { sofa_and_lamp }
-import ../views/helpers { choose_file, enter, open_case_form, open_orders_of, summary }
+import ../rules/samples { sofa_and_agreed_lamp, sofa_and_lamp }
+import ../views/helpers {
+  choose_file, enter, open_case_form, open_orders_of, summary, toggle_agreed,
+}
 
 with test_tabs
 
@@ -228,6 +230,41 @@ test "one Undo brings back an item and the choice that its removal cleared" {
   expect summary(tab)[0] == "£1,500.00" and steps_in_letter(tab) == lamp_steps
   tab.click("Redo")
   expect steps_in_letter(tab).is_empty() and tab.count(css(".toast")) == 2
+}
+
+fn choose_with_agreed_lamp() -> BrowserTab {
+  tab = open_orders_of(sofa_and_agreed_lamp(1_100_00))
+  tab.click("Use in letter: Excess doubled")
+  tab
+}
+
+fn has_mark_and_choice(tab: BrowserTab) -> Bool {
+  steps_in_letter(tab) == [
+    "Wear: £200.00 comes off, leaving £1,300.00.",
+    "Excess doubled: £200.00 comes off, leaving £1,100.00.",
+  ] and tab.has_text(css(".letter"), "Lamp: £500.00 (agreed)")
+}
+
+test "an agreed item and a choice outlast a reload, a file and an edit that changes nothing" {
+  set_time_limit(120s)
+  tab = choose_with_agreed_lamp()
+  tab.reload()
+  expect has_mark_and_choice(tab)
+  for button in ["Save file", "New case"] { tab.click(button) }
+  choose_file(tab, tab.downloads()[0].body)
+  expect has_mark_and_choice(tab)
+  for button in ["The case", "Edit Lamp", "Save"] { tab.click(button) }
+  expect has_mark_and_choice(tab) and tab.count(css(".toast")) == 0
+}
+
+// The excess doubled would still pay the offer with the lamp in dispute.
+test "removing or setting a mark clears the choice, and one Undo brings back both" {
+  set_time_limit(120s)
+  tab = choose_with_agreed_lamp()
+  toggle_agreed(tab, each("Lamp", "Sofa"))
+  expect tab.is_visible(cleared) and steps_in_letter(tab).is_empty()
+  tab.click("Undo")
+  expect has_mark_and_choice(tab) and not tab.has_text(css(".letter"), "£1,000.00 (agreed)")
 }
 
 test "a file that was changed by hand opens without its choice" {

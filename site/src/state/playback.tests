@@ -1,7 +1,7 @@
 import test_tabs { BrowserTab, css, open_tab, wait }
 import ../rules/cases { Item }
-import ../rules/samples { house_fire, sofa_and_lamp, with_clock }
-import ../views/helpers { enter, open_orders_of, row, summary }
+import ../rules/samples { house_fire, sofa_and_lamp, with_agreed, with_clock }
+import ../views/helpers { enter, open_orders_of, row, summary, toggle_agreed }
 
 with test_tabs
 
@@ -48,7 +48,7 @@ test "replaying a departure changes nothing, and its cards can't be moved" {
   expect tab.is_visible(lamp_banner)
 }
 
-type Return = button | same_order | name | item | undone | other_tab
+type Return = button | same_order | name | item | mark | undone | other_tab
 
 test "the button returns to the caseworker's order, and so does any change to the case" {
   set_time_limit(120s)
@@ -64,6 +64,7 @@ test "the button returns to the caseworker's order, and so does any change to th
     }
     :name => enter(tab, "Customer", "Mr Ash")
     :item => tab.click("Remove Lamp")
+    :mark => toggle_agreed(tab, "Lamp")
     :undone => for button in ["Remove Lamp", "Undo"] { tab.click(button) }
     :other_tab => {
       other = open_tab("/")
@@ -123,6 +124,7 @@ test "a departure's ledger shows all its figures, with a sixth column or a long 
   (case, title) = each(
     (Case { ..house_fire(), offer: 16_900_00 }, "Rings left out"),
     (Case { ..house_fire(), full_value: 49_900_00 }, "Cover rounded"),
+    (Case { ..with_agreed(house_fire(), ["Clothes"]), offer: 23_900_00 }, "Rings left out"),
   )
   tab = open_orders_of(case)
   tab.click("Replay {title}")

@@ -1,6 +1,6 @@
 import test_tabs { BrowserTab, css }
 import ../rules/cases { Case }
-import ../rules/samples { house_fire, sofa_and_lamp, with_clock }
+import ../rules/samples { house_fire, sofa_and_agreed_lamp, sofa_and_lamp, with_clock }
 import ./helpers { open_orders_of }
 
 with test_tabs
@@ -49,6 +49,11 @@ test "if nothing matches, the page says what was tried" {
       + "Excess doubled; Excess on each item; Wear rounded once; Pence dropped; Each item left out in turn.",
   ]
   expect listed(tab).is_empty()
+}
+
+test "the page doesn't say that an agreed item was left out" {
+  tab = open_orders_of(sofa_and_agreed_lamp(720_00))
+  expect listed(tab).is_empty() and said(tab)[1].ends_with("Each disputed item left out in turn.")
 }
 
 test "nothing is said of departures if an order explains the offer, or there is none" {

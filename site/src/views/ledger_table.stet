@@ -11,7 +11,16 @@ import ../state/playback
 import ./item_name { ItemName }
 
 data Deduction { key step: Text, amount: Pence }
-data Line { id: Text, name: Text, is_agreed: Bool = false, claimed: Pence, deductions: List<Deduction>, payable: Pence }
+
+data Line {
+  id: Text,
+  name: Text,
+  is_agreed: Bool = false,
+  claimed: Pence,
+  deductions: List<Deduction>,
+  payable: Pence,
+}
+
 Line is fields.Fields
 
 pub view LedgerTable() {

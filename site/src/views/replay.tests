@@ -1,6 +1,6 @@
 import test_tabs { css, open_tab, wait }
 import ../rules/clauses { Clause }
-import ../rules/samples { house_fire }
+import ../rules/samples { house_fire, with_agreed }
 import ./helpers { open_with, row, summary }
 
 with test_tabs
@@ -47,7 +47,7 @@ test "the sum insured is the fifth step, and can be moved like the others" {
 
 test "five clauses' cards and columns fit, from a phone to a desk" {
   set_time_limit(120s)
-  tab = open_with(house_fire())
+  tab = open_with(each(house_fire(), with_agreed(house_fire(), ["Furniture"])))
   for width in [360, 768, 769, 912, 960, 1024, 1088, 1152, 1280] {
     tab.resize(width, 900)
     expect (width, tab.overflows_horizontally(css(".ledger"))) == (width, false)

@@ -58,6 +58,26 @@ pub spec fn Clause.takes(self, taken: [Pence], balances: [Pence], case: Case) ->
   }
 }
 
+// With nothing agreed, each clause works on the whole of every balance.
+pub proof fn nothing_agreed_spares_nothing(
+  clause: Clause,
+  taken: [Pence],
+  balances: [Pence],
+  case: Case,
+) {
+  require not case.has_agreed_items() and clause.takes(taken, balances, case)
+  claim case.only_disputed(balances) == balances
+  claim if clause == :limits {
+    every category, limit in case.limits {
+      is_cut_to(limit, case.only_in(category, taken), case.only_in(category, balances))
+    }
+  }
+
+  claim if clause == :sum_insured and case.ceiling() is some(insured) {
+    is_cut_to(insured, taken, balances)
+  }
+}
+
 spec fn is_wear(taken: [Pence], balances: [Pence], case: Case) -> Bool {
   require taken.size == case.items.size and balances.size == case.items.size
 
@@ -139,6 +159,8 @@ fn take_wear(case: Case, balances: [Pence]) -> List<Pence> {
 
 fn take_over_limits(case: Case, balances: [Pence]) -> List<Pence> {
   require balances.size == case.items.size
+  proved require balances.sum() <= Int.max_value()
+  claim never panics
   claim fits_within(result, balances) and is_over_limits(result, balances, case)
 
   // Each category looks at just its own items, since a search takes this step thousands of times.
@@ -193,6 +215,9 @@ fn cut_category(
 ) {
   proved require balances.size == case.items.size and taken.size == balances.size
   proved require are_members(members, category, case)
+  proved require balances.sum() <= Int.max_value()
+  claim terminates
+  claim never panics
   claim taken.size == balances.size
   claim every i, item in case.items { item.category == category or taken[i] == (old taken)[i] }
   claim is_cut_towards(
@@ -202,12 +227,13 @@ fn cut_category(
     case.only_in(category, balances).sum(),
   )
 
-  counted = members.map(i => balances[i])
+  spec counted = members.map(i => balances[i])
   own: List<Pence> = members.map(i => if case.items[i].is_agreed { 0 } else { balances[i] })
   spec disputed = case.only_in(category, case.only_disputed(balances))
   proof zeros_add_nothing(counted, members, case.only_in(category, balances))
   proof zeros_add_nothing(own, members, disputed)
-  cut = share_out(min(max(counted.sum() - limit, 0), own.sum()), own)
+  over = max(members.sum(i => balances[i]) - limit, 0)
+  cut = share_out(min(over, own.sum()), own)
   for at, i in members {
     invariant taken.size == balances.size
     invariant every done in 0..at { taken[members[done]] == cut[done] }
@@ -224,6 +250,7 @@ fn cut_category(
 
 // The reduction is rounded once, on the total, as it would be by hand.
 fn take_underinsurance(case: Case, balances: [Pence]) -> List<Pence> {
+  proved require balances.sum() <= Int.max_value()
   claim fits_within(result, balances) and is_uninsured_part(result, balances, case)
 
   cover = case.underinsurance() else return List.filled(balances.size, 0)
@@ -232,6 +259,7 @@ fn take_underinsurance(case: Case, balances: [Pence]) -> List<Pence> {
 }
 
 fn take_excess(case: Case, balances: [Pence]) -> List<Pence> {
+  proved require balances.sum() <= Int.max_value()
   claim fits_within(result, balances) and is_excess(result, balances, case)
 
   share_out(min(case.excess else 0, balances.sum()), balances)
@@ -240,11 +268,19 @@ fn take_excess(case: Case, balances: [Pence]) -> List<Pence> {
 // No policy pays more than its sum insured, so this is the one clause that may cut an agreed item.
 fn take_over_sum_insured(case: Case, balances: [Pence]) -> List<Pence> {
   require balances.size == case.items.size
+  proved require balances.sum() <= Int.max_value()
+  claim never panics
   claim fits_within(result, balances) and is_over_sum_insured(result, balances, case)
 
   ceiling = case.ceiling() else return List.filled(balances.size, 0)
   (disputed, agreed) = (case.only_disputed(balances), case.only_agreed(balances))
   from_disputed = share_out(min(max(balances.sum() - ceiling, 0), disputed.sum()), disputed)
   from_agreed = share_out(max(agreed.sum() - ceiling, 0), agreed)
-  List.filled_by(balances.size, i => from_disputed[i] + from_agreed[i])
+  taken = List.filled_by(balances.size, i => {
+    if case.items[i].is_agreed { from_agreed[i] } else { from_disputed[i] }
+  })
+
+  prove case.only_disputed(taken) == from_disputed
+  prove case.only_agreed(taken) == from_agreed
+  taken
 }

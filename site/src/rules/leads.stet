@@ -93,8 +93,17 @@ fn items_to_leave_out(case: Case) -> List<Departure> {
   }
 
   if case.items.size > most_items_to_leave_out { return [] }
-  positions: List<Size> = List.filled_by(case.items.size, i => i)
-  positions.filter(i => not case.items[i].is_agreed).map(i => :item_left_out(i))
+  var tried = List<Departure>()
+  for at, item in case.items {
+    invariant every departure: Departure {
+      tried.has(departure)
+        == (departure is :item_left_out(i) and i < at and not case.items[i].is_agreed)
+    }
+
+    if not item.is_agreed { tried.push(:item_left_out(at)) }
+  }
+
+  tried
 }
 
 pub fn find_leads(searched: Search) -> List<Lead> {

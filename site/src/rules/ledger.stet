@@ -91,6 +91,9 @@ pub fn work_through(case: Case, operations: [Operation]) -> Ledger {
     result.payable.sum() <= insured
   }
 
+  claim every step in result.steps { step.operation.spares_agreed(step.taken, case) }
+  claim result.honours_agreement(case)
+
   claimed = case.items.map(item => Pence(item.claimed))
   var ledger = Ledger { claimed, steps: [], payable: claimed }
   for at, operation in operations {
@@ -104,6 +107,8 @@ pub fn work_through(case: Case, operations: [Operation]) -> Ledger {
 
     invariant not operations[..at].has(:by_terms(:sum_insured)) or ledger.has_applied(:sum_insured)
     invariant ledger.keeps_to_sum_insured(case)
+    invariant every step in ledger.steps { step.operation.spares_agreed(step.taken, case) }
+    invariant ledger.honours_agreement(case)
 
     ledger.apply(case, operation)
   }
@@ -122,6 +127,13 @@ spec fn Ledger.keeps_to_sum_insured(self, case: Case) -> Bool {
   if case.ceiling() is some(insured) and @has_applied(:sum_insured) { @payable.sum() <= insured }
 }
 
+// Each agreed item is paid in full, unless the agreed items alone are over the sum insured.
+spec fn Ledger.honours_agreement(self, case: Case) -> Bool {
+  if @claimed.size != case.items.size { return false }
+  (case.sum_insured is some(insured) and case.only_agreed(@claimed).sum() > insured)
+    or case.only_agreed(@payable) == case.only_agreed(@claimed)
+}
+
 fn Ledger.has_applied(self, clause: Clause?) -> Bool {
   @steps.any(step => step.operation.clause() == clause)
 }
@@ -129,6 +141,7 @@ fn Ledger.has_applied(self, clause: Clause?) -> Bool {
 fn Ledger.apply(edit self, case: Case, operation: Operation) {
   require @claimed.size == case.items.size
   claim if (old self).keeps_to_sum_insured(case) { @keeps_to_sum_insured(case) }
+  claim if (old self).honours_agreement(case) { @honours_agreement(case) }
 
   if @has_applied(operation.clause()) { return }
   step = Step { operation, before: @payable, taken: operation.deductions(case, @payable) }

@@ -24,6 +24,7 @@ pub fn Operation.deductions(self, case: Case, balances: [Pence]) -> List<Pence> 
   claim terminates
   claim never panics
   claim fits_within(result, balances) and @takes(result, balances, case)
+  claim @spares_agreed(result, case)
 
   match self {
     :by_terms(clause) => clause.deductions(case, balances)
@@ -36,6 +37,13 @@ pub spec fn Operation.takes(self, taken: [Pence], balances: [Pence], case: Case)
     :by_terms(clause) => clause.takes(taken, balances, case)
     :departing(departure) => departure.takes(taken, balances, case)
   }
+}
+
+// Nothing but the sum insured takes a penny from an agreed item.
+pub spec fn Operation.spares_agreed(self, taken: [Pence], case: Case) -> Bool {
+  self == :by_terms(:sum_insured)
+    or (taken.size == case.items.size
+      and every i, item in case.items { not item.is_agreed or taken[i] == 0 })
 }
 
 pub fn by_terms(order: [Clause]) -> List<Operation> { order.map(clause => :by_terms(clause)) }

@@ -128,7 +128,10 @@ fn take_wear_rounded_once(case: Case, balances: [Pence]) -> List<Pence> {
       taken[i] * whole_rate + remainders[i] == balances[i] * item.wear
     }
 
+    // No item gets two pennies.
     invariant every remainder in remainders { -whole_rate < remainder < whole_rate }
+
+    // Each item that has had a penny was ahead of each that hasn't.
     invariant every up, over in remainders {
       every down, cut in remainders {
         if over < 0 and cut >= 0 {

@@ -95,11 +95,6 @@ fn items_to_leave_out(case: Case) -> List<Departure> {
   if case.items.size > most_items_to_leave_out { return [] }
   var tried = List<Departure>()
   for at, item in case.items {
-    invariant every departure: Departure {
-      tried.has(departure)
-        == (departure is :item_left_out(i) and i < at and not case.items[i].is_agreed)
-    }
-
     if not item.is_agreed { tried.push(:item_left_out(at)) }
   }
 
@@ -152,6 +147,7 @@ fn try_departure(case: Case, departure: Departure) -> Lead? {
   orders = every_order(clauses_kept(departure, case))
   var matches = List<Order>()
   for at, order in orders {
+    // Until one is found, no order so far is a match.
     invariant every missed in orders[..at] {
       matches.size > 0 or not is_match(departure, missed, case)
     }

@@ -22,7 +22,7 @@ What's still being typed isn't stored, so the browser asks before it reloads or 
 
 ## How it calculates
 
-Check these rules against the policy's wording. Each clause works on what the ones before it have left. A clause with no terms is left out, so there are at most 120 orders.
+Check these rules against the policy's wording. Each clause works on what the ones before it have left, and *Agreed items* below says what changes if some are agreed. A clause with no terms is left out, so there are at most 120 orders.
 
 | Clause | What comes off |
 |-|-|
@@ -87,6 +87,8 @@ These are **proved**, for any case of up to 900 million items. Past that, a tota
 - No item falls below zero, and no clause applies twice, whether by its terms or by a departure (`ledger.stet`).
 - Whenever a sum insured is entered, no order of the clauses in force ends by paying more than it, and nor does any departure that's tried (`ledger.stet`, `search.stet`, `leads.stet`).
 - Each step takes what the tables above say that its clause or its departure does (`clauses.stet`, `departures.stet`, `ledger.stet`).
+- No step but the sum insured takes a penny from an agreed item, in any order or departure. Each agreed item is paid in full, unless the agreed items alone are over the sum insured (`ledger.stet`). An agreed item is never tried as the one left out (`leads.stet`).
+- With nothing agreed, each clause works on all that every item has left, as the first table says (`clauses.stet`).
 - Shares add up exactly, each is less than a penny from its true proportion, and the odd pennies go where it says above. Only one way of sharing does all that (`shares.stet`).
 - An order is judged to explain the offer when it pays exactly that, and only then. Otherwise the gap that's given is exact (`search.stet`).
 - The search tries each order of the clauses that are in force once, and nothing else, so it misses no match. A clause that's left out would have taken nothing (`orders.stet`, `search.stet`, `clauses.stet`).
@@ -102,11 +104,12 @@ The proofs stop at figures and findings, before those are put into words or draw
 
 These are **only tested**:
 
-- Reading and writing amounts and case files, which spellings count as one category, and that a clause with no terms is left out.
-- All the wording of the steps, the findings and the letter, that the letter names a missing figure of underinsurance, which of the other findings are given, and that working out the findings and writing the letter don't panic. That includes never saying that a departure explains the offer. On generated cases, the findings, the departures and the letter's steps and totals are compared with a plain version that shares no code with the rules (`by_hand.tests`).
+- Reading and writing amounts and case files, which spellings count as one category, that a clause with no terms is left out, and that only a disputed item brings Wear or Category limits into force.
+- All the wording of the steps, the findings and the letter, that the letter names a missing figure of underinsurance, which of the other findings are given, and that working out the findings and writing the letter don't panic. That includes never saying that a departure explains the offer, and what's said of agreed items. On generated cases, the findings, the departures and the letter's steps and totals are compared with a plain version that shares no code with the rules (`by_hand.tests`).
 - Everything on the screen, and that the page hands the rules what was entered. Page tests read back the figures, the tables and both drawings, and compare them with answers that were worked out separately.
 - That the page only changes items and limits by those functions, since a case's type doesn't hold it to one spelling.
 - Replaying a departure, and what keeps or clears the choice of one.
+- Setting, showing and saving an item's mark, and that older files open with nothing agreed.
 - Saving, files, undo, two tabs at once, a tab that has missed a change, asking before work is lost, a fresh form for another case, the keys, small screens and a case of 400 items.
 
 It's **checked at run time** that each amount and percentage is in range as it's typed or read, and that a case has no more items than the proofs cover.

@@ -22,7 +22,7 @@ What's still being typed isn't stored, so the browser asks before it reloads or 
 
 ## How it calculates
 
-Check these rules against the policy's wording. Each clause works on what the ones before it have left, and *Agreed items* below says what changes if some are agreed. A clause with no terms is left out, so there are at most 120 orders.
+Check these rules against the policy's wording. Each clause works on what the ones before it have left, and *Agreed items* below says what changes if some are agreed. A clause with no terms isn't *in force*, and is in no order. With all five in force, there are 120 orders.
 
 | Clause | What comes off |
 |-|-|
@@ -81,33 +81,51 @@ The page then tries these *departures* from the terms, one at a time, each in ev
 
 ## The rules that it keeps
 
-These are **proved**, for any case of up to 900 million items. Past that, a total could overflow.
+These are **proved**, for any case of up to 900 million items. The proofs stop at figures and findings, before those are put into words or drawn.
+
+**The money**
 
 - At every step, in a departure too, the amount payable plus all deductions equals the claim to the penny, in total and for each item. Each step starts from what the last one left (`ledger.stet`).
 - No item falls below zero, and no clause applies twice, whether by its terms or by a departure (`ledger.stet`).
-- Whenever a sum insured is entered, no order of the clauses in force ends by paying more than it, and nor does any departure that's tried (`ledger.stet`, `search.stet`, `leads.stet`).
+- Whenever a sum insured is entered, no order ends by paying more than it, and nor does any departure that's tried (`ledger.stet`, `search.stet`, `leads.stet`).
 - Each step takes what the tables above say that its clause or its departure does (`clauses.stet`, `departures.stet`, `ledger.stet`).
 - No step but the sum insured takes a penny from an agreed item, in any order or departure. Each agreed item is paid in full, unless the agreed items alone are over the sum insured (`ledger.stet`). An agreed item is never tried as the one left out (`leads.stet`).
 - With nothing agreed, each clause works on all that every item has left, as the first table says (`clauses.stet`).
-- Shares add up exactly, each is less than a penny from its true proportion, and the odd pennies go where it says above. Only one way of sharing does all that (`shares.stet`).
+- When items share a deduction, the shares add up exactly. Each is less than a penny from its true proportion, and the odd pennies go where it says above (`shares.stet`).
+
+**The orders**
+
 - An order is judged to explain the offer when it pays exactly that, and only then. Otherwise the gap that's given is exact (`search.stet`).
-- The search tries each order of the clauses that are in force once, and nothing else, so it misses no match. A clause that's left out would have taken nothing (`orders.stet`, `search.stet`, `clauses.stet`).
-- Each finding is true: how many orders match, how those start and end, that none pays less or more, the nearest miss, and the range of what's paid. The range is always given. So is the count if there's an offer, and the nearest miss if nothing matches. Of "could come from rounding", what's proved is that the gap is within both bounds above. Counting the figures that were rounded is only tested (`conclusions.stet`).
-- The steps by which the offer can be reached start from the claim, apply each clause in force by its terms, and end at the offer. They're found whenever an order matches (`conclusions.stet`).
-- A departure is listed when no order explains the offer, it's one that the table says to try, and it pays exactly the offer in some order, and only then. The order that's shown pays the offer. Where a departure's own step goes among the others is only tested, as are the list's sequence, its counts, and that the order shown is the first (`leads.stet`).
-- The letter's part on a departure is written just when one is chosen and would be listed. A case that's read from a file has no other kind of choice (`letter.stet`, `case_files.stet`).
-- A case that's read from a file or from the browser has each category spelled one way. Which spellings count as one is only tested. Respelling changes nothing else, and dropping a repeated limit loses no amount. Adding an item keeps a case so, and so does setting a limit for one of its categories, which changes nothing else (`cases.stet`, `case_files.stet`).
-- A clause that comes or goes leaves the others as the caseworker arranged them, and Sum insured is last unless it has been put before another clause (`cases.stet`).
-- Settling a case, trying one order, trying every order and trying the departures all finish, without a panic, unless the browser runs out of memory or stack (`ledger.stet`, `search.stet`, `leads.stet`). Writing the letter can't go on for ever (`letter.stet`).
+- The search tries each order of the clauses in force once, and nothing else, so it misses no match. A clause that isn't in force would have taken nothing (`orders.stet`, `search.stet`, `clauses.stet`).
+- These findings are true: how many orders match, how those start and end, that none pays less or more, the nearest miss, and the range of what's paid. The findings always include the range, the count if there's an offer, and the nearest miss if nothing matches (`conclusions.stet`).
+- A gap is only said to be one that "could come from rounding" if it's at most 5p, or a penny for each item (`conclusions.stet`). That a figure was rounded for each penny of it is only tested. Nothing checks that rounding another way would reach the offer.
+- Whenever an order matches, steps that reach the offer are found. They start from the claim, and apply each clause in force by its terms (`conclusions.stet`).
+- A clause that comes or goes leaves the others as the caseworker arranged them. Sum insured is last unless it has been put before another clause (`cases.stet`).
 
-The proofs stop at figures and findings, before those are put into words or drawn. They assume that the calls in a claim return, and `stet prove` names `count_rounded` as one that isn't proved to. It counts the figures that were rounded, and is only tested.
+**The departures**
 
-These are **only tested**:
+- When no order explains the offer, just the departures in the table are tried. Each is listed if its steps pay exactly the offer in some order, and only then. The order that's shown pays the offer (`leads.stet`). That those are the right steps is only tested: the departure's own in its place, and the other clauses unchanged.
+- The letter's part on a departure is worked out only for one that's chosen and would be listed. A file never opens with a choice that wouldn't be listed (`letter.stet`, `case_files.stet`). That this part reaches the letter, and that a good choice survives in a file, are only tested.
 
-- Reading and writing amounts and case files, which spellings count as one category, that a clause with no terms is left out, and that only a disputed item brings Wear or Category limits into force.
-- All the wording of the steps, the findings and the letter, that the letter names a missing figure of underinsurance, which of the other findings are given, and that working out the findings and writing the letter don't panic. That includes never saying that a departure explains the offer, and what's said of agreed items. On generated cases, the findings, the departures and the letter's steps and totals are compared with a plain version that shares no code with the rules (`by_hand.tests`).
+**The categories**
+
+- A case from a file or from the browser opens with each category spelled one way. Adding an item or setting a limit keeps it so (`cases.stet`, `case_files.stet`). Which spellings count as one is only tested.
+- Respelling a category or setting a limit changes nothing else in the case, and merging a limit that's given twice loses no amount (`cases.stet`).
+
+**Finishing**
+
+- Settling a case, trying its orders and trying the departures all finish without a crash, unless the browser runs out of memory or stack (`ledger.stet`, `search.stet`, `leads.stet`).
+- Writing the letter can't go on for ever (`letter.stet`). That working out the findings and writing the letter don't crash is only tested, so what's proved of them holds when they finish.
+
+These are also **only tested**:
+
+- Reading and writing amounts and case files.
+- That a clause with no terms isn't in force, and that only a disputed item brings Wear or Category limits into force.
+- Which findings are given besides the range, the count and the nearest miss, and which of two equally near orders is named.
+- The sequence of the list of departures, its counts, and that the order shown is the first match.
+- All the wording of the steps, the findings and the letter, and that the right figures go into it. That includes naming a missing figure of underinsurance, never saying that a departure explains the offer, and what's said of agreed items. On generated cases, the findings, the departures and the letter's steps and totals are compared with a plain version that shares no code with the rules (`by_hand.tests`).
 - Everything on the screen, and that the page hands the rules what was entered. Page tests read back the figures, the tables and both drawings, and compare them with answers that were worked out separately.
-- That the page only changes items and limits by those functions, since a case's type doesn't hold it to one spelling.
+- That every way of changing an item or a limit on the page keeps each category spelled one way.
 - Replaying a departure, and what keeps or clears the choice of one.
 - Setting, showing and saving an item's mark, and that older files open with nothing agreed.
 - Saving, files, undo, two tabs at once, a tab that has missed a change, asking before work is lost, a fresh form for another case, the keys, small screens and a case of 400 items.

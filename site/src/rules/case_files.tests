@@ -61,6 +61,26 @@ test "a file is refused if a category has two different limits, or a limit has n
   expect read_case(ring_file("Jewellery", limits)) is none
 }
 
+test "a file's item comes under its limit with a pasted apostrophe or hyphen, but not with none" {
+  (limited, other, pays, categories) = each(
+    ("Children's toys", "Children`s toys", 500_00, 1),
+    ("Children's toys", "Children\u{b4}s toys", 500_00, 1),
+    ("Children's toys", "Children\u{2bc}s toys", 500_00, 1),
+    ("Children's toys", "Children\u{201b}s toys", 500_00, 1),
+    ("Children's toys", "Children\u{2032}s toys", 500_00, 1),
+    ("Hi-fi", "Hi\u{2212}fi", 500_00, 1),
+    ("Children's toys", "Childrens toys", 800_00, 2),
+  )
+  items = [limited, other].map(category => cases.Item { name: "Gift", category, claimed: 400_00 })
+  file = write_case(Case { items, limits: Map.of_pairs([(limited, 500_00)]) })
+  case = read_case(file) else panic("the file should open")
+  expect search.try_current_order(case).pays == pays and case.known_categories().size == categories
+}
+
+test "a file is refused if two styles of hyphen have different limits" {
+  expect read_case(ring_file("Hi-fi", `"Hi-fi":50000,"Hi−fi":60000`)) is none
+}
+
 test "a case that has the same limit under two spellings opens, with one limit" {
   items = ["Fine art", "Fine  art"].map(category => cases.Item {
     name: "Print",

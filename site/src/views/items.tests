@@ -39,6 +39,17 @@ test "a category that looks the same comes under its limit" {
   expect summary(tab)[2] == "£4,658.00"
 }
 
+test "a category with a pasted apostrophe or hyphen comes under its limit" {
+  set_time_limit(120s)
+  (limited, pasted) = each(("Children's toys", "Children\u{2bc}s toys"), ("Hi-fi", "Hi\u{2212}fi"))
+  tab = open_case_form()
+  tab.click("New case")
+  add_item(tab, "Bike", limited, "400", "")
+  enter(tab, "Limit for {limited}", "500")
+  add_item(tab, "Console", pasted, "400", "")
+  expect summary(tab)[2] == "£500.00" and tab.count(css("[data-clause=limits] input")) == 1
+}
+
 test "each mistake is pointed out, and nothing is added until they're mended" {
   tab = open_case_form()
   add_item(tab, " ", "", "-80", "101")

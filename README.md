@@ -37,7 +37,10 @@ Check these rules against the policy's wording. Each clause works on what the on
 - Rounding is to the nearest penny, and the customer keeps an exact half.
 - A deduction that several items bear is shared in proportion to what's left of each. Odd pennies go to the largest remainders, and then to the earliest items.
 - An insurer that rounds or shares in another way may reach a figure that no order gives. The page shows the nearest order, and never calls it a match. Of two that are equally near, it names the one that pays more. It says that a gap could come from rounding only if a nearest order had to round a figure for each penny of it, and it's at most 5p, or a penny for each item.
-- Spellings that read the same are one category. They may differ in capitals, in the number or kind of their spaces, in the style of an apostrophe or a hyphen, and in marks that can't be seen. An item takes its limit's spelling, or else an earlier item's, whether it's typed or comes from a file. In a file or a saved case, a limit that's given twice for the same amount is one limit. The case is refused if it has two different limits for one category, or a limit with no category.
+- Spellings are one category if they differ only in capitals, in the number or kind of their spaces, in marks that can't be seen, and in which of these apostrophes or hyphens they have. A spelling with the mark left out is another category.
+  - Apostrophes: `'` (U+0027), `` ` `` (U+0060), `´` (U+00B4), `ʼ` (U+02BC), `‘` (U+2018), `’` (U+2019), `‛` (U+201B) and `′` (U+2032).
+  - Hyphens: `-` (U+002D), `‐` (U+2010), `‑` (U+2011), `‒` (U+2012), `–` (U+2013), `—` (U+2014), `―` (U+2015) and `−` (U+2212).
+- An item takes its limit's spelling, or else an earlier item's, whether it's typed or comes from a file. In a file or a saved case, a limit that's given twice for the same amount is one limit. The case is refused if it has two different limits for one category, or a limit with no category.
 - Amounts are in pounds, and each that's entered is under £100 million. A comma may only mark thousands, so "12,50" and "0,500" are refused.
 
 ## Agreed items

@@ -6,6 +6,10 @@ import ./search
 
 const category = "Children's high-risk items"
 
+// The marks that README.md lists.
+const apostrophes = "'`\u{b4}\u{2bc}\u{2018}\u{2019}\u{201b}\u{2032}"
+const hyphens = "-\u{2010}\u{2011}\u{2012}\u{2013}\u{2014}\u{2015}\u{2212}"
+
 // What an item of £300 in this category is paid under a limit of £100, by each way into a case.
 fn paid_in(spelling: Str) -> List<Int> {
   empty = Case { limits: Map.of_pairs([(category, 100_00)]) }
@@ -24,8 +28,8 @@ fn disguised(text: Str, seed: u32) -> Text {
   for letter in " {text} ".chars {
     forms: List<Text> = match letter {
       ' ' => [" ", "  ", "\t", "\n", "\u{a0}", "\u{2009}", "\u{202f}", " \u{200b} "]
-      '\'' => ["'", "’", "‘"]
-      '-' => ["-", "\u{2010}", "\u{2011}", "–"]
+      '\'' => apostrophes.chars.list().map(mark => "{mark}")
+      '-' => hyphens.chars.list().map(mark => "{mark}")
       else => ["{letter}", unicode.upper("{letter}")]
     }
 
@@ -45,4 +49,19 @@ test "an item doesn't come under the limit of a category that reads differently"
   at = Int(seed) % category.size
   other = "{category[..at]}{each("", "é", "2")}{category[at + 1..]}"
   expect paid_in(disguised(other, seed)) == [300_00, 300_00, 300_00]
+}
+
+// Unicode itself makes a few characters the same as a listed mark, such as U+1FEF and U+0060.
+test "a character counts as an apostrophe or a hyphen just if it's a listed one" {
+  set_time_limit(120s)
+  (plain, marks) = each(("'", apostrophes), ("-", hyphens))
+  for code in 0..=0xffff {
+    letter = Char.of(u32(code)) else continue
+    is_listed = marks.chars.list().any(mark => "{mark}" == unicode.name_key("{letter}"))
+    expect (letter, is_same_category("a{plain}b", "a{letter}b")) == (letter, is_listed)
+  }
+}
+
+test "counting the marks never parts two spellings that are the same name" {
+  expect is_same_category("Foto\u{149} lens", "Foto\u{2bc}N lens")
 }

@@ -82,18 +82,25 @@ fn is_same_category(one: Str, other: Str) -> Bool { category_key(one) == categor
 
 // Spellings that read the same have the same key. Text that's pasted from a policy has its own
 // spaces, apostrophes and hyphens, and marks that can't be seen.
-fn category_key(spelling: Str) -> Text { unicode.name_key(plainly_written(spelling)) }
+fn category_key(spelling: Str) -> Text {
+  // The marks come last, since a name's key can hold one that its spelling didn't.
+  var key = ""
+  for letter in unicode.name_key(plainly_spaced(spelling)).chars {
+    key.push_char(match letter {
+      '`' | '\u{b4}' | '\u{2bc}' | '‘' | '’' | '\u{201b}' | '\u{2032}' => '\''
+      '\u{2010}'..='\u{2015}' | '\u{2212}' => '-'
+      else => letter
+    })
+  }
 
-fn plainly_written(text: Str) -> Text {
+  key
+}
+
+fn plainly_spaced(text: Str) -> Text {
   var plain = ""
   for letter in text.chars {
     if unicode.is_default_ignorable(letter) { continue }
-    plain.push_char(match letter {
-      '‘' | '’' => '\''
-      '\u{2010}'..='\u{2014}' => '-'
-      _ if letter.is_space() => ' '
-      else => letter
-    })
+    plain.push_char(if letter.is_space() { ' ' } else { letter })
   }
 
   plain.words().map(word => "{word}").join(" ")

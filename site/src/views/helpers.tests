@@ -37,6 +37,15 @@ pub fn enter(tab: BrowserTab, label: Str, text: Str) {
   tab.press("enter")
 }
 
+pub fn field(label: Str, within: Str = "form") -> Text { css("{within} input[aria-label='{label}']") }
+
+pub fn type_item(tab: BrowserTab, name: Str, category: Str, claimed: Str, wear: Str) {
+  tab.type(field("Item"), name)
+  tab.type(field("Category"), category)
+  tab.type(field("Claimed (£)"), claimed)
+  tab.type(field("Wear (%)"), wear)
+}
+
 pub fn choose_file(tab: BrowserTab, body: [u8]) {
   tab.add_file("case.json", "application/json", body)
   tab.type(css("input[type=file]"), "case.json")

@@ -1,16 +1,11 @@
 import test_tabs { BrowserTab, css }
 import ../rules/samples { sofa_and_lamp }
-import ./helpers { enter, open_case_form, open_with, row, summary, toggle_agreed }
+import ./helpers { enter, field, open_case_form, open_with, row, summary, toggle_agreed, type_item }
 
 with test_tabs
 
-fn field(label: Str, within: Str = "form") -> Text { css("{within} input[aria-label='{label}']") }
-
 fn add_item(tab: BrowserTab, name: Str, category: Str, claimed: Str, wear: Str) {
-  tab.type(field("Item"), name)
-  tab.type(field("Category"), category)
-  tab.type(field("Claimed (£)"), claimed)
-  tab.type(field("Wear (%)"), wear)
+  type_item(tab, name, category, claimed, wear)
   tab.click("Add item")
 }
 

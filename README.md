@@ -11,7 +11,7 @@ It's written in Stet, whose pages are experimental. It has only been tried in Ch
 
 ## Using it
 
-1. **The case.** Press *New case*, and enter the offer, the damaged items with their wear, and any category limits, sum insured, full value and excess. Tick *Agreed*, as you add or edit an item, if the two sides have settled it.
+1. **The case.** Press *New case*, and enter the offer, the damaged items with their wear, and any category limits, sum insured, full value and excess. Tick *Agreed*, as you add or edit an item, if the two sides have settled it. A name or a term takes effect when you press Enter or leave its field. If you leave it by a click, that's as you let go, so that nothing moves from under the pointer.
 2. **Replay.** Step through the clauses and watch the money leave each item. Drag a card to reorder it, or press Space on its handle and use the arrows. The keys R, B, N and P rewind, go back, apply the next clause and play.
 3. **Every order.** See what each order pays, and which of them explain the offer. *Replay* makes one your order. With five clauses, the 120 orders are listed a page at a time, nearest the offer first, and those that pay about the same share a dot that counts them. If no order explains the offer, the departures from the terms that pay it are listed, each with *Replay* and *Use in letter*. The example *Flooded flat* has two.
 4. **Letter.** Copy, download or print the calculation for your order, in plain language. If just one of the sum insured and the full value is entered, the letter says before its first step that no reduction is made for underinsurance, and which figure hasn't been given.
@@ -131,7 +131,7 @@ These are also **only tested**:
 - That every way of changing an item or a limit on the page keeps each category spelled one way.
 - Replaying a departure, and what keeps or clears the choice of one.
 - Setting, showing and saving an item's mark, and that older files open with nothing agreed.
-- Saving, files, undo, two tabs at once, a tab that has missed a change, asking before work is lost, a fresh form for another case, the keys, small screens and a case of 400 items.
+- Saving, files, undo, two tabs at once, a tab that has missed a change, asking before work is lost, a fresh form for another case, a click straight from a field, the keys, small screens and a case of 400 items.
 
 It's **checked at run time** that each amount and percentage is in range as it's typed or read, and that a case has no more items than the proofs cover.
 

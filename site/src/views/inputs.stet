@@ -4,6 +4,7 @@ import unicode
 import widgets/toasts
 import ../rules/money { Amount, figure, read_amount }
 import ../state/filing
+import ../state/pointer
 
 pub view NameField(label: Str, name: Text, on.change: Text) {
   <label>{label} <Entry shown={name} on.enter={on.change(unicode.trim(value))}/></label>
@@ -46,15 +47,22 @@ view Entry(shown: Text, on.enter: Text, ...input) {
     await filing.ask_before_leaving()
   }
 
+  // Any change to the case can move the form, so one that a press sets off waits for the release.
+  // That's still before the click is handled.
+  action enter(text: Text) {
+    queue if running
+
+    await until not pointer.is_pressed
+    @typed = none
+    await on.enter(text)
+  }
+
   <input
     autocomplete="off"
     value={@typed else shown}
     on.input={@typed = value}
-    on.blur={@typed = none}
-    on.change={
-      @typed = none
-      on.enter(value)
-    }
+    on.blur={if not enter.running { @typed = none }}
+    on.change={enter(value)}
     ...
   />
 }

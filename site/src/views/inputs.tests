@@ -1,6 +1,6 @@
 import test_tabs { BrowserTab, css, open_blank_tab, open_tab, role, wait }
 import ../rules/examples { Example }
-import ./helpers { enter, open_case_form, open_with, summary, type_item }
+import ./helpers { enter, field, open_case_form, open_with, summary, type_item }
 
 with test_tabs
 
@@ -113,6 +113,18 @@ test "a click straight from a field acts on the case as it was typed" {
   }
 }
 
+test "a click straight from any field of a new item adds it" {
+  set_time_limit(120s)
+  tab = open_case_form()
+  tab.resize(each(360, 1024), 3000)
+  for at, (label, text) in [("Item", "Vase"), ("Category", "Wine"), ("Wear (%)", "5")] {
+    type_item(tab, "Lamp", "", "100", "")
+    tab.type(field(label), text)
+    click_by_hand(tab, "Add item")
+    expect summary(tab)[0] == "£8,{6 + at}00.00"
+  }
+}
+
 test "a tap straight from a field reaches its target" {
   tab = open_blank_tab()
   tab.add_touch_screen()
@@ -142,4 +154,13 @@ test "what was typed takes effect if the press isn't a click" {
   }
 
   expect tab.has_text(css("h1"), insurer)
+}
+
+test "Enter works even if a release is never heard" {
+  tab = open_case_form()
+  tab.hover("Insurer")
+  tab.pointer_down()
+  tab.press("x")
+  tab.press("enter")
+  expect tab.texts(css("h1")) == ["Mrs Okafor and Harbourside Mutualx"]
 }

@@ -89,6 +89,28 @@ test "an agreed item leaves no room for rounding" {
   expect not sentences(Case { items, offer: 99_48 })[2].contains("rounding")
 }
 
+fn blames_rounding(case: Case) -> Bool { sentences(case).any(said => said.contains("rounding")) }
+
+test "a gap isn't put down to rounding that the sum insured or a limit wipes out" {
+  insured = Case { ..samples.worn_chairs(5), sum_insured: 3_000_00, offer: 2_999_95 }
+  expect sentences(insured)[1]
+    == "The nearest that these terms come is £3,000.00, which is £0.05 more than the offer."
+  expect not blames_rounding(insured)
+  limits: Map<Text, money.Amount> = Map.of_pairs([("Furniture", 3_000_00)])
+  expect not blames_rounding(Case { ..samples.worn_chairs(400), limits, offer: 2_996_00 })
+}
+
+test "rounding the wear can only pay from £4,500.00 to £4,500.05" {
+  offer: money.Amount = each(4_500_00, 4_500_03, 4_500_06, 4_500_10)
+  expect blames_rounding(Case { ..samples.worn_chairs(5), offer }) == (offer < 4_500_05)
+}
+
+test "rounding the shares of an excess can only pay from £199.98 to £200.01" {
+  items = List.filled(3, cases.Item { name: "Lamp", claimed: 100_00 })
+  offer: money.Amount = each(199_97, 199_98, 200_01, 200_02)
+  expect blames_rounding(Case { items, excess: 100_00, offer }) == (offer is 199_98 | 200_01)
+}
+
 test "an offer includes the agreed items" {
   expect sentences(samples.sofa_and_agreed_lamp(1_220_00))[..2] == [
     "One of the 2 orders explains the offer of £1,220.00.",

@@ -33,6 +33,12 @@ pub fn with_clock(others: Size, offer: Amount) -> Case {
   Case { items: cups + [Item { name: "Clock", claimed: 75_00 }], offer }
 }
 
+// The wear on each is a tenth of a penny over £100.
+pub fn worn_chairs(count: Size) -> Case {
+  chair = Item { name: "Chair", category: "Furniture", claimed: 1_000_01, wear: 10_00 }
+  Case { items: List.filled(count, chair) }
+}
+
 // Marks the items that have these names.
 pub fn with_agreed(take case: Case, names: [Str]) -> Case {
   for edit item in case.items { item.is_agreed = names.has(item.name) }

@@ -37,7 +37,9 @@ pub fn enter(tab: BrowserTab, label: Str, text: Str) {
   tab.press("enter")
 }
 
-pub fn field(label: Str, within: Str = "form") -> Text { css("{within} input[aria-label='{label}']") }
+pub fn field(label: Str, within: Str = "form") -> Text {
+  css("{within} input[aria-label='{label}']")
+}
 
 pub fn type_item(tab: BrowserTab, name: Str, category: Str, claimed: Str, wear: Str) {
   tab.type(field("Item"), name)

@@ -1,6 +1,7 @@
 import test_tabs { css, open_tab }
 import ../rules/cases { Case, Item }
-import ./helpers { enter, open_case_form, open_with, summary }
+import ../rules/samples { worn_chairs }
+import ./helpers { enter, open_case_form, open_orders_of, open_with, summary }
 
 with test_tabs
 
@@ -66,4 +67,17 @@ test "a printout has the letter and nothing else" {
   tab.set_printing(true)
   expect tab.is_visible("How the settlement is worked out")
   expect not others.any(text => tab.is_visible(text))
+}
+
+test "the letter and Every order only blame rounding that could reach the offer" {
+  // The nearest order ends with the sum insured, or else with an excess of 20p for each chair.
+  (case, is_blamed) = each(
+    (Case { ..worn_chairs(5), sum_insured: 3_000_00, offer: 2_999_95 }, false),
+    (Case { ..worn_chairs(5), excess: 1_00, offer: 4_499_00 }, true),
+  )
+  tab = open_orders_of(case)
+  expect tab.has_text(css(".findings"), "which is £0.05 more than the offer")
+  expect tab.has_text(css(".findings"), "could come from rounding") == is_blamed
+  tab.click("Letter")
+  expect tab.has_text(css(".letter"), "could come from rounding") == is_blamed
 }

@@ -196,35 +196,61 @@ pub fn roundings(case: Case, order: [Clause]) -> Int {
   var count = 0
   for at, clause in order {
     left = left_after(case, order[..at])
-    for i, item in case.items {
-      if item.is_agreed and clause != :sum_insured { continue }
-
-      // The items that share a deduction with this one, and what they have between them.
-      peers = positions(case, other => {
-        other.is_agreed == item.is_agreed and (clause != :limits or other.category == item.category)
-      })
-
-      held = peers.sum(j => left[j])
-      (part, whole) = match clause {
-        :wear => (Int(item.wear), 100_00)
-        :limits => {
-          limit = case.limits.get(item.category) else continue
-          together = positions(case, other => other.category == item.category).sum(j => left[j])
-          (min(together - limit, held), held)
-        }
-        :underinsurance => (Int(case.sum_insured else 0), Int(case.full_value else 0))
-        :excess => (min(case.excess else 0, held), held)
-        :sum_insured => {
-          counted = if item.is_agreed { held } else { left.sum() }
-          (min(counted - (case.sum_insured else counted), held), held)
-        }
-      }
-
-      if part > 0 and i128(left[i]) * part % whole != 0 { count += 1 }
+    for i, balance in left {
+      (part, whole) = part_due(case, clause, left, i)
+      if part > 0 and i128(balance) * part % whole != 0 { count += 1 }
     }
   }
 
   count
+}
+
+// What's paid if every exact deduction is rounded down, and what's paid if every one is rounded up.
+pub fn rounded_totals(case: Case, order: [Clause]) -> List<Int> {
+  [0, 1].map(odd_penny => {
+    var left = left_after(case, [])
+    for clause in order {
+      before = copy left
+      for i, balance in before {
+        (part, whole) = part_due(case, clause, before, i)
+        if part <= 0 { continue }
+        exact = i128(balance) * part
+        left[i] -= Int(exact / whole) + if exact % whole == 0 { 0 } else { odd_penny }
+      }
+    }
+
+    left.sum()
+  })
+}
+
+// The fraction of an item that a clause takes. It takes nothing if that isn't above zero.
+fn part_due(case: Case, clause: Clause, left: [Int], i: Int) -> (Int, Int) {
+  item = case.items[i]
+  if item.is_agreed and clause != :sum_insured { return (0, 1) }
+
+  // The items that share a deduction with this one, and what they have between them.
+  peers = positions(case, other => {
+    other.is_agreed == item.is_agreed and (clause != :limits or other.category == item.category)
+  })
+
+  held = peers.sum(j => left[j])
+  match clause {
+    :wear => (Int(item.wear), 100_00)
+    :limits => {
+      limit = case.limits.get(item.category) else return (0, 1)
+      together = positions(case, other => other.category == item.category).sum(j => left[j])
+      (min(together - limit, held), held)
+    }
+    :underinsurance => {
+      value = Int(case.full_value else 0)
+      (value - (case.sum_insured else 0), value)
+    }
+    :excess => (min(case.excess else 0, held), held)
+    :sum_insured => {
+      counted = if item.is_agreed { held } else { left.sum() }
+      (min(counted - (case.sum_insured else counted), held), held)
+    }
+  }
 }
 
 fn has_terms(case: Case, clause: Clause) -> Bool {

@@ -5,7 +5,7 @@ import ./clauses { Clause }
 import ./ledger { Ledger, settle }
 import ./money { Pence }
 import ./orders { Order }
-import ./rounding { count_rounded }
+import ./rounding { count_rounded, pays_if_rounded }
 import ./search { Search, Trial, explaining, nearest_miss }
 
 pub type Conclusion =
@@ -72,7 +72,10 @@ spec fn is_nearest_miss(pays: Int, offer: Int, trials: [Trial]) -> Bool {
 
 spec fn is_within_rounding(trial: Trial, offer: Int, case: Case) -> Bool {
   gap = (trial.pays - offer).abs()
-  gap <= max(case.items.size, 5) and gap <= count_rounded(case, trial.order)
+  (down, up) = (pays_if_rounded(case, trial.order, :down), pays_if_rounded(case, trial.order, :up))
+  gap <= max(case.items.size, 5)
+    and gap <= count_rounded(case, trial.order)
+    and (up <= offer <= down or down <= offer <= up)
 }
 
 spec fn all_start_with(clause: Clause, matches: [Trial]) -> Bool {

@@ -209,7 +209,7 @@ fn likeness_by_hand(matches: [Order]) -> List<Text> {
   }
 }
 
-// `amounts` is sorted. A small case has at most five items, so rounding accounts for 5p at most.
+// `amounts` is sorted.
 fn miss_by_hand(case: Case, amounts: [Int], offer: Int) -> List<Text> {
   nearest = amounts.sorted_by(amount => ((amount - offer).abs(), -amount))[0]
   gap = if nearest < offer {
@@ -221,10 +221,7 @@ fn miss_by_hand(case: Case, amounts: [Int], offer: Int) -> List<Text> {
   var said: List<Text> = [
     "The nearest that these terms come is {pounds(nearest)}, which is {gap} than the offer.",
   ]
-  miss = (nearest - offer).abs()
-  as_near =
-    by_hand.orders_of(case).filter(order => (by_hand.pays(case, order) - offer).abs() == miss)
-  if miss <= 5 and as_near.any(order => by_hand.roundings(case, order) >= miss) {
+  if is_rounding_by_hand(case, offer, (nearest - offer).abs()) {
     said.push("A gap that small could come from rounding, but it is not an exact match.")
   } else if offer < amounts[0] {
     said.push("The offer is less than these terms pay in any order.")
@@ -233,4 +230,25 @@ fn miss_by_hand(case: Case, amounts: [Int], offer: Int) -> List<Text> {
   }
 
   said
+}
+
+// A small case has at most five items, so rounding accounts for 5p at most.
+fn is_rounding_by_hand(case: Case, offer: Int, miss: Int) -> Bool {
+  0 < miss <= 5 and by_hand.orders_of(case).any(order => {
+    if (by_hand.pays(case, order) - offer).abs() != miss { return false }
+    totals = by_hand.rounded_totals(case, order).sorted()
+    by_hand.roundings(case, order) >= miss and totals[0] <= offer <= totals[1]
+  })
+}
+
+test "each offer near an order is put down to rounding just if it is by hand" (seed: u32) {
+  set_time_limit(120s)
+  case = by_hand.small_case(seed)
+  amounts = by_hand.orders_of(case).map(order => by_hand.pays(case, order))
+  for slip in -6..=6 {
+    offer = money.Amount.of(by_hand.pays(case, case.arrangement) + slip) else continue
+    miss = amounts.map(amount => (amount - offer).abs()).sorted()[0]
+    expect (slip, blames_rounding(Case { ..case, offer }))
+      == (slip, is_rounding_by_hand(case, offer, miss))
+  }
 }

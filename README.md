@@ -36,7 +36,11 @@ Check these rules against the policy's wording. Each clause works on what the on
 - A clause that comes into force goes after those that the caseworker has arranged. But Sum insured stays last until the caseworker moves it from there, also in a file or a saved case from before there was such a clause.
 - Rounding is to the nearest penny, and the customer keeps an exact half.
 - A deduction that several items bear is shared in proportion to what's left of each. Odd pennies go to the largest remainders, and then to the earliest items.
-- An insurer that rounds or shares in another way may reach a figure that no order gives. The page shows the nearest order, and never calls it a match. Of two that are equally near, it names the one that pays more. It says that a gap could come from rounding only if a nearest order had to round a figure for each penny of it, and it's at most 5p, or a penny for each item.
+- An insurer that rounds or shares in another way may reach a figure that no order gives. The page shows the nearest order, and never calls it a match. Of two that are equally near, it names the one that pays more.
+- The page and the letter say that a gap "could come from rounding" only if all three of these hold for the same nearest order. This is only a guide: it doesn't show that some way of rounding pays the offer, or that none does.
+  - The gap is at most 5p, or a penny for each item.
+  - The order had to round a figure for each penny of the gap.
+  - The offer lies between two totals, or equals one. For the first, at every step each item's exact deduction, or exact share of one, is rounded down to the penny, and the next step works on what that leaves. For the second, each is rounded up. In underinsurance, an item's exact deduction is the uninsured fraction of what it has left.
 - Spellings are one category if they differ only in capitals, in the number or kind of their spaces, in marks that can't be seen, and in which of these apostrophes or hyphens they have. A spelling with the mark left out is another category.
   - Apostrophes: `'` (U+0027), `` ` `` (U+0060), `´` (U+00B4), `ʼ` (U+02BC), `‘` (U+2018), `’` (U+2019), `‛` (U+201B) and `′` (U+2032).
   - Hyphens: `-` (U+002D), `‐` (U+2010), `‑` (U+2011), `‒` (U+2012), `–` (U+2013), `—` (U+2014), `―` (U+2015) and `−` (U+2212).
@@ -101,7 +105,7 @@ These are **proved**, for any case of up to 900 million items. The proofs stop a
 - An order is judged to explain the offer when it pays exactly that, and only then. Otherwise the gap that's given is exact (`search.stet`).
 - The search tries each order of the clauses in force once, and nothing else, so it misses no match. A clause that isn't in force would have taken nothing (`orders.stet`, `search.stet`, `clauses.stet`).
 - These findings are true: how many orders match, how those start and end, that none pays less or more, the nearest miss, and the range of what's paid. The findings always include the range, the count if there's an offer, and the nearest miss if nothing matches (`conclusions.stet`).
-- A gap is only said to be one that "could come from rounding" if it's at most 5p, or a penny for each item (`conclusions.stet`). That a figure was rounded for each penny of it is only tested. Nothing checks that rounding another way would reach the offer.
+- A gap is only said to be one that "could come from rounding" if it's at most 5p, or a penny for each item, and the offer is within the two totals that were worked out for a nearest order (`conclusions.stet`). Working out those totals is only tested, as is that a figure was rounded for each penny of the gap, and that the sentence is given when it should be.
 - Whenever an order matches, steps that reach the offer are found. They start from the claim, and apply each clause in force by its terms (`conclusions.stet`).
 - A clause that comes or goes leaves the others as the caseworker arranged them. Sum insured is last unless it has been put before another clause (`cases.stet`).
 

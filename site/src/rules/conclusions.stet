@@ -149,9 +149,12 @@ fn what_they_share(matches: [Trial]) -> Conclusion? {
 }
 
 // Such a miss gets a word about rounding, though it's still a miss. Rounding in another way can
-// move each item by a penny, but only where there was something to round.
-fn could_be_rounding(case: Case, miss: Trial) -> Bool {
-  miss.gap() <= max(case.items.size, 5) and miss.gap() <= count_rounded(case, miss.order)
+// move each item by a penny, but only where there was something to round, and a later clause may
+// wipe that out.
+fn could_be_rounding(case: Case, offer: Pence, miss: Trial) -> Bool {
+  if miss.gap() > max(case.items.size, 5) { return false }
+  (down, up) = (pays_if_rounded(case, miss.order, :down), pays_if_rounded(case, miss.order, :up))
+  min(down, up) <= offer <= max(down, up) and miss.gap() <= count_rounded(case, miss.order)
 }
 
 fn about_misses(case: Case, offer: Pence, trials: [Trial]) -> List<Conclusion> {
@@ -168,7 +171,7 @@ fn about_misses(case: Case, offer: Pence, trials: [Trial]) -> List<Conclusion> {
   var found: List<Conclusion> = [
     if pays > offer { :nearest_is_above(pays, gap) } else { :nearest_is_below(pays, gap) },
   ]
-  if trials.first_where(trial => trial.gap() == gap and could_be_rounding(case, trial))
+  if trials.first_where(trial => trial.gap() == gap and could_be_rounding(case, offer, trial))
       is some(miss) {
     prove is_nearest_miss(miss.pays, offer, trials)
     found.push(:within_rounding)

@@ -191,14 +191,14 @@ pub fn listed_for(case: Case) -> List<(Departure, List<Clause>, Int, Int)> {
   })
 }
 
-// How often an item's exact deduction has a fraction of a penny in it.
+// How often an item loses something other than its exact deduction.
 pub fn roundings(case: Case, order: [Clause]) -> Int {
   var count = 0
   for at, clause in order {
-    left = left_after(case, order[..at])
+    (left, after) = (left_after(case, order[..at]), left_after(case, order[..at + 1]))
     for i, balance in left {
       (part, whole) = part_due(case, clause, left, i)
-      if part > 0 and i128(balance) * part % whole != 0 { count += 1 }
+      if part > 0 and i128(balance) * part != i128(balance - after[i]) * whole { count += 1 }
     }
   }
 

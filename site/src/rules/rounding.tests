@@ -18,6 +18,16 @@ test "as many figures are rounded as there are by hand" (seed: u32) {
   expect count_rounded(case, case.arrangement) == by_hand.roundings(case, case.arrangement)
 }
 
+test "a share of a rounded total counts as rounded, even if the item's own fraction is whole" {
+  items = [2_043_422_71, 198_666_10, 227_046_97].map(claimed => Item { name: "Vase", claimed })
+  case = Case { items, sum_insured: 2_000_000_00, full_value: 7_000_000_00 }
+
+  // Five sevenths of the first is exactly £1,459,587.65.
+  expect settle(case, [:underinsurance]).steps[0].taken[0] == 1_459_587_64
+  expect count_rounded(case, [:underinsurance]) == 3
+  expect by_hand.roundings(case, [:underinsurance]) == 3
+}
+
 fn totals(case: Case) -> List<Int> {
   [Rounding.down, :up].map(way => Int(pays_if_rounded(case, case.order(), way)))
 }

@@ -85,3 +85,18 @@ pub fn partly_agreed_study(sum_insured: Amount) -> Case {
   ]
   Case { items, sum_insured }
 }
+
+// The ring alone is over the sum insured, which comes first.
+pub fn agreed_ring_and_watch() -> Case {
+  Case {
+    items: [
+      Item { name: "Ring", category: "Jewellery", claimed: 1_800_00, is_agreed: true },
+      Item { name: "Watch", category: "Jewellery", claimed: 500_00 },
+    ],
+    limits: Map.of_pairs([("Jewellery", 1_000_00)]),
+    sum_insured: 1_500_00,
+    full_value: 3_000_00,
+    excess: 100_00,
+    arrangement: [:sum_insured, :limits, :underinsurance, :excess],
+  }
+}

@@ -269,6 +269,29 @@ test "the sum insured says what the disputed items bear, and why any agreed ones
   ]
 }
 
+test "the agreed figure is still called that until the sum insured has cut it" {
+  case = samples.agreed_ring_and_watch()
+  steps = settle(case, [:limits, :underinsurance, :excess, :sum_insured]).steps
+  said = steps.map(step => show_working(case, step).sums.join(" "))
+  expect said[0].contains("of which £1,800.00 is agreed")
+  expect said[1..].all(sums => sums.contains("the £1,800.00 that is agreed"))
+}
+
+test "a category with nothing in dispute doesn't speak for the others" {
+  items = [
+    Item { name: "Ring", category: "Jewellery", claimed: 1_800_00, is_agreed: true },
+    Item { name: "Sofa", category: "Furniture", claimed: 2_500_00 },
+  ]
+  case = Case { items, limits: Map.of_pairs([("Jewellery", 1_500_00), ("Furniture", 2_000_00)]) }
+  working = last_working(case, [:limits])
+  expect working.sums == [
+    "Jewellery: £1,800.00, of which £1,800.00 is agreed, is £300.00 over the limit of £1,500.00. "
+      + "Nothing in that category is left in dispute, so nothing comes off.",
+    "Furniture: £2,500.00 is £500.00 over the limit of £2,000.00.",
+  ]
+  expect working.outcome == "Taking £500.00 from £4,300.00 leaves £3,800.00."
+}
+
 test "a step that works on what's in dispute gives the figures that there are by hand" (seed: u32) {
   case = by_hand.small_case(seed)
   for at, clause in case.arrangement {

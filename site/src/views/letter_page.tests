@@ -1,6 +1,6 @@
 import test_tabs { css, open_tab }
 import ../rules/cases { Case, Item }
-import ../rules/samples { worn_chairs }
+import ../rules/samples { agreed_ring_and_watch, worn_chairs }
 import ./helpers { enter, open_case_form, open_orders_of, open_with, summary }
 
 with test_tabs
@@ -80,4 +80,22 @@ test "the letter and Every order only blame rounding that could reach the offer"
   expect tab.has_text(css(".findings"), "could come from rounding") == is_blamed
   tab.click("Letter")
   expect tab.has_text(css(".letter"), "could come from rounding") == is_blamed
+}
+
+test "after the sum insured has cut the agreed items, the steps speak of what is left of them" {
+  limit = "Jewellery: £1,500.00, of which £1,500.00 is what is left of the agreed items in that "
+    + "category, is £500.00 over the limit of £1,000.00. "
+    + "Nothing in that category is left in dispute, so nothing comes off."
+  spared = "This works on the £0.00 that is left in dispute, "
+    + "and not on the £1,500.00 that is left of the agreed items."
+  tab = open_with(agreed_ring_and_watch())
+  expect summary(tab)[2] == "£1,500.00"
+  for line in [spared, spared, limit] {
+    expect tab.is_visible(line)
+    tab.click("Back")
+  }
+
+  tab.click("Letter")
+  expect tab.texts(css(".letter li")).filter(line => line.contains("left of the agreed"))
+    == [limit, spared, spared]
 }

@@ -313,3 +313,45 @@ test "a step that works on what's in dispute gives the figures that there are by
     }
   }
 }
+
+// The amount that comes just before these words, in each sentence that has them.
+fn amounts_before(words: Str, line: Str) -> List<Text> {
+  parts = line.split_text(words).list()
+  parts[..parts.size - 1].map(part => "{part.cut_last(' ').1 else part}")
+}
+
+// A line is about one category only where it says so, or where it breaks down that one's total.
+fn expect_true_words(case: Case, step: Step, line: Str) {
+  category = line.cut(':').0
+  (agreed, left) = (case.items.map(item => Pence(item.claimed)), step.before)
+  is_cut = case.only_agreed(left) != case.only_agreed(agreed)
+  for (words, amounts) in [
+    (" that is agreed", case.only_agreed(agreed)),
+    (" is agreed,", case.only_in(category, case.only_agreed(agreed))),
+    (" that is left of the agreed items", case.only_agreed(left)),
+    (" is what is left of the agreed items", case.only_in(category, case.only_agreed(left))),
+    (" that is left in dispute", case.only_disputed(left)),
+    (" is left in dispute, so no more", case.only_disputed(left)),
+    (" is left in dispute in that category", case.only_in(category, case.only_disputed(left))),
+  ] {
+    for amount in amounts_before(words, line).filter(amount => amount.starts_with("£")) {
+      expect (line, amount) == (line, pounds(amounts.sum()))
+      expect not words.contains("agreed") or words.contains("left of") == is_cut
+    }
+  }
+
+  if line.contains("Nothing is left in dispute") { expect case.only_disputed(left).sum() == 0 }
+  if line.contains("Nothing in that category") {
+    expect case.only_in(category, case.only_disputed(left)).sum() == 0
+  }
+}
+
+test "whatever any step calls agreed or in dispute really is" (seed: u32) {
+  case = by_hand.small_case(seed)
+  departing = by_hand.departures_of(case).map(it => departing_by(it, case.arrangement))
+  for operations in departing {
+    for step in work_through(case, operations).steps {
+      for line in show_working(case, step).sums { expect_true_words(case, step, line) }
+    }
+  }
+}

@@ -62,7 +62,7 @@ An item that's marked *Agreed* is entered at its settled figure. It stays in the
 - Only a disputed item brings Wear or Category limits into force. The other clauses are in force as before, even if everything is agreed.
 - The departures spare an agreed item too, and it's never the item left out. Dropped pence are still those of the whole total, and come off the disputed items, as far as they go.
 - Agreed items count among the 50 past which leaving one out isn't tried. They're never among the figures that had to be rounded, unless they share the sum insured's cut.
-- The list of items, the ledger and the letter show which items are agreed. Each step's working gives the figures that it used, and ends with the whole total.
+- The list of items, the ledger and the letter show which items are agreed. Each step's working gives the figures that it used, and ends with the whole total. Once the sum insured has cut the agreed items, later steps call their figure what is left of them. A category's line speaks only of what's in dispute in that category.
 - Setting or removing the mark is a change to the items. It's saved, in files too, and can be undone. Older files open with nothing agreed.
 
 ## When no order explains the offer

@@ -46,9 +46,15 @@ pub fn what_is_reduced(case: Case) -> Str {
 fn what_it_works_on(case: Case, step: Step) -> List<Text> {
   if not case.has_agreed_items() { return [] }
   (disputed, agreed) = (left_in_dispute(case, step), case.only_agreed(step.before).sum())
+  standing = if were_agreed_cut(case, step) { "left of the agreed items" } else { "agreed" }
   [
-    "This works on the {pounds(disputed)} that is left in dispute, and not on the {pounds(agreed)} that is agreed.",
+    "This works on the {pounds(disputed)} that is left in dispute, and not on the {pounds(agreed)} that is {standing}.",
   ]
+}
+
+// Whether the agreed items were cut before this step, as only the sum insured can do.
+fn were_agreed_cut(case: Case, step: Step) -> Bool {
+  case.only_agreed(step.before) != case.only_agreed(case.items.map(item => Pence(item.claimed)))
 }
 
 fn left_in_dispute(case: Case, step: Step) -> Pence { case.only_disputed(step.before).sum() }
@@ -74,8 +80,14 @@ fn about_wear(case: Case, step: Step) -> (Text, List<Text>) {
 }
 
 fn about_limits(case: Case, step: Step) -> (Text, List<Text>) {
+  standing = if were_agreed_cut(case, step) {
+    "what is left of the agreed items in that category"
+  } else {
+    "agreed"
+  }
+
   sums = case.categories().filter_map(category => {
-    about_limit(case, step, category, try case.limits.get(category))
+    about_limit(case, step, category, try case.limits.get(category), standing)
   })
 
   var rule = "The policy pays no more than a set amount for some categories of item."
@@ -86,14 +98,16 @@ fn about_limits(case: Case, step: Step) -> (Text, List<Text>) {
   (rule, sums)
 }
 
-fn about_limit(case: Case, step: Step, category: Str, limit: Pence) -> Text {
+// `standing` is what to call the agreed items' part.
+fn about_limit(case: Case, step: Step, category: Str, limit: Pence, standing: Str) -> Text {
   before = case.only_in(category, step.before)
   (total, agreed) = (before.sum(), case.only_agreed(before).sum())
-  part = if agreed == 0 { "" } else { ", of which {pounds(agreed)} is agreed," }
+  part = if agreed == 0 { "" } else { ", of which {pounds(agreed)} is {standing}," }
   start = "{category}: {pounds(total)}{part}"
   if total <= limit { return "{start} is within the limit of {pounds(limit)}." }
   over = "{start} is {pounds(total - limit)} over the limit of {pounds(limit)}."
-  ([over] + how_borne(total - limit, case, case.only_in(category, step.taken))).join(" ")
+  taken = case.only_in(category, step.taken)
+  ([over] + how_borne(total - limit, case, taken, scope: " in that category")).join(" ")
 }
 
 fn about_underinsurance(case: Case, step: Step) -> (Text, List<Text>) {
@@ -115,14 +129,16 @@ fn about_excess(case: Case, step: Step) -> (Text, List<Text>) {
   (rule, what_it_works_on(case, step) + how_borne(excess, case, step.taken))
 }
 
-// If less was taken than was due, that's all that the disputed items had.
-fn how_borne(due: Pence, case: Case, taken: [Pence]) -> List<Text> {
+// If less was taken than was due, that's all that the disputed items had. `scope` says which
+// ones, if that isn't all of them.
+fn how_borne(due: Pence, case: Case, taken: [Pence], scope: Str = "") -> List<Text> {
   var sums = List<Text>()
   if taken.sum() < due {
     sums.push(match (case.has_agreed_items(), taken.sum()) {
       (false, left) => "Only {pounds(left)} is left, so no more than that comes off."
-      (true, 0) => "Nothing is left in dispute, so nothing comes off."
-      (true, left) => "Only {pounds(left)} is left in dispute, so no more than that comes off."
+      (true, 0) => "Nothing{scope} is left in dispute, so nothing comes off."
+      (true, left) =>
+        "Only {pounds(left)} is left in dispute{scope}, so no more than that comes off."
     })
   }
 

@@ -186,7 +186,7 @@ test "a limit counts what's agreed, and says why it takes less than the category
   ]
   expect last_working(samples.jewellery(1_800_00), [:limits]).sums == [
     "Jewellery: £2,700.00, of which £1,800.00 is agreed, is £1,200.00 over the limit of £1,500.00. "
-      + "Only £900.00 is left in dispute, so no more than that comes off. "
+      + "Only £900.00 is left in dispute in that category, so no more than that comes off. "
       + "This is shared in proportion: Necklace £600.00 and Watch £300.00.",
   ]
 }
@@ -195,7 +195,7 @@ test "a category that's all agreed isn't said to be within a limit that it's ove
   case = with_agreed(Example.burst_pipe.case(), ["Oil painting"])
   expect last_working(case, [:limits]).sums[1]
     == "Valuables: £2,000.00, of which £2,000.00 is agreed, is £500.00 over the limit of £1,500.00. "
-      + "Nothing is left in dispute, so nothing comes off."
+      + "Nothing in that category is left in dispute, so nothing comes off."
 }
 
 test "underinsurance starts from what's in dispute, with or without rounded cover" {
@@ -303,8 +303,10 @@ test "a step that works on what's in dispute gives the figures that there are by
     }
 
     sums = last_working(case, case.arrangement[..at + 1]).sums
+    agreed = case.items.filter(item => item.is_agreed).sum(item => Int(item.claimed))
+    standing = if before.sum() - disputed < agreed { "left of the agreed items" } else { "agreed" }
     start = "This works on the {pounds(disputed)} that is left in dispute, "
-      + "and not on the {pounds(before.sum() - disputed)} that is agreed."
+      + "and not on the {pounds(before.sum() - disputed)} that is {standing}."
     expect sums.has(start) == case.items.any(item => item.is_agreed)
     expect if clause == :underinsurance {
       sums.any(sum => sum.starts_with("{pounds(disputed)} × "))

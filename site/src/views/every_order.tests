@@ -56,6 +56,34 @@ test "all 120 orders can be read, a page at a time" {
   expect listed.sorted() == expected.sorted()
 }
 
+// Goes back to the first page, and counts the different orders from there to the last.
+fn count_reachable(tab: BrowserTab) -> Int {
+  while can_press(tab, "Previous page") { tab.click("Previous page") }
+  var orders = Set.of(tab.texts(css(".orders .chain")))
+  while can_press(tab, "Next page") {
+    tab.click("Next page")
+    for order in tab.texts(css(".orders .chain")) { orders.add(order) }
+  }
+
+  orders.size
+}
+
+fn can_press(tab: BrowserTab, button: Str) -> Bool {
+  tab.is_visible(button) and tab.is_enabled(button)
+}
+
+test "with 10 rows to a page, every order can be reached after Undo and Redo" {
+  set_time_limit(120s)
+  tab = open_case_form()
+  enter(tab, "Sum insured", "8,000")
+  tab.click("Every order")
+  tab.type("Rows per page", "10")
+  tab.click("Undo")
+  expect count_reachable(tab) == 24
+  tab.click("Redo")
+  expect count_reachable(tab) == 120
+}
+
 test "the dots are placed by what they pay" {
   tab = open_orders()
   expect (tab.count(css(".dot")), tab.count(css(".dot.explains"))) == (24, 2)

@@ -1,8 +1,9 @@
+import json
 import test_tabs { BrowserTab, css, open_tab, wait }
 import ../rules/by_hand
 import ../rules/cases { Case }
 import ../rules/samples { house_fire }
-import ./helpers { enter, open_case_form, open_with, summary }
+import ./helpers { enter, open_case_form, open_orders_of, open_with, summary }
 
 with test_tabs
 
@@ -82,6 +83,25 @@ test "with 10 rows to a page, every order can be reached after Undo and Redo" {
   expect count_reachable(tab) == 24
   tab.click("Redo")
   expect count_reachable(tab) == 120
+}
+
+test "every order can be reached, from any size of page, however their number changes" {
+  set_time_limit(4m)
+  five = house_fire()
+  four = Case { ..five, excess: none }
+  three = Case { ..four, full_value: none }
+  two = Case { ..three, sum_insured: none }
+  one = Case { ..two, limits: Map() }
+  tab = open_orders_of(five)
+  sizes = tab.texts(css("option")).filter(text => text.to_int() is not none)
+  expect sizes == ["10", "25", "50", "100"]
+  tab.type("Rows per page", sizes[each(0..4)])
+
+  // Each count ends on the last page, which the next case may not have.
+  for case in [five, four, three, four, one, two, five] {
+    tab.store(:local, "case", json.encode(case))
+    expect count_reachable(tab) == by_hand.orders_of(case).size
+  }
 }
 
 test "the dots are placed by what they pay" {

@@ -135,7 +135,7 @@ These are also **only tested**:
 - That every way of changing an item or a limit on the page keeps each category spelled one way.
 - Replaying a departure, and what keeps or clears the choice of one.
 - Setting, showing and saving an item's mark, and that older files open with nothing agreed.
-- Saving, files, undo, two tabs at once, a tab that has missed a change, asking before work is lost, a fresh form for another case, a click straight from a field, the keys, small screens and a case of 400 items.
+- Saving, files, undo, two tabs at once, a tab that has missed a change, asking before work is lost, a fresh form for another case, a click straight from a field, reaching every order in the table, the keys, small screens and a case of 400 items.
 
 It's **checked at run time** that each amount and percentage is in range as it's typed or read, and that a case has no more items than the proofs cover.
 

@@ -60,5 +60,9 @@ view OrderTable() {
       }
     }
   </data_table.Table>
-  if @lines.size > (data_table.Query {}).page_size { <data_table.Footer table={@table}/> }
+
+  // A long list keeps its footer even on one page, so that the size of a page can be changed back.
+  if @table.page_count > 1 or @lines.size > (data_table.Query {}).page_size {
+    <data_table.Footer table={@table}/>
+  }
 }

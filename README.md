@@ -16,7 +16,7 @@ It's written in Stet, whose pages are experimental. It has only been tried in Ch
 3. **Every order.** See what each order pays, and which of them explain the offer. *Replay* makes one your order. With five clauses, the 120 orders are listed a page at a time, nearest the offer first, and those that pay about the same share a dot that counts them. If no order explains the offer, the departures from the terms that pay it are listed, each with *Replay* and *Use in letter*. The example *Flooded flat* has two.
 4. **Letter.** Copy, download or print the calculation for your order, in plain language. If just one of the sum insured and the full value is entered, the letter says before its first step that no reduction is made for underinsurance, and which figure hasn't been given.
 
-The browser keeps one case, which all its tabs share. A tab that has missed another's change, as a sleeping one can, turns down the next change, says so and shows the newest case. Two tabs that save at the same instant can lose a change. *Save file* and *Open file* are for keeping more. Changes can be undone until the page is reloaded, or another tab changes the case.
+The browser keeps one case, which all its tabs share. A tab that has missed another's change, as a sleeping one can, turns down the next change, says so and shows the newest case. Two tabs that save at the same instant can lose a change. *Save file* and *Open file* are for keeping more. Undo goes back 1,000 changes at most, and not past a reload or a change in another tab. Ctrl+Z is Undo, except in a field, where it's the browser's own undo.
 
 What's still being typed isn't stored, so the browser asks before it reloads or closes the page. It also asks if it couldn't store the case, unless that has been saved to a file. When another case replaces the open one, by Undo or Redo too, the form for a new item is left empty and unmarked, and the page asks first if it holds a half-typed item. A change in another tab takes the marks off, but keeps what was typed, as the page can't ask. If another tab changes the items while one is being edited, the edit is closed and quoted in a notice. If the browser's case can't be read, the page shows an example, and offers the case as a file to mend until the next change replaces it.
 
@@ -44,7 +44,7 @@ Check these rules against the policy's wording. Each clause works on what the on
 - Spellings are one category if they differ only in capitals, in the number or kind of their spaces, in marks that can't be seen, and in which of these apostrophes or hyphens they have. A spelling with the mark left out is another category.
   - Apostrophes: `'` (U+0027), `` ` `` (U+0060), `´` (U+00B4), `ʼ` (U+02BC), `‘` (U+2018), `’` (U+2019), `‛` (U+201B) and `′` (U+2032).
   - Hyphens: `-` (U+002D), `‐` (U+2010), `‑` (U+2011), `‒` (U+2012), `–` (U+2013), `—` (U+2014), `―` (U+2015) and `−` (U+2212).
-- An item takes its limit's spelling, or else an earlier item's, whether it's typed or comes from a file. In a file or a saved case, a limit that's given twice for the same amount is one limit. The case is refused if it has two different limits for one category, or a limit with no category.
+- An item takes its limit's spelling, or else an earlier item's, whether it's typed or comes from a file. In a file or a saved case, a limit that's given under two spellings for the same amount is one limit. The case is refused if a limit is repeated in exactly the same spelling, even for the same amount. It's also refused if it has two different limits for one category, or a limit with no category.
 - Amounts are in pounds, and each that's entered is under £100 million. A comma may only mark thousands, so "12,50" and "0,500" are refused.
 
 ## Agreed items
@@ -58,7 +58,7 @@ An item that's marked *Agreed* is entered at its settled figure. It stays in the
 | Underinsurance and Excess | Work on what the disputed items have left. |
 | Sum insured | Counts all the items, and cuts the disputed ones first. If the agreed items alone are over it, they share the rest of the cut. |
 
-- **For the owner to check:** that last row is the only way in which an agreed item is paid less than its figure. The ticket doesn't name the sum insured, and no order may pay more than that, so that rule was kept. The step and the letter say when it happens.
+- That last row is the only way in which an agreed item is paid less than its figure. The step and the letter say when it happens.
 - Only a disputed item brings Wear or Category limits into force. The other clauses are in force as before, even if everything is agreed.
 - The departures spare an agreed item too, and it's never the item left out. Dropped pence are still those of the whole total, and come off the disputed items, as far as they go.
 - Agreed items count among the 50 past which leaving one out isn't tried. They're never among the figures that had to be rounded, unless they share the sum insured's cut.
@@ -117,7 +117,7 @@ These are **proved**, for any case of up to 900 million items. The proofs stop a
 **The categories**
 
 - A case from a file or from the browser opens with each category spelled one way. Adding an item or setting a limit keeps it so (`cases.stet`, `case_files.stet`). Which spellings count as one is only tested.
-- Respelling a category or setting a limit changes nothing else in the case, and merging a limit that's given twice loses no amount (`cases.stet`).
+- Respelling a category or setting a limit changes nothing else in the case, and merging a limit that's given under two spellings loses no amount (`cases.stet`).
 
 **Finishing**
 

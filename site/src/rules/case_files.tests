@@ -81,6 +81,12 @@ test "a file is refused if two styles of hyphen have different limits" {
   expect read_case(ring_file("Hi-fi", `"Hi-fi":50000,"Hi−fi":60000`)) is none
 }
 
+test "a limit that's repeated in the same spelling is refused, even for the same amount" {
+  (once, twice) = (`{"limits":{"Art":50000}}`, `{"limits":{"Art":50000,"Art":50000}}`)
+  expect read_kept_case(once) is not none and read_case(write_kept_text(once)) is not none
+  expect read_kept_case(twice) is none and read_case(write_kept_text(twice)) is none
+}
+
 test "a case that has the same limit under two spellings opens, with one limit" {
   items = ["Fine art", "Fine  art"].map(category => cases.Item {
     name: "Print",

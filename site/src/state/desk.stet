@@ -16,7 +16,7 @@ const storage_key = "case"
 data Version { number: Int, case: Case }
 pub type Direction = undo | redo
 
-var history = undoing.History<Version>.new()
+var history = undoing.History<Version>.new(max_steps: 1_000)
 var case_number = 0
 
 // Any of these may have put another case in this one's place.

@@ -1,6 +1,7 @@
 import ./by_hand
 import ./cases { Case }
 import ./examples { Example }
+import ./ledger { settle }
 import ./orders { Order }
 import ./samples
 
@@ -109,6 +110,21 @@ test "rounding the shares of an excess can only pay from £199.98 to £200.01" {
   items = List.filled(3, cases.Item { name: "Lamp", claimed: 100_00 })
   offer: money.Amount = each(199_97, 199_98, 200_01, 200_02)
   expect blames_rounding(Case { items, excess: 100_00, offer }) == (offer is 199_98 | 200_01)
+}
+
+test "rounding the shares of a limit beside an agreed item can only pay from £999.98 to £1,000.01" {
+  items = [("Ring", 500_00), ("Chain", 300_00), ("Brooch", 300_00), ("Watch", 300_00)].map(
+    ((name, claimed)) => cases.Item {
+      name,
+      category: "Jewellery",
+      claimed,
+      is_agreed: name == "Ring",
+    }
+  )
+  offer: money.Amount = each(999_97, 999_98, 1_000_01, 1_000_02)
+  case = Case { items, limits: Map.of_pairs([("Jewellery", 1_000_00)]), offer }
+  expect settle(case, case.order()).payable == [500_00, 166_66, 166_67, 166_67]
+  expect blames_rounding(case) == (offer is 999_98 | 1_000_01)
 }
 
 test "an offer includes the agreed items" {

@@ -47,6 +47,16 @@ pub fn with_agreed(take case: Case, names: [Str]) -> Case {
 
 pub fn sofa_and_agreed_lamp(offer: Amount?) -> Case { with_agreed(sofa_and_lamp(offer), ["Lamp"]) }
 
+// Wear and then the excess pay 5p more than the offer.
+pub fn sofa_lamp_and_agreed_mirror() -> Case {
+  items = [
+    Item { name: "Sofa", claimed: 900_40, wear: 25_00 },
+    Item { name: "Lamp", claimed: 300_20 },
+    Item { name: "Mirror", claimed: 150_55, is_agreed: true },
+  ]
+  Case { items, excess: 100_00, offer: 1_026_00 }
+}
+
 // The limit is £1,500, and the disputed items come to £900.
 pub fn jewellery(agreed_ring: Amount) -> Case {
   items = [

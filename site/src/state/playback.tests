@@ -1,6 +1,8 @@
 import test_tabs { BrowserTab, css, open_tab, wait }
 import ../rules/cases { Item }
-import ../rules/samples { house_fire, sofa_and_lamp, with_agreed, with_clock }
+import ../rules/samples {
+  house_fire, sofa_and_lamp, sofa_lamp_and_agreed_mirror, with_agreed, with_clock,
+}
 import ../views/helpers { enter, open_orders_of, row, summary, toggle_agreed }
 
 with test_tabs
@@ -77,6 +79,40 @@ test "the button returns to the caseworker's order, and so does any change to th
   expect not tab.is_visible(lamp_banner) and tab.is_visible("2 of 2 clauses applied")
   expect tab.texts(css(".clause-card .title")) == ["1. Wear", "2. Excess"]
   expect tab.count(css(".clause-cards button")) == 2
+}
+
+test "wear that's rounded once spares an agreed item, and a tie for the odd penny goes by place" {
+  items = [
+    Item { name: "Coat", claimed: 100_03, wear: 10_00 },
+    Item { name: "Clock", claimed: 200_00, wear: 10_00, is_agreed: true },
+    Item { name: "Boots", claimed: 80_04, wear: 10_00 },
+    Item { name: "Hat", claimed: 20_04, wear: 10_00 },
+  ]
+  tab = open_orders_of(Case { items, offer: 380_10 })
+  expect summary(tab)[2] == "£380.11" and tab.texts(css(".leads b")) == ["Wear rounded once"]
+  tab.click("Replay Wear rounded once")
+  tab.click("Next step")
+  expect [1, 2, 3, 4].map(number => row(tab, number)) == [
+    "Coat | £100.03 | −£10.00 | £90.03",
+    "Clock Agreed | £200.00 | £0.00 | £200.00",
+    "Boots | £80.04 | −£8.01 | £72.03",
+    "Hat | £20.04 | −£2.00 | £18.04",
+  ]
+  expect tab.has_text(css(".working"), "is added up, and rounded once, to £20.01.")
+  expect tab.is_visible("Clock is agreed, so nothing comes off it.")
+}
+
+test "dropped pence are a third step, which the disputed items share" {
+  tab = open_orders_of(sofa_lamp_and_agreed_mirror())
+  expect tab.texts(css(".leads :is(b, .tally)")) == ["Pence dropped", "1 of 2 orders"]
+  tab.click("Replay Pence dropped")
+  for _ in 0..3 { tab.click("Next step") }
+  expect tab.is_visible("Step 3: Pence dropped")
+  expect [1, 2, 3].map(number => row(tab, number)) == [
+    "Sofa | £900.40 | −£225.10 | −£69.23 | −£0.03 | £606.04",
+    "Lamp | £300.20 | £0.00 | −£30.77 | −£0.02 | £269.41",
+    "Mirror Agreed | £150.55 | £0.00 | £0.00 | £0.00 | £150.55",
+  ]
 }
 
 test "five clauses and an item left out make six steps" {

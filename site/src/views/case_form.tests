@@ -67,6 +67,21 @@ test "underinsurance needs both of its figures" {
   expect tab.texts(css(".term .badge")) == ["Applies", "Doesn’t apply", "Doesn’t apply", "Applies"]
 }
 
+test "enough cover, or neither of its figures, needs no warning, but one figure alone does" {
+  (sum_insured, full_value, note, is_warned) = each(
+    ("40,000", "40,000", "The sum insured was enough, so there is no reduction.", false),
+    ("", "", "The full value is what everything insured was really worth.", false),
+    ("40,000", "", "There is no reduction until both figures are entered.", true),
+  )
+  tab = open_case_form()
+  enter(tab, "Full value", full_value)
+  enter(tab, "Sum insured", sum_insured)
+  expect tab.is_visible(note) and summary(tab)[2] == "£5,410.00"
+  tab.click("Letter")
+  expect tab.has_text(css(".letter"), "nderinsurance") == is_warned
+  expect tab.is_visible(css("aside .warning")) == is_warned
+}
+
 test "the sum insured applies once the claim is over it, and needs no full value" {
   tab = open_case_form()
   badge = css(".term[data-clause=sum_insured] .badge")

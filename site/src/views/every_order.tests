@@ -3,7 +3,7 @@ import test_tabs { BrowserTab, css, open_tab, wait }
 import ../rules/by_hand
 import ../rules/cases { Case }
 import ../rules/samples { house_fire }
-import ./helpers { enter, open_case_form, open_orders_of, open_with, summary }
+import ./helpers { choose_example, enter, open_case_form, open_orders_of, open_with, summary }
 
 with test_tabs
 
@@ -32,6 +32,16 @@ test "all 24 orders are listed with what they pay, from the nearest to the offer
     == ["Explains the offer", "Explains the offer", "£70.00 above the offer"]
   expect tab.count(css("td .verdict.success")) == 2
   expect tab.is_visible("2 of the 24 orders explain the offer of £3,970.00.")
+}
+
+test "neither an order nor a departure pays the burglary's offer" {
+  tab = open_tab("/")
+  choose_example(tab, "Burglary")
+  expect summary(tab)[2..] == ["£2,828.16", "£378.16 above the offer"]
+  tab.click("Every order")
+  expect tab.is_visible("None of the 24 orders explains the offer of £2,450.00.")
+  expect tab.has_text(css(".findings"), "runs from £2,745.34 to £3,798.03,")
+  expect tab.is_visible("None of the departures that were tried pays the offer.")
 }
 
 test "all 120 orders can be read, a page at a time" {

@@ -59,3 +59,8 @@ pub fn toggle_agreed(tab: BrowserTab, name: Str) {
     tab.click(target)
   }
 }
+
+pub fn choose_example(tab: BrowserTab, title: Str) {
+  tab.click("Examples")
+  tab.click(css("[role=menuitem] b", text: title))
+}

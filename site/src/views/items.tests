@@ -80,6 +80,20 @@ test "an item that's moved to a category comes under its limit, however that's t
   expect summary(tab)[2] == "£2,818.00"
 }
 
+test "an edit respells a category, unless a limit or another item has the old spelling" {
+  tab = open_case_form()
+  for (name, category) in [("Sofa", "FURNITURE"), ("Oil painting", "VALUABLES")] {
+    tab.click("Edit {name}")
+    tab.type(field("Category", within: "dialog"), category)
+    tab.click("Save")
+  }
+
+  expect row(tab, 1) == "Sofa | FURNITURE | £2,400.00 | 25%"
+  expect tab.value("Limit for FURNITURE") == ""
+  expect row(tab, 5) == "Oil painting | Valuables | £2,000.00 | 0%"
+  expect summary(tab)[2] == "£4,258.00"
+}
+
 test "the right item is removed from a sorted table, and its limit stays in sight" {
   tab = open_case_form()
   tab.click(css("th button", text: "Claimed"))

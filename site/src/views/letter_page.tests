@@ -1,6 +1,6 @@
 import test_tabs { css, open_tab }
 import ../rules/cases { Case, Item }
-import ../rules/samples { agreed_ring_and_watch, worn_chairs }
+import ../rules/samples { agreed_ring_and_watch, sofa_lamp_and_agreed_mirror, worn_chairs }
 import ./helpers { enter, open_case_form, open_orders_of, open_with, summary }
 
 with test_tabs
@@ -37,6 +37,28 @@ test "the download is named after the case" {
   [file] = tab.downloads() else panic("there should be one download")
   expect file.name == "settlement-PNX-17-b.txt"
   expect file.body.contains("leaves £4,258.00 to be paid.")
+}
+
+test "a download's name has only the plain letters and digits of the reference, up to a length" {
+  (reference, name) = each(
+    ("", "settlement"),
+    ("Zoë/2027 ///x", "settlement-Zo-2027-x"),
+    ("A".repeat(70), "settlement-{"A".repeat(60)}"),
+  )
+  tab = open_case_form()
+  enter(tab, "Reference", reference)
+  for button in ["Save file", "Letter", "Download"] { tab.click(button) }
+  expect tab.downloads().map(file => file.name) == ["{name}.json", "{name}.txt"]
+}
+
+test "both buttons beside the letter lead back to the departure that it gives" {
+  tab = open_orders_of(sofa_lamp_and_agreed_mirror())
+  tab.click("Use in letter: Pence dropped")
+  tab.click("Letter")
+  expect tab.is_visible("Pence dropped: £0.05 comes off, leaving £1,026.00.")
+  tab.click(each("Change the choice", "Choose another order"))
+  expect tab.texts(css("[role=tab][aria-selected=true]")) == ["Every order"]
+  expect tab.texts(css(".departure :is(b, .chosen)")) == ["Pence dropped", "In the letter"]
 }
 
 test "half-entered underinsurance gets a warning beside the letter" {

@@ -1,5 +1,7 @@
 import test_tabs { css, open_tab, wait }
+import ../rules/cases { Case }
 import ../rules/clauses { Clause }
+import ../rules/examples { Example }
 import ../rules/samples { house_fire, with_agreed }
 import ./helpers { open_with, row, summary }
 
@@ -57,6 +59,14 @@ test "five clauses' cards and columns fit, from a phone to a desk" {
       Clause.all.map(it => tab.bounding_box(css(".clause-card[data-clause={it.name}]")).height)
     expect (width, heights.min()) == (width, heights.max())
   }
+}
+
+test "with five clauses, the ledger's bars give way on a narrower screen" {
+  tab = open_with(Case { ..Example.burst_pipe.case(), sum_insured: 8_000_00 })
+  tab.resize(1151, 900)
+  expect tab.is_visible(css("th", text: "Where it goes"))
+  tab.resize(960, 900)
+  expect not tab.is_visible(css("th", text: "Where it goes"))
 }
 
 test "going back returns the money to each item, and to its bar" {

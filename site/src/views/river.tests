@@ -1,5 +1,8 @@
 import test_tabs { BrowserTab, css, open_tab }
+import ../rules/cases { Case }
 import ../rules/clauses { Clause }
+import ../rules/examples { Example }
+import ./helpers { open_with }
 
 with test_tabs
 
@@ -33,4 +36,18 @@ test "the river runs level past a clause that's still to come" {
     == "M0,87.86 C50,87.86 50,87.86 100,87.86 L100,100.00 C50,100.00 50,100.00 0,100.00 Z"
   expect tab.texts(css(".outflow > *")) == ["Payable so far", "£4,608.00"]
   expect tab.count(css(".waiting")) == 1
+}
+
+test "the river has its names and its payable figure just where there's room beside the clauses" {
+  set_time_limit(120s)
+
+  // The smaller sum insured is a fifth clause.
+  (sum_insured, least_width) = each((40_000_00, 960), (8_000_00, 1152))
+  tab = open_with(Case { ..Example.burst_pipe.case(), sum_insured })
+  for width in [least_width, least_width - 1] {
+    tab.resize(width, 900)
+    for label in [css(".river .name", text: "Sofa"), css(".outflow b")] {
+      expect (width, tab.is_visible(label)) == (width, width == least_width)
+    }
+  }
 }

@@ -1,13 +1,12 @@
 // What the page and the letter call each departure. None of these words may say that a departure
 // explains the offer, which only an order of the policy's own terms can do.
 import ./cases { Case }
-import ./clauses { Clause }
 import ./departures { Departure, rounded_cover }
 import ./findings { Findings }
 import ./leads { Lead, departures_to_try, most_items_to_leave_out }
 import ./money { pounds }
 import ./operations { Operation }
-import ./working { disputed_if_needed, proportion }
+import ./phrases { disputed_if_needed, item_name, proportion }
 
 pub fn title_of(departure: Departure, case: Case) -> Text {
   match departure {
@@ -79,12 +78,4 @@ fn what_was_tried(case: Case) -> Text {
   }
 
   "Tried one at a time, in every order of the clauses: {names.join("; ")}."
-}
-
-// An item gets its number too, if another item or a clause has the same name.
-pub fn item_name(case: Case, position: Size) -> Text {
-  name = case.items[position].name
-  is_shared = case.items.count(item => item.name == name) > 1
-    or Clause.all.any(clause => clause.title == name)
-  if is_shared { "{name} (item {position + 1})" } else { name }
 }

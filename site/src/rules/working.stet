@@ -1,9 +1,9 @@
 // Puts a step's arithmetic into plain words, for both the replay and the letter.
 import ./cases { Case, Item }
-import ./departure_words { item_name }
 import ./departures { rounded_cover }
 import ./ledger { Step }
-import ./money { Pence, fraction_of, percentage, pounds, whole_rate }
+import ./money { Pence, percentage, pounds }
+import ./phrases { disputed_if_needed, item_name, listed, proportion, what_is_reduced }
 
 // `rule` says what the clause does, `sums` show the arithmetic, and `outcome` says what's left.
 pub data Working { rule: Text, sums: List<Text>, outcome: Text }
@@ -25,21 +25,6 @@ pub fn show_working(case: Case, step: Step) -> Working {
   }
 
   Working { rule, sums, outcome: outcome_of(step) }
-}
-
-// Writes "a", "a and b" or "a, b and c".
-pub fn listed(parts: [Text]) -> Text {
-  if parts.size < 2 { return parts.join("") }
-  "{parts[..parts.size - 1].join(", ")} and {parts[parts.size - 1]}"
-}
-
-// Goes before "item" where a sentence isn't true of the agreed ones, as in "each disputed item".
-pub fn disputed_if_needed(case: Case) -> Str {
-  if case.has_agreed_items() { "disputed " } else { "" }
-}
-
-pub fn what_is_reduced(case: Case) -> Str {
-  if case.has_agreed_items() { "disputed part of the claim" } else { "claim" }
 }
 
 // `outcome` gives the whole total, so a step that works on less has to say so first.
@@ -229,14 +214,6 @@ fn about_dropped_pence(case: Case, step: Step) -> (Text, List<Text>) {
 
 fn about_item_left_out(case: Case, position: Size) -> (Text, List<Text>) {
   ("{item_name(case, position)} is left out of the claim, so nothing is paid for it.", [])
-}
-
-// Writes "20%", or "about 27.08%" if that isn't exact.
-pub fn proportion(part: Pence, whole: Pence) -> Text {
-  require part <= whole and whole > 0
-
-  rounded = "{percentage(fraction_of(whole_rate, part, whole))}%"
-  if whole_rate * part % whole == 0 { rounded } else { "about {rounded}" }
 }
 
 // Returns none unless several items bear the deduction.

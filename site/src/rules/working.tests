@@ -42,7 +42,6 @@ test "underinsurance is shown as a sum that the reader can repeat" {
     == "The sum insured was £35,000.00 but the full value was £48,000.00, "
       + "so £13,000.00 (about 27.08%) was uninsured. The claim is reduced in the same proportion."
   expect working.sums[0] == "£6,734.98 × £13,000.00 ÷ £48,000.00 is £1,824.06."
-  expect proportion(1, 8) == "12.5%"
 }
 
 test "an excess that's more than what's left is explained" {

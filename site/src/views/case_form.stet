@@ -1,7 +1,7 @@
 // The screen where the facts of the case are entered. Each field takes effect when it's left.
 import ../rules/clauses { Clause }
 import ../rules/money { pounds }
-import ../rules/working { proportion, what_is_reduced }
+import ../rules/phrases { proportion, what_is_reduced }
 import ../state/desk
 import ./inputs { AmountField, NameField }
 import ./items { Items }

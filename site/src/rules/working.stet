@@ -8,6 +8,9 @@ import ./phrases { disputed_if_needed, item_name, listed, proportion, what_is_re
 // `rule` says what the clause does, `sums` show the arithmetic, and `outcome` says what's left.
 pub data Working { rule: Text, sums: List<Text>, outcome: Text }
 
+// Which items a sentence speaks of.
+type Scope = whole_claim | one_category
+
 pub fn show_working(case: Case, step: Step) -> Working {
   (rule, sums) = match step.operation {
     :by_terms(:wear) => about_wear(case, step)
@@ -16,10 +19,10 @@ pub fn show_working(case: Case, step: Step) -> Working {
     :by_terms(:excess) => about_excess(case, step)
     :by_terms(:sum_insured) => about_sum_insured(case, step)
     :departing(:clause_left_out(_)) => panic("a clause that's left out has no step")
-    :departing(:excess_doubled) => about_doubled_excess(case, step)
+    :departing(:excess_doubled) => about_excess(case, step, is_doubled: true)
     :departing(:excess_on_each_item) => about_excess_on_each(case, step)
-    :departing(:cover_rounded) => about_rounded_cover(case, step)
-    :departing(:wear_rounded_once) => about_wear_rounded_once(case, step)
+    :departing(:cover_rounded) => about_underinsurance(case, step, is_cover_rounded: true)
+    :departing(:wear_rounded_once) => about_wear(case, step, is_rounded_once: true)
     :departing(:pence_dropped) => about_dropped_pence(case, step)
     :departing(:item_left_out(position)) => about_item_left_out(case, position)
   }
@@ -27,52 +30,43 @@ pub fn show_working(case: Case, step: Step) -> Working {
   Working { rule, sums, outcome: outcome_of(step) }
 }
 
-// `outcome` gives the whole total, so a step that works on less has to say so first.
-fn what_it_works_on(case: Case, step: Step) -> List<Text> {
-  if not case.has_agreed_items() { return [] }
-  (disputed, agreed) = (left_in_dispute(case, step), case.only_agreed(step.before).sum())
-  standing = if were_agreed_cut(case, step) { "left of the agreed items" } else { "agreed" }
-  [
-    "This works on the {pounds(disputed)} that is left in dispute, and not on the {pounds(agreed)} that is {standing}.",
-  ]
-}
-
-// Whether the agreed items were cut before this step, as only the sum insured can do.
-fn were_agreed_cut(case: Case, step: Step) -> Bool {
-  case.only_agreed(step.before) != case.only_agreed(case.items.map(item => Pence(item.claimed)))
-}
-
-fn left_in_dispute(case: Case, step: Step) -> Pence { case.only_disputed(step.before).sum() }
-
-fn spared(item: Item) -> Text { "{item.name} is agreed, so nothing comes off it." }
-
 fn outcome_of(step: Step) -> Text {
   (before, taken) = (step.before.sum(), step.taken.sum())
   if taken == 0 { return "Nothing comes off, which leaves {pounds(before)}." }
   "Taking {pounds(taken)} from {pounds(before)} leaves {pounds(step.after().sum())}."
 }
 
-fn about_wear(case: Case, step: Step) -> (Text, List<Text>) {
+fn about_wear(case: Case, step: Step, is_rounded_once: Bool = false) -> (Text, List<Text>) {
   var sums = List<Text>()
   for i, item in case.items {
     if item.wear == 0 { continue }
-    (before, taken) = (pounds(step.before[i]), pounds(step.taken[i]))
-    sum = "{item.name}: {percentage(item.wear)}% of {before} is {taken}."
-    sums.push(if item.is_agreed { spared(item) } else { sum })
+    (wear, before, taken) = (percentage(item.wear), pounds(step.before[i]), pounds(step.taken[i]))
+    sums.push(
+      if item.is_agreed {
+        spared(item)
+      } else if is_rounded_once {
+        "{item.name} bears {taken} for {wear}% wear on {before}."
+      } else {
+        "{item.name}: {wear}% of {before} is {taken}."
+      }
+    )
   }
 
-  ("The policy takes off a percentage for the wear that an item already had.", sums)
+  if not is_rounded_once {
+    return ("The policy takes off a percentage for the wear that an item already had.", sums)
+  }
+
+  (disputed, total) = (disputed_if_needed(case), pounds(step.taken.sum()))
+  rule = "The exact wear on all the {disputed}items is added up, and rounded once, to {total}. "
+    + "Each {disputed}item bears its own wear, rounded down. Any odd pennies go to the items that "
+    + "were rounded down most, and then to the earliest."
+  (rule, sums)
 }
 
 fn about_limits(case: Case, step: Step) -> (Text, List<Text>) {
-  standing = if were_agreed_cut(case, step) {
-    "what is left of the agreed items in that category"
-  } else {
-    "agreed"
-  }
-
+  agreed_as = name_for_agreed(case, step, :one_category)
   sums = case.categories().filter_map(category => {
-    about_limit(case, step, category, try case.limits.get(category), standing)
+    about_limit(case, step, category, try case.limits.get(category), agreed_as)
   })
 
   var rule = "The policy pays no more than a set amount for some categories of item."
@@ -83,79 +77,77 @@ fn about_limits(case: Case, step: Step) -> (Text, List<Text>) {
   (rule, sums)
 }
 
-// `standing` is what to call the agreed items' part.
-fn about_limit(case: Case, step: Step, category: Str, limit: Pence, standing: Str) -> Text {
+fn about_limit(case: Case, step: Step, category: Str, limit: Pence, agreed_as: Str) -> Text {
   before = case.only_in(category, step.before)
   (total, agreed) = (before.sum(), case.only_agreed(before).sum())
-  part = if agreed == 0 { "" } else { ", of which {pounds(agreed)} is {standing}," }
+  part = if agreed == 0 { "" } else { ", of which {pounds(agreed)} is {agreed_as}," }
   start = "{category}: {pounds(total)}{part}"
   if total <= limit { return "{start} is within the limit of {pounds(limit)}." }
   over = "{start} is {pounds(total - limit)} over the limit of {pounds(limit)}."
   taken = case.only_in(category, step.taken)
-  ([over] + how_borne(total - limit, case, taken, scope: " in that category")).join(" ")
+  ([over] + how_borne(total - limit, case, taken, :one_category)).join(" ")
 }
 
-fn about_underinsurance(case: Case, step: Step) -> (Text, List<Text>) {
+fn about_underinsurance(
+  case: Case,
+  step: Step,
+  is_cover_rounded: Bool = false,
+) -> (Text, List<Text>) {
   cover = case.underinsurance() else panic("underinsurance isn't in force")
-  (value, uninsured) = (cover.full_value, cover.full_value - cover.sum_insured)
-  rule = "The sum insured was {pounds(cover.sum_insured)} but the full value was {pounds(value)}, "
-    + "so {pounds(uninsured)} ({proportion(uninsured, value)}) was uninsured. "
-    + "The {what_is_reduced(case)} is reduced in the same proportion."
+  (insured, value, reduced) = (cover.sum_insured, cover.full_value, what_is_reduced(case))
   (before, taken) = (pounds(left_in_dispute(case, step)), pounds(step.taken.sum()))
-  var sums = what_it_works_on(case, step)
-  sums.push("{before} × {pounds(uninsured)} ÷ {pounds(value)} is {taken}.")
-  if how_shared(case, step.taken) is some(shared) { sums.push(shared) }
-  (rule, sums)
-}
-
-fn about_excess(case: Case, step: Step) -> (Text, List<Text>) {
-  excess = case.excess else panic("the excess isn't in force")
-  rule = "The customer bears an excess of {pounds(excess)}, once for the whole claim."
-  (rule, what_it_works_on(case, step) + how_borne(excess, case, step.taken))
-}
-
-// If less was taken than was due, that's all that the disputed items had. `scope` says which
-// ones, if that isn't all of them.
-fn how_borne(due: Pence, case: Case, taken: [Pence], scope: Str = "") -> List<Text> {
-  var sums = List<Text>()
-  if taken.sum() < due {
-    sums.push(match (case.has_agreed_items(), taken.sum()) {
-      (false, left) => "Only {pounds(left)} is left, so no more than that comes off."
-      (true, 0) => "Nothing{scope} is left in dispute, so nothing comes off."
-      (true, left) =>
-        "Only {pounds(left)} is left in dispute{scope}, so no more than that comes off."
-    })
+  (rule, sum) = if is_cover_rounded {
+    percent = rounded_cover(case)
+    (
+      "The sum insured of {pounds(insured)} was {proportion(insured, value)} of the full value "
+        + "of {pounds(value)}. That is rounded to {percent}%, "
+        + "so the {reduced} is reduced by {100 - percent}%.",
+      "{100 - percent}% of {before} is {taken}.",
+    )
+  } else {
+    uninsured = value - insured
+    (
+      "The sum insured was {pounds(insured)} but the full value was {pounds(value)}, "
+        + "so {pounds(uninsured)} ({proportion(uninsured, value)}) was uninsured. "
+        + "The {reduced} is reduced in the same proportion.",
+      "{before} × {pounds(uninsured)} ÷ {pounds(value)} is {taken}.",
+    )
   }
 
-  if how_shared(case, taken) is some(shared) { sums.push(shared) }
-  sums
+  (rule, what_it_works_on(case, step) + [sum] + how_shared(case, step.taken))
+}
+
+fn about_excess(case: Case, step: Step, is_doubled: Bool = false) -> (Text, List<Text>) {
+  excess: Pence = case.excess else panic("the excess isn't in force")
+  due = if is_doubled { 2 * excess } else { excess }
+  rule = if is_doubled {
+    "The excess of {pounds(excess)} is doubled, so the customer bears {pounds(due)}."
+  } else {
+    "The customer bears an excess of {pounds(excess)}, once for the whole claim."
+  }
+
+  (rule, what_it_works_on(case, step) + how_borne(due, case, step.taken, :whole_claim))
 }
 
 fn about_sum_insured(case: Case, step: Step) -> (Text, List<Text>) {
   insured = pounds(case.ceiling() else panic("the sum insured isn't in force"))
   (before, taken) = (pounds(step.before.sum()), step.taken.sum())
-  standing = if taken == 0 { "within" } else { "{pounds(taken)} over" }
-  var sums: List<Text> = ["{before} is {standing} the sum insured."]
+  comparison = if taken == 0 { "within" } else { "{pounds(taken)} over" }
+  var sums: List<Text> = ["{before} is {comparison} the sum insured."]
   (from_disputed, from_agreed) = (case.only_disputed(step.taken), case.only_agreed(step.taken))
   if case.has_agreed_items() and from_disputed.sum() > 0 {
     (cut, left) = (pounds(from_disputed.sum()), pounds(left_in_dispute(case, step)))
     sums.push("{cut} comes off the {left} that is left in dispute.")
   }
 
-  if how_shared(case, from_disputed) is some(shared) { sums.push(shared) }
+  sums.append(how_shared(case, from_disputed))
   if from_agreed.sum() > 0 {
-    (cut, agreed) = (pounds(from_agreed.sum()), pounds(case.only_agreed(step.before).sum()))
+    (cut, agreed) = (pounds(from_agreed.sum()), pounds(left_of_agreed(case, step)))
     sums.push("{cut} comes off the {agreed} that is agreed, as that alone is over the sum insured.")
+    sums.append(how_shared(case, from_agreed))
   }
 
-  if how_shared(case, from_agreed) is some(shared) { sums.push(shared) }
   ("The policy pays no more than the sum insured of {insured} for all the items together.", sums)
-}
-
-fn about_doubled_excess(case: Case, step: Step) -> (Text, List<Text>) {
-  excess: Pence = case.excess else panic("the excess isn't in force")
-  rule = "The excess of {pounds(excess)} is doubled, so the customer bears {pounds(2 * excess)}."
-  (rule, what_it_works_on(case, step) + how_borne(2 * excess, case, step.taken))
 }
 
 fn about_excess_on_each(case: Case, step: Step) -> (Text, List<Text>) {
@@ -170,38 +162,9 @@ fn about_excess_on_each(case: Case, step: Step) -> (Text, List<Text>) {
   ("{bearer} bears the whole excess of {pounds(excess)}, or all that it has left.", sums)
 }
 
-fn about_rounded_cover(case: Case, step: Step) -> (Text, List<Text>) {
-  cover = case.underinsurance() else panic("underinsurance isn't in force")
-  (insured, value, percent) = (cover.sum_insured, cover.full_value, rounded_cover(case))
-  rule = "The sum insured of {pounds(insured)} was {proportion(insured, value)} of the full value "
-    + "of {pounds(value)}. That is rounded to {percent}%, "
-    + "so the {what_is_reduced(case)} is reduced by {100 - percent}%."
-  (before, taken) = (pounds(left_in_dispute(case, step)), pounds(step.taken.sum()))
-  var sums = what_it_works_on(case, step)
-  sums.push("{100 - percent}% of {before} is {taken}.")
-  if how_shared(case, step.taken) is some(shared) { sums.push(shared) }
-  (rule, sums)
-}
-
-fn about_wear_rounded_once(case: Case, step: Step) -> (Text, List<Text>) {
-  var sums = List<Text>()
-  for i, item in case.items {
-    if item.wear == 0 { continue }
-    (before, taken) = (pounds(step.before[i]), pounds(step.taken[i]))
-    sum = "{item.name} bears {taken} for {percentage(item.wear)}% wear on {before}."
-    sums.push(if item.is_agreed { spared(item) } else { sum })
-  }
-
-  (disputed, total) = (disputed_if_needed(case), pounds(step.taken.sum()))
-  rule = "The exact wear on all the {disputed}items is added up, and rounded once, to {total}. "
-    + "Each {disputed}item bears its own wear, rounded down. Any odd pennies go to the items that "
-    + "were rounded down most, and then to the earliest."
-  (rule, sums)
-}
-
 fn about_dropped_pence(case: Case, step: Step) -> (Text, List<Text>) {
   (total, pence) = (step.before.sum(), step.before.sum() % 100)
-  sums = how_borne(pence, case, step.taken)
+  sums = how_borne(pence, case, step.taken, :whole_claim)
   if not case.has_agreed_items() {
     return ("The pence are dropped from the total, so that only whole pounds are paid.", sums)
   }
@@ -216,12 +179,52 @@ fn about_item_left_out(case: Case, position: Size) -> (Text, List<Text>) {
   ("{item_name(case, position)} is left out of the claim, so nothing is paid for it.", [])
 }
 
-// Returns none unless several items bear the deduction.
-fn how_shared(case: Case, taken: [Pence]) -> Text? {
+// If less was taken than was due, that's all that the disputed items had.
+fn how_borne(due: Pence, case: Case, taken: [Pence], scope: Scope) -> List<Text> {
+  shared = how_shared(case, taken)
+  if taken.sum() >= due { return shared }
+  within = if scope == :one_category { " in that category" } else { "" }
+  shortfall = match (case.has_agreed_items(), taken.sum()) {
+    (false, left) => "Only {pounds(left)} is left, so no more than that comes off."
+    (true, 0) => "Nothing{within} is left in dispute, so nothing comes off."
+    (true, left) =>
+      "Only {pounds(left)} is left in dispute{within}, so no more than that comes off."
+  }
+
+  [shortfall] + shared
+}
+
+// Returns no line unless several items bear the deduction.
+fn how_shared(case: Case, taken: [Pence]) -> List<Text> {
   var shares = List<Text>()
   for i, item in case.items {
     if taken[i] > 0 { shares.push("{item.name} {pounds(taken[i])}") }
   }
 
-  if shares.size < 2 { none } else { "This is shared in proportion: {listed(shares)}." }
+  if shares.size < 2 { [] } else { ["This is shared in proportion: {listed(shares)}."] }
 }
+
+// `outcome` gives the whole total, so a step that works on less has to say so first.
+fn what_it_works_on(case: Case, step: Step) -> List<Text> {
+  if not case.has_agreed_items() { return [] }
+  (disputed, agreed) = (pounds(left_in_dispute(case, step)), pounds(left_of_agreed(case, step)))
+  [
+    "This works on the {disputed} that is left in dispute, "
+      + "and not on the {agreed} that is {name_for_agreed(case, step, :whole_claim)}.",
+  ]
+}
+
+// Once the sum insured has cut the agreed items, their figure is no longer the one that was agreed.
+fn name_for_agreed(case: Case, step: Step, scope: Scope) -> Str {
+  claimed = case.items.map(item => Pence(item.claimed))
+  if case.only_agreed(step.before) == case.only_agreed(claimed) { return "agreed" }
+  match scope {
+    :whole_claim => "left of the agreed items"
+    :one_category => "what is left of the agreed items in that category"
+  }
+}
+
+fn left_in_dispute(case: Case, step: Step) -> Pence { case.only_disputed(step.before).sum() }
+fn left_of_agreed(case: Case, step: Step) -> Pence { case.only_agreed(step.before).sum() }
+
+fn spared(item: Item) -> Text { "{item.name} is agreed, so nothing comes off it." }

@@ -107,7 +107,7 @@ These are **proved**, for any case of up to 900 million items. The proofs stop a
 - These findings are true: how many orders match, how those start and end, that none pays less or more, the nearest miss, and the range of what's paid. The findings always include the range, the count if there's an offer, and the nearest miss if nothing matches (`conclusions.stet`).
 - A gap is only said to be one that "could come from rounding" if it's at most 5p, or a penny for each item, and the offer is within the two totals that were worked out for a nearest order (`conclusions.stet`). Working out those totals is only tested, as is that a figure was rounded for each penny of the gap, and that the sentence is given when it should be.
 - Whenever an order matches, steps that reach the offer are found. They start from the claim, and apply each clause in force by its terms (`conclusions.stet`).
-- A clause that comes or goes leaves the others as the caseworker arranged them. Sum insured is last unless it has been put before another clause (`cases.stet`).
+- A clause that comes or goes leaves the others as the caseworker arranged them. Sum insured is last unless it has been put before another clause (`arrangement.stet`).
 
 **The departures**
 
@@ -116,8 +116,8 @@ These are **proved**, for any case of up to 900 million items. The proofs stop a
 
 **The categories**
 
-- A case from a file or from the browser opens with each category spelled one way. Adding an item or setting a limit keeps it so (`cases.stet`, `case_files.stet`). Which spellings count as one is only tested.
-- Respelling a category or setting a limit changes nothing else in the case, and merging a limit that's given under two spellings loses no amount (`cases.stet`).
+- A case from a file or from the browser opens with each category spelled one way. Adding an item or setting a limit keeps it so (`spelling.stet`, `case_files.stet`). Which spellings count as one is only tested.
+- Respelling a category or setting a limit changes nothing else in the case, and merging a limit that's given under two spellings loses no amount (`spelling.stet`).
 
 **Finishing**
 

@@ -46,3 +46,13 @@ pub fn read_kept_case(text: Str) -> Case? {
 
   (try json.try_decode<Case>(text)).without_repeated_limits().as_if_typed()
 }
+
+// A name for the case's downloads, with only the characters that every system allows.
+pub fn download_name(case: Case) -> Text {
+  var words = "settlement "
+  for letter in case.reference.first_bytes(60).chars {
+    words.push_char(if letter is 'a'..='z' | 'A'..='Z' | '0'..='9' { letter } else { ' ' })
+  }
+
+  words.words().map(word => "{word}").join("-")
+}

@@ -3,7 +3,7 @@ import browser
 import router
 import widgets/dialog
 import widgets/toasts
-import ../rules/case_files { read_case, write_case, write_kept_text }
+import ../rules/case_files { download_name, read_case, write_case, write_kept_text }
 import ../rules/cases { Case }
 import ../rules/examples { Example }
 import ./desk
@@ -24,7 +24,7 @@ task ask_about_unsaved_work {
 pub fn ask_before_leaving() { await router.ask_before_leaving("Leave without saving?") }
 
 pub fn save_to_file() {
-  Files.download(File([write_case(desk.case)], "{desk.case.file_name()}.json"))
+  Files.download(File([write_case(desk.case)], "{download_name(desk.case)}.json"))
   @on_file = desk.case
 }
 

@@ -2,6 +2,7 @@
 import browser
 import icons { Icon }
 import widgets/toasts
+import ../rules/case_files { download_name }
 import ../rules/departure_words { title_of }
 import ../rules/departures { Departure }
 import ../rules/letter { Block, plain_text, write_letter }
@@ -35,7 +36,7 @@ view Buttons(text: Text) {
   <button class="primary" on.click={copy_text(text)}>
     <Icon name={icons.clipboard_copy}/>"Copy the text"
   </button>
-  <button on.click={Files.download(File([text], "{desk.case.file_name()}.txt"))}>
+  <button on.click={Files.download(File([text], "{download_name(desk.case)}.txt"))}>
     <Icon name={icons.download}/>"Download"
   </button>
   <button on.click={Window.print()}><Icon name={icons.printer}/>"Print"</button>

@@ -51,6 +51,13 @@ pub fn Case.claimed(self) -> Pence {
   @items.sum(item => Int(item.claimed))
 }
 
+// What was claimed for each item, which is what the first step works on.
+pub fn Case.amounts_claimed(self) -> List<Pence> {
+  claim result.size == @items.size and every i, item in @items { result[i] == item.claimed }
+
+  @items.map(item => Pence(item.claimed))
+}
+
 pub fn Case.has_agreed_items(self) -> Bool { @items.any(item => item.is_agreed) }
 
 // The categories that the items are in, in the order in which they first appear.

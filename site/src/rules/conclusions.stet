@@ -128,7 +128,7 @@ pub fn way_to_offer(searched: Search) -> Ledger? {
 
 // It starts from the claim, applies each clause in force by its terms, and ends at the offer.
 spec fn reaches_offer(way: Ledger, case: Case) -> Bool {
-  way.claimed == case.items.map(item => Pence(item.claimed))
+  way.claimed == case.amounts_claimed()
     and is_permutation(way.order(), case.clauses_in_force())
     and way.follows_terms(case)
     and case.offer is some(offer)

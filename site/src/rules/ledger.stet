@@ -62,7 +62,7 @@ pub fn settle(case: Case, order: [Clause]) -> Ledger {
   require case.items.size <= max_items
   claim terminates
   claim never panics
-  claim result.claimed == case.items.map(item => Pence(item.claimed))
+  claim result.claimed == case.amounts_claimed()
   claim result.claimed.sum() == case.claimed()
   claim if order.all_distinct(clause => clause) { result.order() == order }
   claim result.follows_terms(case)
@@ -80,7 +80,7 @@ pub fn work_through(case: Case, operations: [Operation]) -> Ledger {
   require case.items.size <= max_items
   claim terminates
   claim never panics
-  claim result.claimed == case.items.map(item => Pence(item.claimed))
+  claim result.claimed == case.amounts_claimed()
   claim result.claimed.sum() == case.claimed()
   claim if operations.all_distinct(each => each.clause()) { result.operations() == operations }
   claim every step in result.steps {
@@ -94,7 +94,7 @@ pub fn work_through(case: Case, operations: [Operation]) -> Ledger {
   claim every step in result.steps { step.operation.spares_agreed(step.taken, case) }
   claim result.honours_agreement(case)
 
-  claimed = case.items.map(item => Pence(item.claimed))
+  claimed = case.amounts_claimed()
   var ledger = Ledger { claimed, steps: [], payable: claimed }
   for at, operation in operations {
     invariant if operations.all_distinct(each => each.clause()) {

@@ -24,7 +24,7 @@ fn rounded_in(step: Step, case: Case) -> Int {
 
 // What this order would pay if each item's exact deduction were rounded the same way at every step.
 pub fn pays_if_rounded(case: Case, order: [Clause], way: Rounding) -> Pence {
-  var balances = case.items.map(item => Pence(item.claimed))
+  var balances = case.amounts_claimed()
   for clause in order {
     for i, exact in exact_deductions(clause, case, balances) {
       balances[i] -= if way == :down { exact.down } else { exact.up }

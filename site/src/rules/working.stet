@@ -216,8 +216,7 @@ fn what_it_works_on(case: Case, step: Step) -> List<Text> {
 
 // Once the sum insured has cut the agreed items, their figure is no longer the one that was agreed.
 fn name_for_agreed(case: Case, step: Step, scope: Scope) -> Str {
-  claimed = case.items.map(item => Pence(item.claimed))
-  if case.only_agreed(step.before) == case.only_agreed(claimed) { return "agreed" }
+  if case.only_agreed(step.before) == case.only_agreed(case.amounts_claimed()) { return "agreed" }
   match scope {
     :whole_claim => "left of the agreed items"
     :one_category => "what is left of the agreed items in that category"

@@ -94,9 +94,9 @@ These are **proved**, for any case of up to 900 million items. The proofs stop a
 
 - At every step, in a departure too, the amount payable plus all deductions equals the claim to the penny, in total and for each item. Each step starts from what the last one left (`ledger.stet`).
 - No item falls below zero, and no clause applies twice, whether by its terms or by a departure (`ledger.stet`).
-- Whenever a sum insured is entered, no order ends by paying more than it, and nor does any departure that's tried (`ledger.stet`, `search.stet`, `leads.stet`).
+- Whenever a sum insured is entered, no order ends by paying more than it, and nor does any departure that's tried (`ledger.stet`, `search.stet`, `listed_departures.stet`).
 - Each step takes what the tables above say that its clause or its departure does (`clauses.stet`, `departures.stet`, `ledger.stet`).
-- No step but the sum insured takes a penny from an agreed item, in any order or departure. Each agreed item is paid in full, unless the agreed items alone are over the sum insured (`ledger.stet`). An agreed item is never tried as the one left out (`leads.stet`).
+- No step but the sum insured takes a penny from an agreed item, in any order or departure. Each agreed item is paid in full, unless the agreed items alone are over the sum insured (`ledger.stet`). An agreed item is never tried as the one left out (`listed_departures.stet`).
 - With nothing agreed, each clause works on all that every item has left, as the first table says (`clauses.stet`).
 - When items share a deduction, the shares add up exactly. Each is less than a penny from its true proportion, and the odd pennies go where it says above (`shares.stet`).
 
@@ -111,7 +111,7 @@ These are **proved**, for any case of up to 900 million items. The proofs stop a
 
 **The departures**
 
-- When no order explains the offer, just the departures in the table are tried. Each is listed if its steps pay exactly the offer in some order, and only then. The order that's shown pays the offer (`leads.stet`). That those are the right steps is only tested: the departure's own in its place, and the other clauses unchanged.
+- When no order explains the offer, just the departures in the table are tried. Each is listed if its steps pay exactly the offer in some order, and only then. The order that's shown pays the offer (`listed_departures.stet`). That those are the right steps is only tested: the departure's own in its place, and the other clauses unchanged.
 - The letter's part on a departure is worked out only for one that's chosen and would be listed. A file never opens with a choice that wouldn't be listed (`letter.stet`, `case_files.stet`). That this part reaches the letter, and that a good choice survives in a file, are only tested.
 
 **The categories**
@@ -121,7 +121,7 @@ These are **proved**, for any case of up to 900 million items. The proofs stop a
 
 **Finishing**
 
-- Settling a case, trying its orders and trying the departures all finish without a crash, unless the browser runs out of memory or stack (`ledger.stet`, `search.stet`, `leads.stet`).
+- Settling a case, trying its orders and trying the departures all finish without a crash, unless the browser runs out of memory or stack (`ledger.stet`, `search.stet`, `listed_departures.stet`).
 - Writing the letter can't go on for ever (`letter.stet`). That working out the findings and writing the letter don't crash is only tested, so what's proved of them holds when they finish.
 
 These are also **only tested**:

@@ -28,7 +28,7 @@ test "the flooded flat shows two departures, from the list to the letter, on a p
   tab.click("Examples")
   tab.click(css("[role=menuitem] b", text: "Flooded flat"))
   tab.click("Every order")
-  expect tab.texts(css(".leads :is(b, .tally)"))
+  expect tab.texts(css(".departures :is(b, .tally)"))
     == ["Excess on each item", "1 of 6 orders", "Rug left out", "1 of 6 orders"]
   for button in ["Use in letter: Rug left out", "Replay Excess on each item", "Letter"] {
     tab.click(button)

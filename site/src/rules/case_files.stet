@@ -1,7 +1,7 @@
 // A case as a file, to keep with the complaint or pass to a colleague.
 import json { Json }
 import ./cases { Case }
-import ./leads { lead_for, should_be_listed }
+import ./listed_departures { listing_for, should_be_listed }
 import ./search { Search }
 
 // Every field of a Case has a default. This one hasn't, so `{}` isn't taken for an empty case.
@@ -21,7 +21,7 @@ pub fn read_case(text: Str) -> Case? {
 
   file = try (read_file(text) else read_file(try without_choice(text)))
   case = try file.settlement_case.without_repeated_limits().as_if_typed()
-  if case.choice is some(choice) and lead_for(choice, Search(case)) is none {
+  if case.choice is some(choice) and listing_for(choice, Search(case)) is none {
     return Case { ..case, choice: none }
   }
 

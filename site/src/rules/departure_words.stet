@@ -3,7 +3,7 @@
 import ./cases { Case }
 import ./departures { Departure, rounded_cover }
 import ./findings { Findings }
-import ./leads { Lead, departures_to_try, most_items_to_leave_out }
+import ./listed_departures { ListedDeparture, departures_to_try, most_items_to_leave_out }
 import ./money { pounds }
 import ./operations { Operation }
 import ./phrases { disputed_if_needed, item_name, proportion }
@@ -49,15 +49,15 @@ pub fn what_was_done(departure: Departure, case: Case) -> Text {
   }
 }
 
-// Heads the list of leads, or stands in for it.
-pub fn findings_of_leads(leads: [Lead], case: Case) -> Findings {
-  headline = match leads.size {
+// Heads the list of departures, or stands in for it.
+pub fn findings_of_departures(listed: [ListedDeparture], case: Case) -> Findings {
+  headline = match listed.size {
     0 => "None of the departures that were tried pays the offer."
     1 => "One departure from the terms pays exactly the offer."
-    else => "{leads.size} departures from the terms each pay exactly the offer."
+    else => "{listed.size} departures from the terms each pay exactly the offer."
   }
 
-  var details: List<Text> = [if leads.is_empty() { what_was_tried(case) } else { caution }]
+  var details: List<Text> = [if listed.is_empty() { what_was_tried(case) } else { caution }]
   if case.items.size > most_items_to_leave_out {
     details.push(
       "Leaving out an item wasn’t tried, as there are more than {most_items_to_leave_out} items."

@@ -4,7 +4,7 @@ import ./cases { Case, Item }
 import ./conclusions { way_to_offer }
 import ./departure_words { step_title, what_was_done }
 import ./findings { findings_of, in_words }
-import ./leads { lead_for, should_be_listed }
+import ./listed_departures { listing_for, should_be_listed }
 import ./ledger { Ledger, settle }
 import ./money { Pence, pounds }
 import ./search { Search, try_current_order }
@@ -180,12 +180,12 @@ fn the_departure(searched: Search) -> List<Block> {
 
   case = searched.case
   choice = case.choice else return []
-  lead = lead_for(choice, searched) else return []
+  listed = listing_for(choice, searched) else return []
   finding = Block.paragraph(
     "The offer can be reached exactly by {what_was_done(choice, case)}. That does not follow the "
       + "policy’s terms as entered, and it does not prove that the insurer worked this way."
   )
-  (lines, claimed) = (in_brief(lead.steps(case), case), pounds(case.claimed()))
+  (lines, claimed) = (in_brief(listed.ledger(case), case), pounds(case.claimed()))
   if lines.is_empty() {
     return [finding, :paragraph("Nothing would then come off the claim of {claimed}.")]
   }

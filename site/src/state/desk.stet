@@ -6,7 +6,7 @@ import ../rules/case_files { read_kept_case }
 import ../rules/cases { Case }
 import ../rules/departures { Departure }
 import ../rules/examples { Example }
-import ../rules/leads { Lead, find_leads, lead_for }
+import ../rules/listed_departures { ListedDeparture, list_departures, listing_for }
 import ../rules/orders { Order }
 import ../rules/search
 
@@ -42,10 +42,10 @@ live unchosen = Case { ..@case, choice: none }
 
 pub live searched = search.Search(@unchosen)
 pub live trials = @searched.trials
-pub live leads = find_leads(@searched)
+pub live listed_departures = list_departures(@searched)
 
-pub live chosen: Lead? = if @case.choice is some(choice) {
-  lead_for(choice, @searched)
+pub live chosen: ListedDeparture? = if @case.choice is some(choice) {
+  listing_for(choice, @searched)
 } else {
   none
 }

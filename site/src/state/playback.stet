@@ -1,7 +1,7 @@
 // How far the replay has got. Only the number of steps is kept, and the ledger is worked out afresh
 // from the case, so rewinding or reordering can't leave a stale deduction behind.
 import ../rules/cases { Case }
-import ../rules/leads { Lead }
+import ../rules/listed_departures { ListedDeparture }
 import ../rules/ledger { work_through }
 import ../rules/operations { by_terms, departing_by }
 import ../rules/orders { Order }
@@ -13,17 +13,16 @@ const time_per_step = 1.8s
 // This is none at the end, so that the replay stays there if a clause is added.
 var stopped_at: Int? = none
 
-// The last lead to be replayed, and the case that it was found in.
-var replayed: (Lead, Case)? = none
+// The last departure to be replayed, and the case that it was found in.
+var replayed: (ListedDeparture, Case)? = none
 
 // What's being replayed in place of the caseworker's order. It's never drawn with another case.
-pub live lead: Lead? = if @replayed is some((found, case)) and case == desk.case {
-  found
-} else {
-  none
+pub live listed_departure: ListedDeparture? = match @replayed {
+  some((found, case)) if case == desk.case => found
+  else => none
 }
 
-pub live steps = if @lead is some(found) {
+pub live steps = if @listed_departure is some(found) {
   departing_by(found.departure, found.order)
 } else {
   by_terms(desk.order)
@@ -33,11 +32,11 @@ pub live applied = min(@stopped_at else @steps.size, @steps.size)
 pub live is_finished = @applied == @steps.size
 pub live so_far = work_through(desk.case, @steps[..@applied])
 
-// Otherwise undoing the change would bring the lead back.
-task forget_stale_lead {
+// Otherwise undoing the change would bring the departure back.
+task forget_stale_departure {
   restart on desk.case
 
-  if @replayed is not none and @lead is none { show_own_order() }
+  if @replayed is not none and @listed_departure is none { show_own_order() }
 }
 
 pub fn go_to(step: Int) {
@@ -66,7 +65,7 @@ pub fn adopt(order: Order) {
 }
 
 // Plays a departure from the start, and leaves the case as it is.
-pub fn replay(found: Lead) {
+pub fn replay(found: ListedDeparture) {
   @replayed = (found, desk.case)
   play_from_start()
 }

@@ -89,7 +89,7 @@ test "wear that's rounded once spares an agreed item, and a tie for the odd penn
     Item { name: "Hat", claimed: 20_04, wear: 10_00 },
   ]
   tab = open_orders_of(Case { items, offer: 380_10 })
-  expect summary(tab)[2] == "£380.11" and tab.texts(css(".leads b")) == ["Wear rounded once"]
+  expect summary(tab)[2] == "£380.11" and tab.texts(css(".departures b")) == ["Wear rounded once"]
   tab.click("Replay Wear rounded once")
   tab.click("Next step")
   expect [1, 2, 3, 4].map(number => row(tab, number)) == [
@@ -104,7 +104,7 @@ test "wear that's rounded once spares an agreed item, and a tie for the odd penn
 
 test "dropped pence are a third step, which the disputed items share" {
   tab = open_orders_of(sofa_lamp_and_agreed_mirror())
-  expect tab.texts(css(".leads :is(b, .tally)")) == ["Pence dropped", "1 of 2 orders"]
+  expect tab.texts(css(".departures :is(b, .tally)")) == ["Pence dropped", "1 of 2 orders"]
   tab.click("Replay Pence dropped")
   for _ in 0..3 { tab.click("Next step") }
   expect tab.is_visible("Step 3: Pence dropped")

@@ -2,14 +2,14 @@
 import fields
 import extra/data_table
 import ../rules/findings { findings_of, in_words }
-import ../rules/leads { is_unexplained }
+import ../rules/listed_departures { is_unexplained }
 import ../rules/money { Pence, pounds }
 import ../rules/orders { Order }
 import ../rules/search { Verdict }
 import ../state/desk
 import ../state/playback
 import ./chain { Chain }
-import ./lead_list { LeadList }
+import ./departure_list { DepartureList }
 import ./spread { Spread }
 import ./summary { VerdictBadge }
 
@@ -25,7 +25,7 @@ pub view EveryOrder() {
       <p>{@found.details.join(" ")}</p>
       <Spread/>
     </section>
-    if is_unexplained(desk.searched) { <LeadList/> }
+    if is_unexplained(desk.searched) { <DepartureList/> }
     <section class="panel" aria-label="The orders"><OrderTable/></section>
   </div>
 }

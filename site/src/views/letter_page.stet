@@ -24,7 +24,7 @@ pub view LetterPage() {
         </p>
       }
       <Buttons text={plain_text(@blocks)}/>
-      if desk.chosen is some(lead) { <Choice departure={lead.departure}/> }
+      if desk.chosen is some(listed) { <Choice departure={listed.departure}/> }
     </aside>
     <article class="panel letter">
       for i, block in @blocks key i { <Part block={block}/> }

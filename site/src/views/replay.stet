@@ -11,14 +11,14 @@ import ./clause_cards { ClauseCards, FixedCards }
 import ./ledger_table { LedgerTable }
 import ./river { River }
 
-live is_departing = playback.lead is not none
+live is_departing = playback.listed_departure is not none
 
 // A departure may have a step that isn't a clause.
 live unit = if @is_departing { "step" } else { "clause" }
 
 pub view Replay() {
   <div class="replay" class.departing={@is_departing} class.five-clauses={playback.steps.size >= 5}>
-    if playback.lead is some(lead) { <DepartureBanner departure={lead.departure}/> }
+    if playback.listed_departure is some(listed) { <DepartureBanner departure={listed.departure}/> }
     <Controls/>
     <section class="panel stage" aria-label="The order of the clauses">
       if not playback.steps.is_empty() {

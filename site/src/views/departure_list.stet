@@ -1,8 +1,8 @@
 // The departures from the terms that pay an offer which no order explains.
 import fields
 import extra/data_table
-import ../rules/departure_words { findings_of_leads, title_of, what_was_done }
-import ../rules/leads { Lead }
+import ../rules/departure_words { findings_of_departures, title_of, what_was_done }
+import ../rules/listed_departures { ListedDeparture }
 import ../state/desk
 import ../state/playback
 import ./chain { Chain }
@@ -10,20 +10,20 @@ import ./chain { Chain }
 data Line { position: Size, title: Text }
 Line is fields.Fields
 
-pub view LeadList() {
-  live found = findings_of_leads(desk.leads, desk.case)
+pub view DepartureList() {
+  live found = findings_of_departures(desk.listed_departures, desk.case)
 
-  <section class="panel leads" aria-label="Departures from the terms">
+  <section class="panel departures" aria-label="Departures from the terms">
     <h2>{@found.headline}</h2>
     <p>{@found.details.join(" ")}</p>
-    if not desk.leads.is_empty() { <LeadTable/> }
+    if not desk.listed_departures.is_empty() { <DepartureTable/> }
   </section>
 }
 
-view LeadTable() {
-  live lines = List.filled_by(desk.leads.size, i => Line {
+view DepartureTable() {
+  live lines = List.filled_by(desk.listed_departures.size, i => Line {
     position: i,
-    title: title_of(desk.leads[i].departure, desk.case),
+    title: title_of(desk.listed_departures[i].departure, desk.case),
   })
 
   // Nothing sorts, and one page holds every line, so that they're read in sequence.
@@ -37,43 +37,45 @@ view LeadTable() {
 
   <data_table.Table table={@table} label="Departures that pay the offer">
     view cell(line, field) {
-      lead = desk.leads.get(line.position) else return
+      listed = desk.listed_departures.get(line.position) else return
       match field {
         "title" => <div class="departure">
           <span>
             <b>{line.title}</b>
-            if desk.case.choice == lead.departure {
+            if desk.case.choice == listed.departure {
               " " <span class="badge warning chosen">"In the letter"</span>
             }
           </span>
-          <small class="muted">"By {what_was_done(lead.departure, desk.case)}"</small>
+          <small class="muted">"By {what_was_done(listed.departure, desk.case)}"</small>
         </div>
         "orders" => <div class="matches">
           <span>
-            <span class="tally">"{lead.matches} of {lead.tried.with_noun("order", "orders")}"</span>
-            if lead.matches > 1 { ", such as" }
+            <span class="tally">
+              "{listed.matches} of {listed.tried.with_noun("order", "orders")}"
+            </span>
+            if listed.matches > 1 { ", such as" }
           </span>
-          <Chain order={lead.order}/>
+          <Chain order={listed.order}/>
         </div>
-        else => <Buttons lead={lead} title={line.title}/>
+        else => <Buttons listed={listed} title={line.title}/>
       }
     }
   </data_table.Table>
 }
 
 // One button both chooses and clears, so that it keeps the focus.
-view Buttons(lead: Lead, title: Text) {
-  is_chosen = desk.case.choice == lead.departure
+view Buttons(listed: ListedDeparture, title: Text) {
+  is_chosen = desk.case.choice == listed.departure
   label = if is_chosen { "Clear choice" } else { "Use in letter" }
 
-  <div class="lead-buttons">
-    <button class="small" aria-label="Replay {title}" on.click={playback.replay(lead)}>
+  <div class="departure-buttons">
+    <button class="small" aria-label="Replay {title}" on.click={playback.replay(listed)}>
       "Replay"
     </button>
     <button
       class="small"
       aria-label="{label}: {title}"
-      on.click={desk.choose(if is_chosen { none } else { lead.departure })}
+      on.click={desk.choose(if is_chosen { none } else { listed.departure })}
     >
       {label}
     </button>

@@ -5,10 +5,12 @@ import ./helpers { open_orders_of }
 
 with test_tabs
 
-fn said(tab: BrowserTab) -> List<Text> { tab.texts(css(".leads > :is(h2, p)")) }
+fn said(tab: BrowserTab) -> List<Text> { tab.texts(css(".departures > :is(h2, p)")) }
 
 // Each line's name, its count and the clauses of its order.
-fn listed(tab: BrowserTab) -> List<Text> { tab.texts(css(".leads :is(b, .tally, [data-clause])")) }
+fn listed(tab: BrowserTab) -> List<Text> {
+  tab.texts(css(".departures :is(b, .tally, [data-clause])"))
+}
 
 test "each departure that pays the offer is listed, with its count and one order" {
   tab = open_orders_of(Case { ..house_fire(), offer: 29_500_00 })
@@ -38,7 +40,8 @@ test "a departure isn't said to explain the offer, and the orders' findings stan
     "Excess on each item", "1 of 2 orders", "Wear", "Excess",
   ]
   expect tab.is_visible("Neither order explains the offer of £1,100.00.")
-  expect not tab.has_text(css(".leads"), "xplain") and tab.count(css(".success, .explains")) == 0
+  expect not tab.has_text(css(".departures"), "xplain")
+    and tab.count(css(".success, .explains")) == 0
 }
 
 test "if nothing matches, the page says what was tried" {
@@ -58,7 +61,7 @@ test "the page doesn't say that an agreed item was left out" {
 
 test "nothing is said of departures if an order explains the offer, or there is none" {
   tab = open_orders_of(sofa_and_lamp(each(some(1_200_00), some(1_213_33), none)))
-  expect tab.count(css(".leads")) == 0 and not tab.screen().contains("eparture")
+  expect tab.count(css(".departures")) == 0 and not tab.screen().contains("eparture")
 }
 
 test "with over fifty items, the page says that none was left out, whatever else matches" {
@@ -74,6 +77,6 @@ test "with over fifty items, the page says that none was left out, whatever else
 }
 
 test "every one of many like items is listed, and told apart by its number" {
-  titles = open_orders_of(with_clock(49, 555_00)).texts(css(".leads b"))
+  titles = open_orders_of(with_clock(49, 555_00)).texts(css(".departures b"))
   expect titles == List.filled_by(49, i => "Cup (item {i + 1}) left out")
 }

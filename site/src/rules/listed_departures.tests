@@ -4,12 +4,12 @@ import ./departure_words { title_of }
 import ./money { Amount, figure }
 import ./samples { house_fire, sofa_and_agreed_lamp, sofa_and_lamp, with_agreed, with_clock }
 
-// Each lead, with what its steps take.
+// Each listed departure, with what its steps take.
 fn listed(case: Case, offer: Amount?) -> List<Text> {
-  find_leads(Search(Case { ..case, offer })).map(lead => {
-    order = lead.order.map(clause => "{clause.name}").join(" ")
-    taken = lead.steps(case).steps.map(step => figure(step.taken.sum())).join(" ")
-    "{title_of(lead.departure, case)}, {lead.matches} of {lead.tried}: {order}: {taken}"
+  list_departures(Search(Case { ..case, offer })).map(found => {
+    order = found.order.map(clause => "{clause.name}").join(" ")
+    taken = found.ledger(case).steps.map(step => figure(step.taken.sum())).join(" ")
+    "{title_of(found.departure, case)}, {found.matches} of {found.tried}: {order}: {taken}"
   })
 }
 
@@ -26,8 +26,8 @@ test "two departures may pay the same, and leave the items differently" {
     "Excess doubled, 1 of 2: wear excess: 200.00 200.00",
     "Excess on each item, 1 of 2: wear excess: 200.00 200.00",
   ]
-  expect find_leads(Search(case))
-      .map(lead => lead.steps(case).payable.map(left => figure(left)).join(" "))
+  expect list_departures(Search(case))
+      .map(found => found.ledger(case).payable.map(left => figure(left)).join(" "))
     == ["676.92 423.08", "700.00 400.00"]
 }
 
@@ -87,7 +87,7 @@ test "an item is only left out of fifty or fewer" {
 test "a departure spares an agreed item, which is never the one left out" {
   case = sofa_and_agreed_lamp(1_100_00)
   expect listed(case, 1_100_00) == ["Excess doubled, 1 of 2: wear excess: 200.00 200.00"]
-  expect find_leads(Search(case))[0].steps(case).payable == [600_00, 500_00]
+  expect list_departures(Search(case))[0].ledger(case).payable == [600_00, 500_00]
   expect listed(case, 500_00) == ["Sofa left out, 2 of 2: wear excess: 1,000.00 0.00 0.00"]
   expect listed(case, 720_00).is_empty()
 }
@@ -97,7 +97,7 @@ test "cover is rounded on what's in dispute, but the pence that are dropped are 
   expect listed(case, 7_850_50) == ["Cover rounded, 1 of 2: underinsurance excess: 2,700.00 250.00"]
   expect listed(case, 7_842_00)
     == ["Pence dropped, 1 of 2: underinsurance excess: 2,708.33 250.00 0.17"]
-  expect find_leads(Search(case))[0].steps(case).steps[2].taken == [17, 0]
+  expect list_departures(Search(case))[0].ledger(case).steps[2].taken == [17, 0]
 }
 
 test "agreed items count among the fifty" {
@@ -109,6 +109,6 @@ test "the departures that are listed are those that are found by hand" (seed: u3
   set_time_limit(120s)
   case = by_hand.departed_case(seed)
   expect departures_to_try(case) == by_hand.departures_of(case)
-  expect find_leads(Search(case)).map(it => (it.departure, it.order, it.matches, it.tried))
+  expect list_departures(Search(case)).map(it => (it.departure, it.order, it.matches, it.tried))
     == by_hand.listed_for(case)
 }

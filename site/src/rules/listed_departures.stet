@@ -13,20 +13,20 @@ pub const most_items_to_leave_out = 50
 
 // A departure that pays exactly the offer in `matches` of its orders, of which `order` is the
 // first.
-pub type Lead {
+pub type ListedDeparture {
   pub readonly departure: Departure,
   pub readonly order: Order,
   pub readonly matches: Int,
   pub readonly tried: Int,
 }
 
-pub fn Lead.steps(self, case: Case) -> Ledger {
+pub fn ListedDeparture.ledger(self, case: Case) -> Ledger {
   claim if @is_true_of(case) { case.offer is some(offer) and result.payable.sum() == offer }
 
   work_through(case, departing_by(@departure, @order))
 }
 
-pub spec fn Lead.is_true_of(self, case: Case) -> Bool {
+pub spec fn ListedDeparture.is_true_of(self, case: Case) -> Bool {
   is_match(@departure, @order, case) and 1 <= @matches <= @tried
 }
 
@@ -101,16 +101,16 @@ fn items_to_leave_out(case: Case) -> List<Departure> {
   tried
 }
 
-pub fn find_leads(searched: Search) -> List<Lead> {
+pub fn list_departures(searched: Search) -> List<ListedDeparture> {
   claim terminates
   claim never panics except ["deep recursion"]
-  claim every lead in result {
-    lead.is_true_of(searched.case) and should_be_listed(lead.departure, searched.case)
+  claim every listed in result {
+    listed.is_true_of(searched.case) and should_be_listed(listed.departure, searched.case)
   }
 
   claim every departure: Departure {
     if should_be_listed(departure, searched.case) {
-      result.any(lead => lead.departure == departure)
+      result.any(listed => listed.departure == departure)
     }
   }
 
@@ -118,11 +118,11 @@ pub fn find_leads(searched: Search) -> List<Lead> {
   departures_to_try(searched.case).filter_map(departure => try_departure(searched.case, departure))
 }
 
-// Returns the lead that would be listed for this departure, if any, without trying the others.
-pub fn lead_for(departure: Departure, searched: Search) -> Lead? {
+// Returns what would be listed for this departure, if any, without trying the others.
+pub fn listing_for(departure: Departure, searched: Search) -> ListedDeparture? {
   claim (result is not none) == should_be_listed(departure, searched.case)
-  claim if result is some(lead) {
-    lead.departure == departure and lead.is_true_of(searched.case)
+  claim if result is some(listed) {
+    listed.departure == departure and listed.is_true_of(searched.case)
   }
 
   if not is_unexplained(searched) or not departures_to_try(searched.case).has(departure) {
@@ -132,11 +132,11 @@ pub fn lead_for(departure: Departure, searched: Search) -> Lead? {
   try_departure(searched.case, departure)
 }
 
-fn try_departure(case: Case, departure: Departure) -> Lead? {
+fn try_departure(case: Case, departure: Departure) -> ListedDeparture? {
   require case.items.size <= max_items
   claim terminates
   claim never panics except ["deep recursion"]
-  claim if result is some(lead) { lead.departure == departure and lead.is_true_of(case) }
+  claim if result is some(listed) { listed.departure == departure and listed.is_true_of(case) }
   claim if result is none {
     every order: Order { not is_match(departure, order, case) }
   }
@@ -155,7 +155,12 @@ fn try_departure(case: Case, departure: Departure) -> Lead? {
     if amount_paid(case, departure, order) == offer { matches.push(order) }
   }
 
-  Lead { departure, order: try matches.first(), matches: matches.size, tried: orders.size }
+  ListedDeparture {
+    departure,
+    order: try matches.first(),
+    matches: matches.size,
+    tried: orders.size,
+  }
 }
 
 fn amount_paid(case: Case, departure: Departure, order: [Clause]) -> Pence {

@@ -25,7 +25,8 @@ pub fn Clause.is_in_force(self, case: Case) -> Bool {
   }
 }
 
-// Returns what the clause takes from each item, given what's left of each.
+// Returns what the clause takes from each item, given what's left of each. If a clause changes, so
+// must `exact_deductions` in rounding.stet, which has the same sums with nothing rounded.
 pub fn Clause.deductions(self, case: Case, balances: [Pence]) -> List<Pence> {
   require balances.size == case.items.size
   require balances.sum() <= Int.max_value()

@@ -6,7 +6,7 @@ import ./findings { Findings }
 import ./listed_departures { ListedDeparture, departures_to_try, most_items_to_leave_out }
 import ./money { pounds }
 import ./operations { Operation }
-import ./phrases { disputed_if_needed, item_name, proportion }
+import ./phrases { disputed_if_needed, distinct_name, proportion }
 
 pub fn title_of(departure: Departure, case: Case) -> Text {
   match departure {
@@ -16,7 +16,7 @@ pub fn title_of(departure: Departure, case: Case) -> Text {
     :cover_rounded => "Cover rounded"
     :wear_rounded_once => "Wear rounded once"
     :pence_dropped => "Pence dropped"
-    :item_left_out(position) => "{item_name(case, position)} left out"
+    :item_left_out(position) => "{distinct_name(case, position)} left out"
   }
 }
 
@@ -45,7 +45,8 @@ pub fn what_was_done(departure: Departure, case: Case) -> Text {
     :pence_dropped if case.has_agreed_items() =>
       "dropping the pence from the final amount, as far as the disputed items go"
     :pence_dropped => "dropping the pence from the final amount"
-    :item_left_out(position) => "leaving one item, {item_name(case, position)}, out of the claim"
+    :item_left_out(position) =>
+      "leaving one item, {distinct_name(case, position)}, out of the claim"
   }
 }
 

@@ -57,7 +57,7 @@ pub fn Ledger.deducted(self) -> Pence {
   @steps.sum(step => step.taken.sum())
 }
 
-// Applies the clauses in turn, and skips any that comes up again. To rewind, settle fewer of them.
+// Applies the clauses in turn, and skips any that comes up again.
 pub fn settle(case: Case, order: [Clause]) -> Ledger {
   require case.items.size <= max_items
   claim terminates
@@ -75,7 +75,8 @@ pub fn settle(case: Case, order: [Clause]) -> Ledger {
   work_through(case, by_terms(order))
 }
 
-// Settles the case by steps that may depart from its terms.
+// Settles the case by operations that may depart from its terms. The replay rewinds by working
+// through fewer of them.
 pub fn work_through(case: Case, operations: [Operation]) -> Ledger {
   require case.items.size <= max_items
   claim terminates

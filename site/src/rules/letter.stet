@@ -23,7 +23,7 @@ pub fn write_letter(case: Case) -> List<Block> {
   var blocks = opening(case)
   blocks.append(the_claim(case))
   blocks.append(what_was_agreed(case))
-  blocks.append(what_was_left_out(case))
+  blocks.append(the_missing_figure(case))
   blocks.append(the_steps(case, settled))
   blocks.append(the_amount_payable(case, settled))
   blocks.append(the_offer(case))
@@ -97,7 +97,7 @@ fn what_was_agreed(case: Case) -> List<Block> {
 }
 
 // With only one of its two figures, underinsurance is skipped, and the reader should know that.
-fn what_was_left_out(case: Case) -> List<Block> {
+fn the_missing_figure(case: Case) -> List<Block> {
   missing = match (case.sum_insured, case.full_value) {
     (some(_), none) => "the full value"
     (none, some(_)) => "the sum insured"

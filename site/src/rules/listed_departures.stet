@@ -190,7 +190,9 @@ pub proof fn departs_within_sum_insured(case: Case, departure: Departure, order:
   require case.items.size <= max_items and is_tried(departure, case)
   require is_permutation(order, clauses_kept(departure, case))
 
-  spec steps = departing_by(departure, order)
-  claim work_through(case, steps).operations() == steps
-  claim if case.sum_insured is some(insured) { work_through(case, steps).payable.sum() <= insured }
+  spec operations = departing_by(departure, order)
+  claim work_through(case, operations).operations() == operations
+  claim if case.sum_insured is some(insured) {
+    work_through(case, operations).payable.sum() <= insured
+  }
 }

@@ -48,16 +48,15 @@ pub spec fn Operation.spares_agreed(self, taken: [Pence], case: Case) -> Bool {
 
 pub fn by_terms(order: [Clause]) -> List<Operation> { order.map(clause => :by_terms(clause)) }
 
-// The steps that apply the clauses in this order, with this one departure from the terms.
+// The operations that apply the clauses in this order, with this one departure from the terms.
 pub fn departing_by(departure: Departure, order: [Clause]) -> List<Operation> {
-  claim if order.all_distinct(clause => clause) { result.all_distinct(step => step.clause()) }
+  claim if order.all_distinct(clause => clause) { result.all_distinct(each => each.clause()) }
   claim result.has(:by_terms(:sum_insured)) == order.has(:sum_insured)
 
-  own_step = Operation.departing(departure)
+  own = Operation.departing(departure)
   match departure {
-    :item_left_out(_) => [own_step] + by_terms(order)
-    :pence_dropped => by_terms(order) + [own_step]
-    else =>
-      order.map(clause => if departure.clause() == clause { own_step } else { :by_terms(clause) })
+    :item_left_out(_) => [own] + by_terms(order)
+    :pence_dropped => by_terms(order) + [own]
+    else => order.map(clause => if departure.clause() == clause { own } else { :by_terms(clause) })
   }
 }

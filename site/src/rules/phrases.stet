@@ -27,7 +27,7 @@ pub fn proportion(part: Pence, whole: Pence) -> Text {
 }
 
 // An item gets its number too, if another item or a clause has the same name.
-pub fn item_name(case: Case, position: Size) -> Text {
+pub fn distinct_name(case: Case, position: Size) -> Text {
   name = case.items[position].name
   is_shared = case.items.count(item => item.name == name) > 1
     or Clause.all.any(clause => clause.title == name)

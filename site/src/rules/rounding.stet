@@ -7,7 +7,8 @@ import ./money { Pence, whole_rate }
 
 pub type Rounding = down | up
 
-// Counts the amounts that this order takes from an item, and that had to be rounded.
+// Counts the amounts that this order takes from an item, and that aren't its exact deduction. That
+// includes a share of a rounded total which misses an exact figure in whole pence.
 pub fn count_rounded(case: Case, order: [Clause]) -> Int {
   settle(case, order).steps.sum(step => rounded_in(step, case))
 }
@@ -37,6 +38,8 @@ pub fn pays_if_rounded(case: Case, order: [Clause], way: Rounding) -> Pence {
 // An exact amount, as the whole pennies on either side of it. They're equal if it's whole.
 data Exact { down: Pence, up: Pence }
 
+// What each clause would take from each item if nothing were rounded. No claim ties this to
+// `Clause.deductions`, so the two have to be changed together.
 fn exact_deductions(clause: Clause, case: Case, balances: [Pence]) -> List<Exact> {
   disputed = case.only_disputed(balances)
   (total, in_dispute) = (balances.sum(), disputed.sum())

@@ -3,7 +3,7 @@ import ./cases { Case, Item }
 import ./departures { rounded_cover }
 import ./ledger { Step }
 import ./money { Pence, percentage, pounds }
-import ./phrases { disputed_if_needed, item_name, listed, proportion, what_is_reduced }
+import ./phrases { disputed_if_needed, distinct_name, listed, proportion, what_is_reduced }
 
 // `rule` says what the clause does, `sums` show the arithmetic, and `outcome` says what's left.
 pub data Working { rule: Text, sums: List<Text>, outcome: Text }
@@ -176,7 +176,7 @@ fn about_dropped_pence(case: Case, step: Step) -> (Text, List<Text>) {
 }
 
 fn about_item_left_out(case: Case, position: Size) -> (Text, List<Text>) {
-  ("{item_name(case, position)} is left out of the claim, so nothing is paid for it.", [])
+  ("{distinct_name(case, position)} is left out of the claim, so nothing is paid for it.", [])
 }
 
 // If less was taken than was due, that's all that the disputed items had.

@@ -22,15 +22,16 @@ pub live listed_departure: ListedDeparture? = match @replayed {
   else => none
 }
 
-pub live steps = if @listed_departure is some(found) {
+// What each step does, whether or not it has been applied yet.
+pub live operations = if @listed_departure is some(found) {
   departing_by(found.departure, found.order)
 } else {
   by_terms(desk.order)
 }
 
-pub live applied = min(@stopped_at else @steps.size, @steps.size)
-pub live is_finished = @applied == @steps.size
-pub live so_far = work_through(desk.case, @steps[..@applied])
+pub live applied = min(@stopped_at else @operations.size, @operations.size)
+pub live is_finished = @applied == @operations.size
+pub live so_far = work_through(desk.case, @operations[..@applied])
 
 // Otherwise undoing the change would bring the departure back.
 task forget_stale_departure {
@@ -50,7 +51,7 @@ pub fn forward() { go_to(@applied + 1) }
 // Shows the whole of the caseworker's own calculation.
 pub fn show_own_order() {
   @replayed = none
-  go_to(@steps.size)
+  go_to(@operations.size)
 }
 
 pub fn play_or_pause() {
@@ -72,7 +73,7 @@ pub fn replay(found: ListedDeparture) {
 
 fn play_from_start() {
   screens.jump_to(:replay)
-  go_to(@steps.size)
+  go_to(@operations.size)
   play()
 }
 
@@ -88,5 +89,5 @@ pub action play() {
 }
 
 fn show(step: Int) {
-  @stopped_at = if step >= @steps.size { none } else { max(step, 0) }
+  @stopped_at = if step >= @operations.size { none } else { max(step, 0) }
 }

@@ -24,7 +24,9 @@ pub view ClauseCards() {
 
 pub view FixedCards() {
   <ol class="clause-cards fixed" aria-label="Steps, in the order that they apply">
-    for operation in playback.steps key operation.id() { <li><Card operation={operation}/></li> }
+    for operation in playback.operations key operation.id() {
+      <li><Card operation={operation}/></li>
+    }
   </ol>
 }
 
@@ -35,7 +37,7 @@ fn move_clause(move: sortable.Move<Clause>) {
 }
 
 view Card(operation: Operation) {
-  position = playback.steps.find(operation) else return
+  position = playback.operations.find(operation) else return
 
   <div class="clause-card" data-clause={operation.id()} class.applied={position < playback.applied}>
     <b class="title">"{position + 1}. {step_title(operation, desk.case)}"</b>

@@ -25,7 +25,7 @@ Line is fields.Fields
 
 pub view LedgerTable() {
   live lines = lines_of(desk.case.items, playback.so_far)
-  live columns = columns_for(playback.steps, desk.case)
+  live columns = columns_for(playback.operations, desk.case)
 
   // One page holds every line. Unlike a table without pages, it fits its columns to the figures.
   live query = data_table.Query { page_size: @lines.size }
@@ -83,21 +83,21 @@ fn line_of(id: Str, name: Str, ledger: Ledger, pick: fn([Pence]) -> Pence) -> Li
 }
 
 // Nothing sorts, so that the total stays at the foot.
-fn columns_for(steps: [Operation], case: Case) -> List<Column> {
+fn columns_for(operations: [Operation], case: Case) -> List<Column> {
   var columns: List<Column> = [
     data_table.column("name", "Item", sortable: false, cell_class: "wrap"),
     data_table.column("bar", "Where it goes", has_data: false),
     money_column("claimed", "Claimed"),
   ]
-  for step in steps {
+  for operation in operations {
     // An item's name may be too long for a heading, and its row shows which one it is.
-    label = if step is :departing(:item_left_out(_)) {
+    label = if operation is :departing(:item_left_out(_)) {
       "Item left out"
     } else {
-      step_title(step, case)
+      step_title(operation, case)
     }
 
-    columns.push(money_column(step.id(), label))
+    columns.push(money_column(operation.id(), label))
   }
 
   columns.push(money_column("payable", "Payable"))

@@ -68,7 +68,7 @@ test "half-entered underinsurance gets a warning beside the letter" {
   expect tab.is_visible("Underinsurance is left out, as only one of its two figures is entered.")
 }
 
-test "the letter says what was left out, whether it's shown, copied, downloaded or printed" {
+test "the letter names a missing figure, whether it's shown, copied, downloaded or printed" {
   items = [Item { name: "Sofa", claimed: 2_000_00, wear: 20_00 }]
   tab = open_with(Case { items, excess: 100_00, full_value: 50_000_00 })
   sentence = "No reduction is made for underinsurance, because the sum insured has not been given."

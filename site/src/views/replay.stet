@@ -17,11 +17,11 @@ live is_departing = playback.listed_departure is not none
 live unit = if @is_departing { "step" } else { "clause" }
 
 pub view Replay() {
-  <div class="replay" class.departing={@is_departing} class.five-clauses={playback.steps.size >= 5}>
+  <div class="replay" class.departing={@is_departing} class.five-clauses={playback.operations.size >= 5}>
     if playback.listed_departure is some(listed) { <DepartureBanner departure={listed.departure}/> }
     <Controls/>
     <section class="panel stage" aria-label="The order of the clauses">
-      if not playback.steps.is_empty() {
+      if not playback.operations.is_empty() {
         if @is_departing { <FixedCards/> } else { <ClauseCards/> }
         <River/>
       } else if @is_departing {
@@ -86,7 +86,7 @@ view Controls() {
     </button>
     <button
       class="primary"
-      disabled={playback.steps.is_empty()}
+      disabled={playback.operations.is_empty()}
       data-tip="Play or pause the steps"
       data-tip-keys="P"
       on.click={playback.play_or_pause()}
@@ -98,7 +98,7 @@ view Controls() {
       }
     </button>
     <p class="progress">
-      "{playback.applied} of {playback.steps.size.with_noun(@unit, "{@unit}s")} applied"
+      "{playback.applied} of {playback.operations.size.with_noun(@unit, "{@unit}s")} applied"
     </p>
     if @is_departing {
       <button class="try-all" on.click={screens.jump_to(:orders)}>"List the departures"</button>

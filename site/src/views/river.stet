@@ -20,7 +20,7 @@ pub view River() {
   >
     <div class="bank"><ItemNames/></div>
     <div class="water">
-      for position, operation in playback.steps key position {
+      for position, operation in playback.operations key position {
         <Reach position={position} operation={operation}/>
       }
       if desk.case.offer is some(offer) {

@@ -2,7 +2,7 @@
 import ./cases { Case, max_items }
 import ./clauses { Clause, fits_within, is_fraction }
 import ./money { Pence, fraction_of, whole_rate }
-import ./shares { is_shared_fairly, share_out }
+import ./shares { give_odd_pennies, is_shared_fairly, share_out }
 
 pub type Departure =
   | clause_left_out(Clause)
@@ -119,31 +119,8 @@ fn take_wear_rounded_once(case: Case, balances: [Pence]) -> List<Pence> {
     remainders.push(Int(exact % whole_rate))
   }
 
-  // What the rounding down left over is rounded once, and handed out a penny at a time.
-  left_over = remainders.sum()
-  for given in 0..fraction_of(left_over, 1, whole_rate) {
-    invariant taken.size == balances.size and remainders.size == balances.size
-    invariant remainders.sum() == left_over - given * whole_rate
-    invariant every i, item in case.items {
-      taken[i] * whole_rate + remainders[i] == balances[i] * item.wear
-    }
-
-    // No item gets two pennies.
-    invariant every remainder in remainders { -whole_rate < remainder < whole_rate }
-
-    // Each item that has had a penny was ahead of each that hasn't.
-    invariant every up, over in remainders {
-      every down, cut in remainders {
-        if over < 0 and cut >= 0 {
-          over + whole_rate > cut or (over + whole_rate == cut and up < down)
-        }
-      }
-    }
-
-    most_cut = remainders.find_max_by(remainder => remainder) else panic("there are no items")
-    taken[most_cut] += 1
-    remainders[most_cut] -= whole_rate
-  }
-
+  // What the rounding down left over is rounded once.
+  odd_pennies = fraction_of(remainders.sum(), 1, whole_rate)
+  give_odd_pennies(edit taken, edit remainders, whole_rate, odd_pennies)
   taken
 }

@@ -29,23 +29,55 @@ pub fn share_out(amount: Pence, balances: [Pence]) -> List<Pence> {
     remainders.push(Int(exact % total))
   }
 
-  for given in shares.sum()..amount {
-    invariant shares.size == balances.size and remainders.size == balances.size
-    invariant shares.sum() == given and remainders.sum() == (amount - given) * total
-    invariant every i, balance in balances { shares[i] * total + remainders[i] == amount * balance }
-    invariant every remainder in remainders { -total < remainder < total }
-    invariant every up, over in remainders {
-      every down, cut in remainders {
-        if over < 0 and cut >= 0 { over + total > cut or (over + total == cut and up < down) }
-      }
+  give_odd_pennies(edit shares, edit remainders, total, amount - shares.sum())
+  shares
+}
+
+// Each amount has been rounded down, and has lost `remainders[i] / whole` of a penny. This gives a
+// penny back to `count` of them: those with the largest remainders, and then the earliest.
+pub fn give_odd_pennies(
+  edit amounts: List<Pence>,
+  edit remainders: List<Int>,
+  whole: Pence,
+  count: Pence,
+) {
+  proved require amounts.size == remainders.size
+  proved require every i, remainder in remainders {
+    remainder == 0 or (0 < remainder < whole and amounts[i] < Int.max_value())
+  }
+
+  // So many have lost something that none gets two pennies, and none that was exact gets one.
+  proved require (count - 1) * whole < remainders.sum()
+  claim terminates
+  claim never panics
+  claim amounts.sum() == (old amounts).sum() + count
+  claim is_raised_in_turn(amounts, old amounts, old remainders)
+
+  for given in 0..count {
+    invariant amounts.sum() == (old amounts).sum() + given
+    invariant is_raised_in_turn(amounts, old amounts, old remainders)
+    invariant remainders.size == amounts.size
+    invariant remainders.sum() == (old remainders).sum() - given * whole
+    invariant every i, lost in old remainders {
+      remainders[i] == if amounts[i] == (old amounts)[i] { lost } else { lost - whole }
     }
 
     most_cut = remainders.find_max_by(remainder => remainder) else panic("there are no items")
-    shares[most_cut] += 1
-    remainders[most_cut] -= total
+    amounts[most_cut] += 1
+    remainders[most_cut] -= whole
   }
+}
 
-  shares
+// Each amount is as it was, or else it has gained a penny and was ahead of each that hasn't.
+spec fn is_raised_in_turn(amounts: [Pence], before: [Pence], remainders: [Int]) -> Bool {
+  if amounts.size != before.size or remainders.size != before.size { return false }
+  every up, won in remainders {
+    if amounts[up] != before[up] {
+      amounts[up] == before[up] + 1 and won > 0 and every down, lost in remainders {
+        amounts[down] != before[down] or won > lost or (won == lost and up < down)
+      }
+    }
+  }
 }
 
 // Only one way of sharing an amount is fair, as `fair_shares_are_unique` shows.

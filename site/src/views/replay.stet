@@ -17,7 +17,11 @@ live is_departing = playback.listed_departure is not none
 live unit = if @is_departing { "step" } else { "clause" }
 
 pub view Replay() {
-  <div class="replay" class.departing={@is_departing} class.five-clauses={playback.operations.size >= 5}>
+  <div
+    class="replay"
+    class.departing={@is_departing}
+    class.five-clauses={playback.operations.size >= 5}
+  >
     if playback.listed_departure is some(listed) { <DepartureBanner departure={listed.departure}/> }
     <Controls/>
     <section class="panel stage" aria-label="The order of the clauses">

@@ -4,7 +4,9 @@ import ./rules/cases { Case, Item }
 import ./rules/departures { Departure }
 import ./rules/examples { Example }
 import ./rules/money { Amount }
-import ./views/helpers { enter, open_case_form, open_with, row, summary }
+import ./views/helpers {
+  choose_example, enter, open_case_form, open_orders_of, open_with, row, summary,
+}
 
 with test_tabs
 
@@ -25,8 +27,7 @@ test "the flooded flat shows two departures, from the list to the letter, on a p
   set_time_limit(120s)
   tab = open_tab("/")
   tab.resize(360, 740)
-  tab.click("Examples")
-  tab.click(css("[role=menuitem] b", text: "Flooded flat"))
+  choose_example(tab, "Flooded flat")
   tab.click("Every order")
   expect tab.texts(css(".departures :is(b, .tally)"))
     == ["Excess on each item", "1 of 6 orders", "Rug left out", "1 of 6 orders"]
@@ -128,8 +129,7 @@ test "departures are found, chosen and replayed for 50 items and for 400" {
 
 test "random use of departures breaks nothing" {
   set_time_limit(120s)
-  tab = open_with(Case { ..Example.flood.case(), choice: :item_left_out(3) })
-  tab.click("Every order")
+  tab = open_orders_of(Case { ..Example.flood.case(), choice: :item_left_out(3) })
   if each(false, true) { tab.click("Replay Rug left out") }
   tab.run_random_steps(40)
 }

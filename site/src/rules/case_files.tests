@@ -1,7 +1,7 @@
 import ./by_hand
 import ./examples { Example }
 import ./departures { Departure }
-import ./samples { sofa_and_lamp, with_clock }
+import ./samples { ring_file, sofa_and_lamp, with_clock }
 import ./search
 import ./clauses
 
@@ -39,11 +39,6 @@ test "a case with a bad or unknown term is refused" {
   expect read_case(`{"settlement_case":{"excess":100}}`) == Case { excess: 100 }
   term = each(`"excess":-1`, `"excess":1.5`, `"exces":100`, `"limits":{"":5}`)
   expect read_case(`{"settlement_case":{` + term + `}}`) is none
-}
-
-fn ring_file(category: Str, limits: Str) -> Text {
-  ring = `{"name":"Ring","claimed":300000,"category":"` + category + `"}`
-  `{"settlement_case":{"items":[` + ring + `],"limits":{` + limits + `}}}`
 }
 
 test "an item in a file comes under its limit, however either is spelled" {

@@ -1,6 +1,6 @@
 import ./cases { Item }
 
-fn burglary() -> Case {
+fn three_items() -> Case {
   Case {
     items: [
       Item { name: "Ring", category: "Jewellery", claimed: 900_00 },
@@ -17,29 +17,29 @@ fn burglary() -> Case {
 const as_claimed: List<Pence> = [900_00, 500_00, 600_00]
 
 test "wear is each item's own percentage of what's left of it" {
-  expect Clause.wear.deductions(burglary(), as_claimed) == [0, 62_50, 300_00]
-  expect Clause.wear.deductions(burglary(), [10_00, 80_00, 1_01]) == [0, 10_00, 50]
+  expect Clause.wear.deductions(three_items(), as_claimed) == [0, 62_50, 300_00]
+  expect Clause.wear.deductions(three_items(), [10_00, 80_00, 1_01]) == [0, 10_00, 50]
 }
 
 test "a limit caps a category's items together, and spares one that just reaches it" {
-  expect Clause.limits.deductions(burglary(), as_claimed) == [300_00, 0, 200_00]
-  expect Clause.limits.deductions(burglary(), [700_00, 500_01, 300_00]) == [0, 1, 0]
+  expect Clause.limits.deductions(three_items(), as_claimed) == [300_00, 0, 200_00]
+  expect Clause.limits.deductions(three_items(), [700_00, 500_01, 300_00]) == [0, 1, 0]
 }
 
 test "underinsurance takes the uninsured share, and is rounded once" {
-  expect Clause.underinsurance.deductions(burglary(), as_claimed) == [225_00, 125_00, 150_00]
-  expect Clause.underinsurance.deductions(burglary(), [1, 1, 1]) == [1, 0, 0]
+  expect Clause.underinsurance.deductions(three_items(), as_claimed) == [225_00, 125_00, 150_00]
+  expect Clause.underinsurance.deductions(three_items(), [1, 1, 1]) == [1, 0, 0]
 }
 
 test "having enough cover, or more, changes nothing" {
-  case = Case { ..burglary(), sum_insured: each(40_000_00, 50_000_00) }
+  case = Case { ..three_items(), sum_insured: each(40_000_00, 50_000_00) }
   expect not Clause.underinsurance.is_in_force(case)
   expect Clause.underinsurance.deductions(case, as_claimed) == [0, 0, 0]
 }
 
 test "the excess is shared, and stops at what's left" {
-  expect Clause.excess.deductions(burglary(), as_claimed) == [45_00, 25_00, 30_00]
-  expect Clause.excess.deductions(burglary(), [20_00, 0, 5_00]) == [20_00, 0, 5_00]
+  expect Clause.excess.deductions(three_items(), as_claimed) == [45_00, 25_00, 30_00]
+  expect Clause.excess.deductions(three_items(), [20_00, 0, 5_00]) == [20_00, 0, 5_00]
 }
 
 fn three_chairs(sum_insured: money.Amount?) -> Case {
@@ -60,10 +60,14 @@ test "the sum insured is in force only if the whole claim is more than it" {
 }
 
 test "a clause is in force only if the case has terms for it" {
-  expect Clause.all.all(clause => clause.is_in_force(Case { ..burglary(), sum_insured: 1_999_99 }))
+  expect Clause.all.all(clause => clause.is_in_force(Case {
+    ..three_items(),
+    sum_insured: 1_999_99,
+  }))
+
   bare = Case {
     items: [Item { name: "Rug", claimed: 80_00 }],
-    limits: burglary().limits,
+    limits: three_items().limits,
     sum_insured: 30_000_00,
     excess: 0,
   }

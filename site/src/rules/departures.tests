@@ -3,6 +3,7 @@ import ./by_hand
 import ./cases { Item }
 import ./ledger { work_through }
 import ./operations { departing_by }
+import ./samples
 
 test "the excess on each item stops at what that item has left" {
   case = Case { items: List.filled(3, Item { name: "Vase", claimed: 0 }), excess: 100_00 }
@@ -29,8 +30,8 @@ test "cover is rounded to the nearest whole per cent, and a half goes up" {
 }
 
 test "wear that's rounded once gives its odd pennies to the earliest of equal items" {
-  case = Case { items: List.filled(40, Item { name: "Book", claimed: 10_05, wear: 10_00 }) }
-  expect Departure.wear_rounded_once.deductions(case, List.filled(40, 10_05))
+  case = samples.worn_books(40)
+  expect Departure.wear_rounded_once.deductions(case, case.amounts_claimed())
     == List.filled(20, Pence(1_01)) + List.filled(20, Pence(1_00))
 }
 

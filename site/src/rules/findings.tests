@@ -22,14 +22,7 @@ test "a single match is spelled out" {
 }
 
 test "an offer can show that the excess came off after the sum insured" {
-  case = Case {
-    items: [cases.Item { name: "Kitchen", claimed: 60_000_00 }],
-    sum_insured: 40_000_00,
-    full_value: 40_000_00,
-    excess: 250_00,
-    offer: 39_750_00,
-  }
-
+  case = Case { ..samples.kitchen(), full_value: 40_000_00, excess: 250_00, offer: 39_750_00 }
   expect sentences(case)[..2] == [
     "One of the 2 orders explains the offer of £39,750.00.",
     "It applies the sum insured, then the excess.",
@@ -57,7 +50,7 @@ test "a penny's miss is called a miss" {
 }
 
 test "one rounded figure can account for a penny, and no more" {
-  items = [cases.Item { name: "Book", claimed: 10_05, wear: 10_00 }]
+  items = samples.worn_books(1).items
   expect sentences(Case { items, offer: 9_04 })[..3] == [
     "The only possible calculation does not explain the offer of £9.04.",
     "The nearest that these terms come is £9.05, which is £0.01 more than the offer.",
@@ -68,7 +61,7 @@ test "one rounded figure can account for a penny, and no more" {
 }
 
 test "more items leave more room for rounding" {
-  items = List.filled(40, cases.Item { name: "Book", claimed: 10_05, wear: 10_00 })
+  items = samples.worn_books(40).items
 
   // Each book's wear is 100.5p, which the insurer has rounded up.
   expect sentences(Case { items, offer: 361_60 })[2].contains("could come from rounding")
@@ -84,7 +77,7 @@ test "a gap isn't put down to rounding if nothing was rounded" {
 }
 
 test "an agreed item leaves no room for rounding" {
-  book = cases.Item { name: "Book", claimed: 10_05, wear: 10_00 }
+  book = samples.worn_books(1).items[0]
   items = [book] + List.filled(9, cases.Item { ..book, is_agreed: true })
   expect sentences(Case { items, offer: 99_49 })[2].contains("could come from rounding")
   expect not sentences(Case { items, offer: 99_48 })[2].contains("rounding")

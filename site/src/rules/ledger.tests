@@ -1,6 +1,6 @@
 import ./by_hand
 import ./examples { Example }
-import ./samples { sofa_and_agreed_lamp, sofa_and_lamp, with_agreed }
+import ./samples { kitchen, sofa_and_agreed_lamp, sofa_and_lamp, with_agreed }
 
 test "each clause works on what the last one left" {
   ledger = settle(Example.burst_pipe.case(), [:wear, :limits, :underinsurance, :excess])
@@ -19,10 +19,6 @@ test "the same clauses in another order pay another amount" {
 fn taken_and_paid(case: Case, order: [Clause]) -> (List<Pence>, Pence) {
   ledger = settle(case, order)
   (ledger.steps.map(step => step.taken.sum()), ledger.payable.sum())
-}
-
-fn kitchen() -> Case {
-  Case { items: [cases.Item { name: "Kitchen", claimed: 60_000_00 }], sum_insured: 40_000_00 }
 }
 
 test "the excess may come off before or after the sum insured" {

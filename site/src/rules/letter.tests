@@ -95,8 +95,7 @@ test "a letter for one clause, or for none, says so" {
 }
 
 test "a claim that's over the sum insured is paid that much, and the letter says why" {
-  items = [Item { name: "Kitchen", claimed: 60_000_00 }]
-  letter = write_letter(Case { items, sum_insured: 40_000_00, offer: 40_000_00 })
+  letter = write_letter(Case { ..samples.kitchen(), offer: 40_000_00 })
   expect plain_text(letter[4..10]) == """
     One of the policy’s terms applies: the sum insured.
 

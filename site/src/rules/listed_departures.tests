@@ -58,8 +58,7 @@ test "the insurer may have rounded the cover, or dropped the pence" {
 }
 
 test "the insurer may have rounded the wear once" {
-  items = List.filled(40, Item { name: "Book", claimed: 10_05, wear: 10_00 })
-  expect listed(Case { items }, 361_80) == ["Wear rounded once, 1 of 1: wear: 40.20"]
+  expect listed(samples.worn_books(40), 361_80) == ["Wear rounded once, 1 of 1: wear: 40.20"]
 }
 
 test "with five clauses, the match that's first in a dictionary is shown" {
@@ -75,8 +74,7 @@ test "with five clauses, the match that's first in a dictionary is shown" {
 
 test "the sum insured is never left out" {
   expect listed(house_fire(), 34_500_00).is_empty()
-  items = [Item { name: "Kitchen", claimed: 60_000_00 }]
-  expect listed(Case { items, sum_insured: 40_000_00 }, 60_000_00).is_empty()
+  expect listed(samples.kitchen(), 60_000_00).is_empty()
 }
 
 test "an item is only left out of fifty or fewer" {

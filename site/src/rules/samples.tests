@@ -33,6 +33,16 @@ pub fn with_clock(others: Size, offer: Amount) -> Case {
   Case { items: cups + [Item { name: "Clock", claimed: 75_00 }], offer }
 }
 
+// The claim is £20,000 over the sum insured, and there are no other terms.
+pub fn kitchen() -> Case {
+  Case { items: [Item { name: "Kitchen", claimed: 60_000_00 }], sum_insured: 40_000_00 }
+}
+
+// The wear on each is 100.5p.
+pub fn worn_books(count: Size) -> Case {
+  Case { items: List.filled(count, Item { name: "Book", claimed: 10_05, wear: 10_00 }) }
+}
+
 // The wear on each is a tenth of a penny over £100.
 pub fn worn_chairs(count: Size) -> Case {
   chair = Item { name: "Chair", category: "Furniture", claimed: 1_000_01, wear: 10_00 }
@@ -109,4 +119,14 @@ pub fn agreed_ring_and_watch() -> Case {
     excess: 100_00,
     arrangement: [:sum_insured, :limits, :underinsurance, :excess],
   }
+}
+
+// A ring of £3,000, as the browser keeps it. It's written by hand, so `limits` may have a repeat.
+pub fn ring_json(category: Str, limits: Str) -> Text {
+  ring = `{"name":"Ring","category":"` + category + `","claimed":300000}`
+  `{"items":[` + ring + `],"limits":{` + limits + `}}`
+}
+
+pub fn ring_file(category: Str, limits: Str) -> Text {
+  `{"settlement_case":` + ring_json(category, limits) + `}`
 }

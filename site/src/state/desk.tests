@@ -1,5 +1,5 @@
 import test_tabs { BrowserTab, css, open_tab }
-import ../rules/samples { sofa_and_lamp }
+import ../rules/samples { ring_json, sofa_and_lamp }
 import ../views/helpers { enter, open_case_form, open_orders_of, summary }
 
 with test_tabs
@@ -138,8 +138,7 @@ test "a saved case that can't be read is reported" {
 
 test "a saved item comes under its limit, however it's spelled" {
   tab = open_tab("/")
-  ring = `{"name":"Ring","category":"jewellery","claimed":300000}`
-  tab.store(:local, "case", `{"items":[` + ring + `],"limits":{"Jewellery":100000}}`)
+  tab.store(:local, "case", ring_json("jewellery", `"Jewellery":100000`))
   tab.reload()
   expect summary(tab)[..3] == ["£3,000.00", "—", "£1,000.00"]
 }

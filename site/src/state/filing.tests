@@ -1,10 +1,10 @@
 import test_tabs { BrowserTab, css, open_tab, wait }
-import ../views/helpers { choose_file, enter, open_case_form, summary }
+import ../rules/samples { ring_file, ring_json }
+import ../views/helpers { choose_example, choose_file, enter, field, open_case_form, summary }
 
 with test_tabs
 
-const ring_file = `{"settlement_case":{"limits":{"Jewellery":100000},`
-  + `"items":[{"name":"Ring","category":"jewellery","claimed":300000}]}}`
+const limited_ring = ring_file("jewellery", `"Jewellery":100000`)
 
 test "a case can be entered from nothing, and its offer traced to an order" {
   tab = open_tab("/")
@@ -27,8 +27,7 @@ test "another case doesn't inherit a replay or a half-typed item" {
   tab.type(css("#new-item"), "Lamp")
   tab.click("Replay")
   tab.click("Play")
-  tab.click("Examples")
-  tab.click(css("[role=menuitem] b", text: "Stolen bicycle"))
+  choose_example(tab, "Stolen bicycle")
   tab.click("Replace")
   wait(1s)
   expect summary(tab) == ["£1,450.00", "£899.99", "£900.00", "£0.01 above the offer"]
@@ -47,8 +46,7 @@ test "a new case doesn't start with the last one's red marks" {
   expect marks(tab) == 0
   tab.click("Add item")
   expect marks(tab) == 2
-  tab.click("Examples")
-  tab.click(css("[role=menuitem] b", text: "Burglary"))
+  choose_example(tab, "Burglary")
   tab.click("The case")
   expect marks(tab) == 0
 }
@@ -58,12 +56,9 @@ type Replacement = new_case | example | empty_file | full_file | undo | redo
 fn replace_by(way: Replacement, tab: BrowserTab) {
   match way {
     :new_case => tab.click("New case")
-    :example => {
-      tab.click("Examples")
-      tab.click(css("[role=menuitem] b", text: "Burglary"))
-    }
+    :example => choose_example(tab, "Burglary")
     :empty_file => choose_file(tab, `{"settlement_case":{"reference":"R-2"}}`)
-    :full_file => choose_file(tab, ring_file)
+    :full_file => choose_file(tab, limited_ring)
     :undo => tab.click("Undo")
     :redo => tab.press_in("Add item", "ctrl+shift+z")
   }
@@ -72,8 +67,8 @@ fn replace_by(way: Replacement, tab: BrowserTab) {
 // The form's words and marks, and what's in each of its fields.
 fn form_of(tab: BrowserTab) -> List<Text> {
   tab.texts(css(".item-form")) + ["Item", "Category", "Claimed (£)", "Wear (%)"].map(label => {
-    field = css(".item-form input[aria-label='{label}']")
-    "{tab.value(field)} {tab.attribute(field, "aria-invalid") else ""}"
+    input = field(label, within: ".item-form")
+    "{tab.value(input)} {tab.attribute(input, "aria-invalid") else ""}"
   })
 }
 
@@ -147,7 +142,7 @@ test "the wrong file changes nothing" {
 
 test "a file's item comes under a limit that's spelled another way" {
   tab = open_tab("/")
-  choose_file(tab, ring_file)
+  choose_file(tab, limited_ring)
   expect summary(tab)[..3] == ["£3,000.00", "—", "£1,000.00"]
 }
 
@@ -156,15 +151,14 @@ test "a file doesn't replace work that was done since the last save without aski
   tab = open_case_form()
   tab.click("Save file")
   enter(tab, "Excess", "100")
-  choose_file(tab, ring_file)
+  choose_file(tab, limited_ring)
   tab.click(button)
   expect summary(tab)[2] == pays
 }
 
 test "a saved case that's refused can be downloaded, mended and opened" {
   tab = open_tab("/")
-  ring = `{"name":"Ring","category":"Art","claimed":300000}`
-  tab.store(:local, "case", `{"items":[` + ring + `],"limits":{"Art":100000,"art":5}}`)
+  tab.store(:local, "case", ring_json("Art", `"Art":100000,"art":5`))
   tab.reload()
   tab.click("Download it")
   choose_file(tab, tab.downloads()[0].text().replace(`,"art":5`, ""))

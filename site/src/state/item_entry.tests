@@ -1,5 +1,5 @@
 import test_tabs { css }
-import ../views/helpers { open_case_form }
+import ../views/helpers { field, open_case_form }
 
 with test_tabs
 
@@ -22,7 +22,7 @@ test "a half-typed item isn't lost to another case without asking" {
 test "an edit that another tab interrupts is quoted, so that it can be made again" {
   (first, second) = (open_case_form(), open_case_form())
   first.click("Edit Carpets")
-  first.type(css("dialog input[aria-label='Claimed (£)']"), "1750.25")
+  first.type(field("Claimed (£)", within: "dialog"), "1750.25")
   second.click("Remove Sofa")
   expect first.has_text(css(".toast"), "Carpets, Flooring, £1750.25, 40% wear")
 }

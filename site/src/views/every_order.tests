@@ -3,7 +3,7 @@ import test_tabs { BrowserTab, css, open_tab, wait }
 import ../rules/by_hand
 import ../rules/cases { Case }
 import ../rules/samples { house_fire }
-import ./helpers { choose_example, enter, open_case_form, open_orders_of, open_with, summary }
+import ./helpers { choose_example, enter, open_case_form, open_orders_of, summary }
 
 with test_tabs
 
@@ -46,8 +46,7 @@ test "neither an order nor a departure pays the burglary's offer" {
 
 test "all 120 orders can be read, a page at a time" {
   set_time_limit(120s)
-  tab = open_with(house_fire())
-  tab.click("Every order")
+  tab = open_orders_of(house_fire())
   expect tab.is_visible("7 of the 120 orders explain the offer of £20,500.00.")
   expect tab.has_text(css(".findings"), "runs from £13,195.65 to £23,166.00")
   expect tab.count(css("td .verdict.success")) == 7
@@ -136,8 +135,7 @@ test "the line stretches to reach the offer, and equal orders are stacked" {
 }
 
 test "120 orders share dots that count them, and only the matches have the tick" {
-  tab = open_with(house_fire())
-  tab.click("Every order")
+  tab = open_orders_of(house_fire())
   expect tab.attribute(css(".dot.explains.current"), "aria-label") == "7 orders pay £20,500.00"
 
   // These were worked out apart from the page. The second 3 miss the offer by only £119.57.
@@ -154,9 +152,8 @@ test "the dots of 120 orders fit on a phone's screen, however they bunch" {
     Case { ..house_fire(), sum_insured: 0 },
     Case { ..house_fire(), offer: 9_000_000_00 },
   )
-  tab = open_with(case)
+  tab = open_orders_of(case)
   tab.resize(360, 740)
-  tab.click("Every order")
   expect tab.bounding_box(css(".plot")).height < 250.0
   expect not tab.overflows_horizontally(css("html"))
 }

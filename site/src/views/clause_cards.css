@@ -39,12 +39,12 @@
 small { color: var(--muted-foreground) }
 
 /* Five cards or six have smaller type, and take two rows on a tablet. */
-:global(.five-clauses) .clause-card { padding-inline: 0.55rem }
-:global(.five-clauses) .title { font-size: 0.8rem }
-:global(.five-clauses) .taken { font-size: 1.05rem }
+.crowded .clause-card { padding-inline: 0.55rem }
+.crowded .title { font-size: 0.8rem }
+.crowded .taken { font-size: 1.05rem }
 
 @media (46rem <= width < 57rem) {
-  :global(.five-clauses) .clause-cards {
+  .clause-cards.crowded {
     grid-template-columns: repeat(3, minmax(0, 1fr));
     grid-auto-flow: row;
     margin-bottom: 0.75rem;

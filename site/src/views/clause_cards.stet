@@ -8,7 +8,7 @@ import ../rules/operations { Operation }
 import ../state/desk
 import ../state/playback
 
-pub view ClauseCards() {
+pub view ClauseCards(is_crowded: Bool) {
   <Sortable
     items={desk.order}
     id={clause => clause}
@@ -16,14 +16,19 @@ pub view ClauseCards() {
     label="Clauses, in the order that they apply"
     flow={:across}
     class="clause-cards"
+    class.crowded={is_crowded}
     on.move={move_clause(value)}
   >
     view row(clause) { <Card operation={:by_terms(clause)}/> }
   </Sortable>
 }
 
-pub view FixedCards() {
-  <ol class="clause-cards fixed" aria-label="Steps, in the order that they apply">
+pub view FixedCards(is_crowded: Bool) {
+  <ol
+    class="clause-cards fixed"
+    class.crowded={is_crowded}
+    aria-label="Steps, in the order that they apply"
+  >
     for operation in playback.operations key operation.id() {
       <li><Card operation={operation}/></li>
     }

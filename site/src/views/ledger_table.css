@@ -35,26 +35,25 @@
 
 /* A departure may have a longer heading, or a sixth column. */
 @media (width > 48rem) {
-  :global(.departing) .ledger :global(tr > *) { min-width: 0; padding-inline: 0.35rem; white-space: normal }
-  :global(.departing) .taken { white-space: nowrap }
+  .departing { --squeezed-padding: 0.35rem }
 }
 
-/* A fifth clause's column takes its room from the bars, and then from the gaps and the names. */
-:global(.five-clauses) .bar { min-width: clamp(3rem, 45vw - 28rem, 8rem) }
+/* A crowded table takes its room from the bars, and then from the gaps and the names. */
+.crowded .bar { min-width: clamp(3rem, 45vw - 28rem, 8rem) }
 
 @media (48rem < width < 68rem) {
-  :global(.five-clauses) .ledger :global(tr > :nth-child(2)) { display: none }
+  .crowded :global(tr > :nth-child(2)) { display: none }
 }
 
 @media (48rem < width < 60rem) {
-  :global(.five-clauses) .ledger :global(tr > *) {
-    min-width: 0;
-    padding-inline: 0.25rem;
-    font-size: 0.8rem;
-    white-space: normal;
-  }
+  .crowded { --squeezed-padding: 0.25rem }
+  .crowded :global(tr > *) { font-size: 0.8rem }
+}
 
-  :global(.five-clauses) .taken { white-space: nowrap }
+/* Wherever that padding is set, the headings and names may wrap, but not a deduction. */
+@container style(--squeezed-padding) {
+  .ledger :global(tr > *) { min-width: 0; padding-inline: var(--squeezed-padding); white-space: normal }
+  .taken { white-space: nowrap }
 }
 
 @media (prefers-reduced-motion: no-preference) {

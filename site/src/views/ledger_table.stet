@@ -23,7 +23,7 @@ data Line {
 
 Line is fields.Fields
 
-pub view LedgerTable() {
+pub view LedgerTable(is_crowded: Bool, is_departing: Bool) {
   live lines = lines_of(desk.case.items, playback.so_far)
   live columns = columns_for(playback.operations, desk.case)
 
@@ -31,7 +31,13 @@ pub view LedgerTable() {
   live query = data_table.Query { page_size: @lines.size }
   live table = data_table.table(@lines, line => line.id, @columns, @query)
 
-  <data_table.Table table={@table} label="Money leaving each item" class="ledger">
+  <data_table.Table
+    table={@table}
+    label="Money leaving each item"
+    class="ledger"
+    class.crowded={is_crowded}
+    class.departing={is_departing}
+  >
     view cell(line, field) {
       match field {
         "name" => <span class.total={line.id == "total"}>

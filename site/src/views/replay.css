@@ -1,5 +1,5 @@
 .replay {
-  /* The room for labels on each side of the clauses. */
+  /* The room on each side of the clauses. The river's labels come and go with it. */
   --gutter: 8rem;
   display: grid;
   grid-template-columns: minmax(0, 1fr);
@@ -11,7 +11,7 @@
 }
 
 @media (width < 72rem) {
-  .five-clauses { --gutter: 0rem }
+  .crowded { --gutter: 0rem }
 }
 
 /* The controls stay in reach while the table and the working are being read. */

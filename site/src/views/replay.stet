@@ -16,17 +16,21 @@ live is_departing = playback.listed_departure is not none
 // A departure may have a step that isn't a clause.
 live unit = if @is_departing { "step" } else { "clause" }
 
+// Five steps, or a departure's six, leave less room for each. Every part makes way in its own
+// sheet.
+live is_crowded = playback.operations.size >= 5
+
 pub view Replay() {
-  <div
-    class="replay"
-    class.departing={@is_departing}
-    class.five-clauses={playback.operations.size >= 5}
-  >
+  <div class="replay" class.departing={@is_departing} class.crowded={@is_crowded}>
     if playback.listed_departure is some(listed) { <DepartureBanner departure={listed.departure}/> }
     <Controls/>
     <section class="panel stage" aria-label="The order of the clauses">
       if not playback.operations.is_empty() {
-        if @is_departing { <FixedCards/> } else { <ClauseCards/> }
+        if @is_departing {
+          <FixedCards is_crowded={@is_crowded}/>
+        } else {
+          <ClauseCards is_crowded={@is_crowded}/>
+        }
         <River/>
       } else if @is_departing {
         <p>"With its only deduction left out, the whole claim is paid."</p>
@@ -35,7 +39,7 @@ pub view Replay() {
       }
     </section>
     <section class="panel by-item" aria-label="Item by item">
-      <LedgerTable/>
+      <LedgerTable is_crowded={@is_crowded} is_departing={@is_departing}/>
       <Balance/>
     </section>
     <LatestStep/>

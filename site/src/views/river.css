@@ -54,12 +54,11 @@ svg { flex: 1; min-width: 0; height: 100%; margin-inline-end: -1px }
 .outflow small { color: var(--muted-foreground) }
 .outflow b { color: var(--primary-text); font-size: 1.05rem }
 
-@media (width < 60rem) {
-  .bank > * { display: none }
-}
+/* A bank is as wide as the gutter that replay.css sets, and has no labels when that's dropped. */
+.bank { container-type: inline-size }
 
-@media (width < 72rem) {
-  :global(.five-clauses) .bank > * { display: none }
+@container (width = 0) {
+  .bank > * { display: none }
 }
 
 @media (prefers-reduced-motion: no-preference) {

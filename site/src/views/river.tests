@@ -1,4 +1,4 @@
-import test_tabs { BrowserTab, css, open_tab }
+import test_tabs { BrowserTab, browser_only, css, open_tab }
 import ../rules/cases { Case }
 import ../rules/clauses { Clause }
 import ../rules/examples { Example }
@@ -40,6 +40,7 @@ test "the river runs level past a clause that's still to come" {
 
 test "the river has its names and its payable figure just where there's room beside the clauses" {
   set_time_limit(120s)
+  browser_only()
 
   // The smaller sum insured is a fifth clause.
   (sum_insured, least_width) = each((40_000_00, 960), (8_000_00, 1152))

@@ -46,6 +46,16 @@ h3 { font-size: 1.15rem }
   overflow-wrap: break-word;
 }
 
+/* This names the offer's line, in the river and among the dots. Each puts it in its place. */
+.offer-tag {
+  position: absolute;
+  padding: 0 0.4rem;
+  border-radius: 0.25rem;
+  background: var(--foreground);
+  color: var(--card);
+  font-size: 0.75rem;
+}
+
 @media print {
   html, body { background: none }
 

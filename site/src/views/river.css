@@ -27,19 +27,8 @@ svg { flex: 1; min-width: 0; height: 100%; margin-inline-end: -1px }
 }
 
 .offer { position: absolute; inset-inline: 0; border-top: 1.5px dashed var(--foreground) }
-
-.offer span {
-  position: absolute;
-  top: 0.3rem;
-  right: 0.4rem;
-  padding: 0 0.4rem;
-  border-radius: 0.25rem;
-  background: var(--foreground);
-  color: var(--card);
-  font-size: 0.75rem;
-}
-
-.offer.low span { top: auto; bottom: 0.3rem }
+.offer-tag { top: 0.3rem; right: 0.4rem }
+.low .offer-tag { top: auto; bottom: 0.3rem }
 
 .outflow {
   position: absolute;

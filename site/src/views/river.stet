@@ -29,7 +29,7 @@ pub view River() {
           class.low={@scale.size_of(offer) < 2.0 * least_named_depth}
           style.top="{@scale.level_of(offer).round_to(2)}%"
         >
-          <span>"Offer {pounds(offer)}"</span>
+          <span class="offer-tag">"Offer {pounds(offer)}"</span>
         </div>
       }
     </div>

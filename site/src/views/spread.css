@@ -31,17 +31,7 @@
 .dot.current { box-shadow: 0 0 0 2px var(--card), 0 0 0 4px var(--primary-text) }
 
 .offer { position: absolute; inset-block: 0; border-left: 1.5px dashed var(--foreground) }
-
-.offer span {
-  position: absolute;
-  padding: 0 0.4rem;
-  border-radius: 0.25rem;
-  background: var(--foreground);
-  color: var(--card);
-  font-size: 0.75rem;
-  translate: -50% 0;
-  white-space: nowrap;
-}
+.offer-tag { translate: -50% 0; white-space: nowrap }
 
 .ends { display: flex; justify-content: space-between; margin-top: 0.25rem; font-size: 0.8rem }
 figcaption { color: var(--muted-foreground); font-size: 0.8rem; text-align: center }

@@ -34,7 +34,9 @@ pub view Spread() {
   <figure class="spread" class.counted={@is_counted}>
     <div class="plot" style.--tallest={@tallest}>
       if desk.case.offer is some(offer) {
-        <div class="offer" style.left="{@axis.place_of(offer)}%"><span>"Offer"</span></div>
+        <div class="offer" style.left="{@axis.place_of(offer)}%">
+          <span class="offer-tag">"Offer"</span>
+        </div>
       }
       for dot in @dots key dot.trials[0].order { <DotButton dot={dot}/> }
     </div>

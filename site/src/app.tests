@@ -5,10 +5,45 @@ import ./rules/departures { Departure }
 import ./rules/examples { Example }
 import ./rules/money { Amount }
 import ./views/helpers {
-  choose_example, enter, open_case_form, open_orders_of, open_with, row, summary,
+  choose_example, enter, open_case_form, open_orders_of, open_with, row, summary, type_item,
 }
 
 with test_tabs
+
+test "README.md's first case shows what it says, from New case to the letter" {
+  tab = open_tab("/")
+  tab.click("New case")
+  enter(tab, "Insurer’s offer", "1,350")
+  for (name, category, claimed, wear) in [
+    ("Television", "Electronics", "2,000", "25"),
+    ("Rug", "", "400", ""),
+  ] {
+    type_item(tab, name, category, claimed, wear)
+    tab.click("Add item")
+  }
+
+  enter(tab, "Limit for Electronics", "1,400")
+  enter(tab, "Excess", "100")
+  expect summary(tab) == ["£2,400.00", "£1,350.00", "£1,700.00", "£350.00 above the offer"]
+  for button in ["Replay", "Rewind", "Next clause", "Next clause", "Next clause"] {
+    tab.click(button)
+  }
+
+  expect row(tab, 3) == "Total | £2,400.00 | −£500.00 | −£100.00 | −£100.00 | £1,700.00"
+  tab.click("Every order")
+  expect tab.is_visible("One of the 6 orders explains the offer of £1,350.00.")
+  expect tab.has_text(
+    css(".findings"),
+    "It applies the category limits, then the deduction for wear, then the excess.",
+  )
+  tab.click("Letter")
+  expect tab.has_text(css(".letter"), "leaves £1,700.00 to be paid.")
+  expect tab.texts(css(".letter ul:last-of-type li")) == [
+    "Category limits: £600.00 comes off, leaving £1,800.00.",
+    "Wear: £350.00 comes off, leaving £1,450.00.",
+    "Excess: £100.00 comes off, leaving £1,350.00.",
+  ]
+}
 
 test "every screen fits a phone, even with long names and the largest amounts" {
   var case = Example.burst_pipe.case()

@@ -1,6 +1,6 @@
 // A slow, plain way to settle a case, and small cases to try it on. It's written from README.md's
-// "How it calculates", "Agreed items" and "When no order explains the offer", and has to share no
-// code with the rules that it checks.
+// "The clauses", "Near misses" and "Departures", and has to share no code with the rules that it
+// checks.
 import random
 import ./cases { Case, Item }
 import ./clauses { Clause }

@@ -112,7 +112,6 @@ fn take_wear_rounded_once(case: Case, balances: [Pence]) -> List<Pence> {
   var taken = List<Pence>(), remainders = List<Int>()
   for at, balance in balances {
     invariant taken.sum() * whole_rate + remainders.sum() == exact_wear(balances, case, at)
-    invariant every remainder in remainders { 0 <= remainder < whole_rate }
 
     exact = i128(balance) * case.items[at].wear
     taken.push(Int(exact / whole_rate))

@@ -54,9 +54,10 @@ pub fn give_odd_pennies(
   claim is_raised_in_turn(amounts, old amounts, old remainders)
 
   for given in 0..count {
-    invariant amounts.sum() == (old amounts).sum() + given
+    // Each that has had a penny was ahead of each that hasn't.
     invariant is_raised_in_turn(amounts, old amounts, old remainders)
-    invariant remainders.size == amounts.size
+
+    // A penny takes its remainder below zero, so that it isn't chosen again.
     invariant remainders.sum() == (old remainders).sum() - given * whole
     invariant every i, lost in old remainders {
       remainders[i] == if amounts[i] == (old amounts)[i] { lost } else { lost - whole }

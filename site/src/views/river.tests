@@ -1,4 +1,4 @@
-import test_tabs { BrowserTab, browser_only, css, open_tab }
+import test_tabs { BrowserTab, css, open_tab }
 import ../rules/cases { Case }
 import ../rules/clauses { Clause }
 import ../rules/examples { Example }
@@ -40,13 +40,16 @@ test "the river runs level past a clause that's still to come" {
 
 test "the river has its names and its payable figure just where there's room beside the clauses" {
   set_time_limit(120s)
-  browser_only()
 
   // The smaller sum insured is a fifth clause.
   (sum_insured, least_width) = each((40_000_00, 960), (8_000_00, 1152))
   tab = open_with(Case { ..Example.burst_pipe.case(), sum_insured })
   for width in [least_width, least_width - 1] {
     tab.resize(width, 900)
+
+    // Measuring also moves the test to Chromium, as the labels depend on the layout.
+    gutter = tab.bounding_box(css(".water")).x - tab.bounding_box(css(".river")).x
+    expect (width, gutter) == (width, if width == least_width { 128.0 } else { 0.0 })
     for label in [css(".river .name", text: "Sofa"), css(".outflow b")] {
       expect (width, tab.is_visible(label)) == (width, width == least_width)
     }
